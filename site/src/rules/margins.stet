@@ -1,0 +1,122 @@
+// How much wood is left round each peg hole, and whether that's enough.
+import ./design { Design, Peg }
+
+pub table Edge  | place: Str {
+  tenon_end     | "at the tenon's end"
+  tenon_top     | "at the tenon's top"
+  tenon_bottom  | "at the tenon's bottom"
+  shoulder      | "at the tenon's shoulder"
+  housing_floor | "at the housing's floor"
+  post_side     | "at the post's other side"
+}
+
+pub type Breach = near_edge(peg: Size, edge: Edge) | near_hole(peg: Size, other: Size)
+
+// The wood between the rim of a peg's hole and an edge. It's negative if the hole breaks out.
+pub fn wood_left(design: Design, peg: Peg, edge: Edge) -> Int {
+  joint = design.joint
+  to_center = match edge {
+    :tenon_end => joint.tenon.length - joint.tenon_hole(peg)
+    :tenon_top => peg.down - joint.tenon.down().from
+    :tenon_bottom => joint.tenon.down().to - peg.down
+    :shoulder => joint.tenon_hole(peg)
+    :housing_floor => peg.along
+    :post_side => design.post_along().to - peg.along
+  }
+
+  to_center - joint.peg_diameter.ceil_div(2)
+}
+
+pub fn margin_at(design: Design, edge: Edge) -> Int {
+  match edge {
+    :tenon_end => design.margins.tenon_end
+    :tenon_top | :tenon_bottom | :shoulder => design.margins.tenon_edge
+    :housing_floor | :post_side => design.margins.post_edge
+  }
+}
+
+pub fn wood_between(design: Design, one: Peg, other: Peg) -> Int {
+  squared_distance(one, other).isqrt() - design.joint.peg_diameter
+}
+
+fn squared_distance(one: Peg, other: Peg) -> Int {
+  (along, down) = (one.along - other.along, one.down - other.down)
+  along * along + down * down
+}
+
+fn are_too_close(design: Design, one: Peg, other: Peg) -> Bool {
+  least = design.joint.peg_diameter + design.margins.between_holes
+  squared_distance(one, other) < least * least
+}
+
+pub fn breaches(design: Design) -> List<Breach> {
+  claim result.is_empty() == keeps_margins(design)
+
+  var found = List<Breach>()
+  for i in 0..design.joint.pegs.size {
+    invariant found.is_empty() == every k in 0..i { hole_keeps_margins(design, k) }
+
+    found.append(breaches_of(design, i))
+  }
+
+  found
+}
+
+// Two holes that are too close are reported once, with the later of them.
+fn breaches_of(design: Design, index: Size) -> List<Breach> {
+  require index < design.joint.pegs.size
+  claim result.is_empty() == hole_keeps_margins(design, index)
+
+  pegs = design.joint.pegs
+  edges = Edge.all.filter(edge => wood_left(design, pegs[index], edge) < margin_at(design, edge))
+  var found = edges.map(edge => Breach.near_edge(index, edge))
+  for other in 0..index {
+    invariant found.is_empty()
+      == (edges.is_empty()
+        and every k in 0..other { not are_too_close(design, pegs[index], pegs[k]) })
+
+    if are_too_close(design, pegs[index], pegs[other]) { found.push(:near_hole(other, index)) }
+  }
+
+  found
+}
+
+pub fn Breach.involves(self, index: Int) -> Bool {
+  match self {
+    :near_edge(peg, _) => peg == index
+    :near_hole(peg, other) => peg == index or other == index
+  }
+}
+
+// The rule itself, which is written out from the design's fields and shares no code with the above.
+pub spec fn keeps_margins(design: Design) -> Bool {
+  every index in 0..design.joint.pegs.size { hole_keeps_margins(design, index) }
+}
+
+spec fn hole_keeps_margins(design: Design, index: Int) -> Bool {
+  (joint, tenon, margins) = (design.joint, design.joint.tenon, design.margins)
+  (peg, size) = (joint.pegs[index], joint.peg_diameter)
+  in_tenon = peg.along - joint.drawbore
+  behind_floor = if joint.entry is :far_side {
+    joint.housing.floor
+  } else {
+    design.post.width - joint.housing.floor
+  }
+
+  apart = size + margins.between_holes
+
+  rim_clears(tenon.length - in_tenon, size, margins.tenon_end)
+    and rim_clears(in_tenon, size, margins.tenon_edge)
+    and rim_clears(peg.down - tenon.drop, size, margins.tenon_edge)
+    and rim_clears(tenon.drop + tenon.height - peg.down, size, margins.tenon_edge)
+    and rim_clears(peg.along, size, margins.post_edge)
+    and rim_clears(behind_floor - peg.along, size, margins.post_edge)
+    and every other in 0..index {
+      (x, y) = (peg.along - joint.pegs[other].along, peg.down - joint.pegs[other].down)
+      x * x + y * y >= apart * apart
+    }
+}
+
+spec fn rim_clears(to_center: Int, diameter: Int, margin: Int) -> Bool {
+  2 * to_center - diameter >= 2 * margin
+}
