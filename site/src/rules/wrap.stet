@@ -1,0 +1,90 @@
+// A wrap is a timber's four faces, unrolled onto paper with the printed side out.
+//
+// On the paper, x goes round the timber and is 0 at the fold on its reference edge. y is as it is
+// on the faces. The reference faces lie on either side of the fold, so every face is laid out from
+// a reference face, and any error in a timber's size ends up at the wrap's two loose ends.
+import ./design { Design, Timber }
+import ./geometry { Area, Point, Span }
+import ./layout { Face, Marks, Waste }
+import ./length { mm }
+
+// The strip beyond the cuts, which holds the labels.
+const border = 14 * mm
+
+pub table Part | label: Str | title: Str     | datum: Str {
+  post         | "Post"     | "Mortise wrap" | "Top of beam"
+  beam         | "Beam"     | "Tenon wrap"   | "Shoulder"
+}
+
+pub data Wrap { design: Design, part: Part }
+
+pub fn Wrap.timber(self) -> Timber {
+  if @part is :post { @design.post } else { @design.beam }
+}
+
+pub fn Wrap.along(self) -> Span {
+  joint = @design.joint
+  match @part {
+    :post if @design.is_housed() =>
+      Span(0, max(joint.housing.height, joint.tenon.down().to)).grown(border)
+    :post => Span(0, joint.tenon.down().to).grown(border)
+    :beam => Span(-@design.neck_length() - border, joint.tenon.length + layout.offcut)
+  }
+}
+
+// The post's wrap is drawn as the post stands, and the beam's with its tenon pointing down.
+pub fn Wrap.has_side_on_right(self) -> Bool {
+  joint = @design.joint
+  match @part {
+    :post => (joint.hand is :beam_on_right) == (joint.entry is :reference_side)
+    :beam => joint.hand is :beam_on_left
+  }
+}
+
+// Where on the paper a distance across a face falls.
+pub fn Wrap.place(self, face: Face, across: Int) -> Int {
+  round = match face {
+    :far => -@timber().width - across
+    :front => -across
+    :side => across
+    :back => @timber().thickness + across
+  }
+
+  if @has_side_on_right() { round } else { -round }
+}
+
+fn Wrap.place_area(self, face: Face, area: Area) -> Area {
+  Area(Span.between(@place(face, area.x.from), @place(face, area.x.to)), area.y)
+}
+
+pub fn Wrap.panel(self, face: Face) -> Area {
+  @place_area(face, Area(Span(0, face.width_on(@timber())), @along()))
+}
+
+pub fn Wrap.bounds(self) -> Area {
+  half_girth = @timber().width + @timber().thickness
+  Area(Span(-half_girth, half_girth), @along())
+}
+
+// A face's marks, as they fall on the paper.
+pub fn Wrap.marks(self, face: Face) -> Marks {
+  on_face = match @part {
+    :post => layout.post_marks(@design, face)
+    :beam => layout.beam_marks(@design, face)
+  }
+
+  Marks {
+    outline: @place_area(face, on_face.outline),
+    waste: on_face.waste.map(waste => Waste { ..waste, area: @place_area(face, waste.area) }),
+    holes: on_face.holes.map(hole => Point { ..hole, x: @place(face, hole.x) }),
+  }
+}
+
+// The fold is on the reference edge, the faces join at the corners, and nothing is stretched.
+pub proof fn unrolls_at_full_size(wrap: Wrap, face: Face, a: u32, b: u32) {
+  claim wrap.place(:front, 0) == 0 and wrap.place(:side, 0) == 0
+  claim wrap.place(:front, wrap.timber().width) == wrap.place(:far, 0)
+  claim wrap.place(:side, wrap.timber().thickness) == wrap.place(:back, 0)
+  claim (wrap.place(face, a) - wrap.place(face, b)).abs() == (Int(a) - b).abs()
+  claim wrap.bounds().x.covers(wrap.panel(face).x)
+}
