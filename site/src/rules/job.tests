@@ -1,0 +1,15 @@
+import ./length { mm }
+import ./samples { sample }
+
+test "a sound joint is approved, and each wrap gets its sheets" {
+  expect approve(sample(), :a4)?.sheet_count() == 10
+  expect approve(sample(), :a3)?.sheet_count() == 5
+}
+
+test "a broken margin or a misfit is refused" {
+  var near_edge = sample(), thin = sample()
+  near_edge.joint.pegs[0].down = 56 * mm
+  thin.beam.thickness = 140 * mm
+  expect approve(near_edge, :a4) is none
+  expect approve(thin, :a4) is none
+}

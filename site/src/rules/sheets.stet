@@ -1,0 +1,141 @@
+// Splits a drawing over sheets of paper, without ever scaling it.
+//
+// The drawing is cut into equal cells. Each sheet shows its cell and a lap of the cells round it,
+// with an alignment mark on each corner of the cell.
+import json { Json }
+import ./geometry { Area, Point, Span }
+import ./length { inch, mm }
+
+// This is wider than any browser's own margin, so none of them has a reason to shrink a sheet.
+const unprinted = 13 * mm
+
+// The check rulers go in a strip down the left of a sheet, and another along its foot.
+pub const side_strip = 9 * mm
+pub const foot_strip = 20 * mm
+pub const lap = 5 * mm
+
+pub table Paper | label: Str | width: Int    | height: Int {
+  letter        | "Letter"   | 17 * inch / 2 | 11 * inch
+  tabloid       | "Tabloid"  | 11 * inch     | 17 * inch
+  a4            | "A4"       | 210 * mm      | 297 * mm
+  a3            | "A3"       | 297 * mm      | 420 * mm
+}
+
+pub Paper is Json
+
+// A sheet that's turned is read sideways. The printer gets every sheet upright.
+pub data Format { paper: Paper, is_turned: Bool }
+
+pub fn Format.width(self) -> Int {
+  (if @is_turned { @paper.height } else { @paper.width }) - 2 * unprinted
+}
+
+pub fn Format.height(self) -> Int {
+  (if @is_turned { @paper.width } else { @paper.height }) - 2 * unprinted
+}
+
+// The part of a sheet that shows the drawing.
+pub fn Format.window(self) -> Area {
+  Area(Span(side_strip, @width()), Span(0, @height() - foot_strip))
+}
+
+pub data Sheet { format: Format, row: Size, column: Size, cell: Area }
+
+// The part of the drawing that's in the window.
+pub fn Sheet.shown(self) -> Area { @cell.grown(lap) }
+
+pub fn Sheet.alignment_marks(self) -> List<Point> {
+  Area { x, y } = @cell
+  [
+    Point { x: x.from, y: y.from },
+    Point { x: x.to, y: y.from },
+    Point { x: x.from, y: y.to },
+    Point { x: x.to, y: y.to },
+  ]
+}
+
+// Rows have letters and columns have numbers, as in "B3".
+pub fn Sheet.name(self) -> Text { "{Char(u8(@row) + 'A')}{@column + 1}" }
+
+// Returns the sheets row by row, on paper that's turned if that takes fewer of them.
+pub fn split(drawing: Area, paper: Paper) -> List<Sheet> {
+  claim every x in drawing.x.from..=drawing.x.to {
+    every y in drawing.y.from..=drawing.y.to { is_on_a_sheet(result, x, y) }
+  }
+
+  claim every sheet in result { is_full_size(sheet) and sheet.format.paper == paper }
+
+  upright = tile(drawing, Format { paper, is_turned: false })
+  turned = tile(drawing, Format { paper, is_turned: true })
+  if turned.size < upright.size { turned } else { upright }
+}
+
+spec fn is_full_size(sheet: Sheet) -> Bool {
+  window = sheet.format.window()
+  sheet.shown().x.size() == window.x.size() and sheet.shown().y.size() == window.y.size()
+}
+
+fn tile(drawing: Area, format: Format) -> List<Sheet> {
+  claim every x in drawing.x.from..=drawing.x.to {
+    every y in drawing.y.from..=drawing.y.to { is_on_a_sheet(result, x, y) }
+  }
+
+  claim every sheet in result { is_full_size(sheet) and sheet.format == format }
+
+  cell = format.window().grown(-lap)
+  columns = cover(drawing.x, cell.x.size())
+  rows = cover(drawing.y, cell.y.size())
+  var sheets = List<Sheet>()
+  for row, y in rows {
+    invariant every above in rows[..row] {
+      every x in columns { has_cell(sheets, x, above) }
+    }
+
+    for column, x in columns {
+      invariant every above in rows[..row] {
+        every left in columns { has_cell(sheets, left, above) }
+      }
+
+      invariant every left in columns[..column] { has_cell(sheets, left, y) }
+
+      sheets.push(Sheet { format, row, column, cell: Area(x, y) })
+    }
+  }
+
+  sheets
+}
+
+spec fn is_on_a_sheet(sheets: [Sheet], x: Int, y: Int) -> Bool {
+  any sheet in sheets {
+    sheet.cell.x.from <= x <= sheet.cell.x.to and sheet.cell.y.from <= y <= sheet.cell.y.to
+  }
+}
+
+spec fn is_in_a_piece(pieces: [Span], at: Int) -> Bool {
+  any piece in pieces { piece.from <= at <= piece.to }
+}
+
+spec fn has_cell(sheets: [Sheet], x: Span, y: Span) -> Bool {
+  any sheet in sheets { sheet.cell.x == x and sheet.cell.y == y }
+}
+
+// The fewest pieces of this size that cover a span, centered on it.
+fn cover(span: Span, size: Int) -> List<Span> {
+  require size > 0
+  claim every at in span.from..=span.to { is_in_a_piece(result, at) }
+
+  claim every piece in result { piece.size() == size }
+  claim every i in 1..result.size { result[i].from == result[i - 1].to }
+
+  spare = (-span.size()).floor_mod(size)
+  var pieces = List<Span>(), start = span.from - spare / 2
+  while pieces.is_empty() or start < span.to {
+    invariant if pieces.last() is some(last) { last.to == start } else { start <= span.from }
+    invariant every at in span.from..=start { pieces.is_empty() or is_in_a_piece(pieces, at) }
+
+    pieces.push(Span(start, start + size))
+    start += size
+  }
+
+  pieces
+}
