@@ -105,6 +105,10 @@ pub fn Design.is_housed(self) -> Bool { @housing_depth() > 0 }
 // Where the post's two sides are, along the beam.
 pub fn Design.post_along(self) -> Span { Span(-@housing_depth(), @post.width - @housing_depth()) }
 
+pub fn Design.reference_side(self) -> Int {
+  if @joint.entry is :far_side { @post_along().to } else { @post_along().from }
+}
+
 // How far back the housing goes in the post.
 pub fn Design.housing_width(self) -> Int {
   if @joint.housing.runs_across {

@@ -1,0 +1,21 @@
+/* The drawings of the joint. */
+.drawing { display: block; width: 100%; background: var(--sky); user-select: none }
+.drawing text { text-anchor: middle; font-size: 15px; font-weight: 700; pointer-events: none }
+.drawing .name { fill: #7d5c33; font-size: 13px; letter-spacing: 2px }
+
+.drawing .post { fill: var(--post); stroke: #a9793c; stroke-width: 1.5 }
+.drawing .beam { fill: var(--beam); stroke: #a9793c; stroke-width: 1.5 }
+.drawing .grain { fill: none; stroke: #b9853c38; stroke-width: 1.5 }
+.drawing .housing { fill: #45d6c0aa; stroke: var(--housing); stroke-width: 2 }
+.drawing .mortise { fill: #fffdf7; stroke: var(--tenon); stroke-width: 1.5; stroke-dasharray: 5 4 }
+.drawing .tenon { fill: #ffab5e; stroke: var(--tenon); stroke-width: 2 }
+.drawing .peg { fill: #b565de; stroke: var(--peg); stroke-width: 1.5 }
+.drawing .reference { stroke: var(--reference); stroke-width: 5 }
+
+.measure { pointer-events: none }
+.measure path { fill: none; stroke: var(--tint); stroke-width: 1.5 }
+.measure text { fill: var(--tint); stroke: #fffc; stroke-width: 4; stroke-linejoin: round; paint-order: stroke }
+
+.waste.sawn { --wash: #ffeeec; --stripe: #ff6f61 }
+.waste rect { fill: var(--wash) }
+.waste path { stroke: var(--stripe); stroke-width: 1.5 }
