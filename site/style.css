@@ -1,5 +1,6 @@
 @import "stet/look";
 @import "./styles/drawings.css";
+@import "./styles/sidebar.css";
 
 @palette { color: #0b7a6e; gray: warm }
 
@@ -29,13 +30,16 @@
 .of-margin { --tint: var(--safe) }
 
 .workbench {
+  display: grid;
+  grid-template: auto 1fr / 19rem minmax(0, 1fr);
+  gap: 0 1rem;
   min-height: 100dvh;
   padding: 0 max(1rem, (100vw - 100rem) / 2) 1rem;
   background: var(--cream);
   color: var(--ink);
 }
 
-.masthead { display: flex; flex-wrap: wrap; align-items: center; gap: 0.75rem; padding: 0.75rem 0 }
+.masthead { grid-column: 1 / -1; display: flex; flex-wrap: wrap; align-items: center; gap: 0.75rem; padding: 0.75rem 0 }
 .masthead hgroup { flex: 1 1 15rem; gap: 0 }
 .masthead h1 { margin: 0; font-size: 1.3rem; font-weight: 800 }
 .masthead p { margin: 0 }
@@ -66,6 +70,17 @@
   margin-right: 0.45em;
   border-radius: 0.25em;
   background: var(--tint);
+}
+
+/* The fields and the drawings scroll apart, so that a change can be watched as it's typed. */
+@media (min-width: 60.01rem) {
+  .workbench { height: 100dvh; grid-template-rows: auto minmax(0, 1fr); padding-bottom: 0 }
+  .workbench > :is(aside, main) { position: relative; overflow-y: auto; padding-bottom: 0.75rem; scrollbar-gutter: stable; scrollbar-width: thin }
+}
+
+@media (max-width: 60rem) {
+  .workbench { grid-template: none / minmax(0, 1fr); align-content: start }
+  .sidebar { order: 1; margin-top: 0.75rem }
 }
 
 @media (max-width: 44rem) {

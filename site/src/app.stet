@@ -1,6 +1,8 @@
 // A designer of full-size paper wraps, for marking a pegged mortise and tenon on real timbers.
 import site
+import ./views/fields { UnitsSwitch }
 import ./views/shape_tab { ShapeTab }
+import ./views/sidebar { Sidebar }
 
 const config = site.Config { base: "./" }
 
@@ -13,7 +15,9 @@ view Page() {
           <h1>"Wraparound Joint Templates"</h1>
           <p>"Measure two timbers, shape the joint, and print wraps that fit."</p>
         </hgroup>
+        <UnitsSwitch/>
       </header>
+      <Sidebar/>
       <main>
         <ShapeTab/>
       </main>

@@ -1,0 +1,93 @@
+// The lengths in a design that can be typed in.
+import ./design { Design, diameters, distances, drawbores, extents, timber_sizes }
+import ./geometry { Span }
+
+pub table Dimension    | label: Str             | limits: Span {
+  post_width           | "Post width"           | timber_sizes
+  post_thickness       | "Post thickness"       | timber_sizes
+  beam_depth           | "Beam depth"           | timber_sizes
+  beam_thickness       | "Beam thickness"       | timber_sizes
+  tenon_length         | "Tenon length"         | extents
+  tenon_height         | "Tenon height"         | extents
+  tenon_thickness      | "Tenon thickness"      | extents
+  tenon_drop           | "Down from top"        | distances
+  tenon_inset          | "In from front"        | distances
+  end_gap              | "Gap at its end"       | distances
+  housing_floor        | "Floor from reference" | distances
+  housing_height       | "Housing height"       | extents
+  housing_width        | "Housing width"        | extents
+  peg_diameter         | "Peg diameter"         | diameters
+  drawbore             | "Drawbore offset"      | drawbores
+  peg_along(peg: Size) | "from shoulder"        | distances
+  peg_down(peg: Size)  | "from top"             | distances
+  end_margin           | "To tenon's end"       | distances
+  edge_margin          | "To its other edges"   | distances
+  post_margin          | "To post's edges"      | distances
+  hole_margin          | "Between holes"        | distances
+}
+
+pub fn Dimension.title(self) -> Text {
+  if self is :peg_along(peg) | :peg_down(peg) { "Peg {peg + 1} {@label}" } else { @label }
+}
+
+pub fn Dimension.read(self, design: Design) -> Int {
+  joint = design.joint
+  match self {
+    :post_width => design.post.width
+    :post_thickness => design.post.thickness
+    :beam_depth => design.beam.width
+    :beam_thickness => design.beam.thickness
+    :tenon_length => joint.tenon.length
+    :tenon_height => joint.tenon.height
+    :tenon_thickness => joint.tenon.thickness
+    :tenon_drop => joint.tenon.drop
+    :tenon_inset => joint.tenon.inset
+    :end_gap => joint.end_gap
+    :housing_floor => joint.housing.floor
+    :housing_height => joint.housing.height
+    :housing_width => joint.housing.width
+    :peg_diameter => joint.peg_diameter
+    :drawbore => joint.drawbore
+    :peg_along(peg) => joint.pegs[peg].along
+    :peg_down(peg) => joint.pegs[peg].down
+    :end_margin => design.margins.tenon_end
+    :edge_margin => design.margins.tenon_edge
+    :post_margin => design.margins.post_edge
+    :hole_margin => design.margins.between_holes
+  }
+}
+
+pub fn Dimension.write(self, edit design: Design, length: Int) {
+  require @limits.has(length)
+  claim @read(design) == length
+
+  // Measuring a timber again never changes the joint.
+  claim if self is :post_width | :post_thickness | :beam_depth | :beam_thickness {
+    design.joint == old design.joint
+  }
+
+  edit joint = design.joint
+  match self {
+    :post_width => design.post.width = length
+    :post_thickness => design.post.thickness = length
+    :beam_depth => design.beam.width = length
+    :beam_thickness => design.beam.thickness = length
+    :tenon_length => joint.tenon.length = length
+    :tenon_height => joint.tenon.height = length
+    :tenon_thickness => joint.tenon.thickness = length
+    :tenon_drop => joint.tenon.drop = length
+    :tenon_inset => joint.tenon.inset = length
+    :end_gap => joint.end_gap = length
+    :housing_floor => joint.housing.floor = length
+    :housing_height => joint.housing.height = length
+    :housing_width => joint.housing.width = length
+    :peg_diameter => joint.peg_diameter = length
+    :drawbore => joint.drawbore = length
+    :peg_along(peg) => joint.pegs[peg].along = length
+    :peg_down(peg) => joint.pegs[peg].down = length
+    :end_margin => design.margins.tenon_end = length
+    :edge_margin => design.margins.tenon_edge = length
+    :post_margin => design.margins.post_edge = length
+    :hole_margin => design.margins.between_holes = length
+  }
+}

@@ -1,0 +1,26 @@
+// What the page tests do again and again.
+import test_tabs { BrowserTab, css, open_tab }
+
+// Opens the page, and unfolds all of its fields.
+pub fn open_bench() -> BrowserTab {
+  tab = open_tab("/")
+  for title in ["Tenon and mortise", "Housing", "Pegs", "Your edge margins"] {
+    tab.click(css("summary", text: title))
+  }
+
+  tab
+}
+
+pub fn enter(tab: BrowserTab, field: Str, text: Str) {
+  tab.type(field, text)
+  tab.press("enter")
+}
+
+// Reads some of an element's attributes as numbers, to two places.
+pub fn figures(tab: BrowserTab, selector: Str, names: [Str]) -> List<Text> {
+  names.map(name => number(tab, selector, name).to_fixed(2))
+}
+
+pub fn number(tab: BrowserTab, selector: Str, name: Str) -> F64 {
+  tab.attribute(css(selector), name)?.to_float() else panic("the attribute isn't a number")
+}

@@ -1,0 +1,87 @@
+// Every measurement in the design, as a field.
+import ../bench
+import ./fields { LengthField }
+
+pub view Sidebar() {
+  <aside class="sidebar" aria-label="Measurements">
+    <TimberFields/>
+    <TenonFields/>
+    <HousingFields/>
+    <PegFields/>
+    <MarginFields/>
+  </aside>
+}
+
+view Group(title: Str, children: view(), ...details) {
+  <details ...>
+    <summary><span class="key">{title}</span></summary>
+    <div class="fields">children()</div>
+  </details>
+}
+
+view TimberFields() {
+  <Group class="of-reference" title="Your timbers, as sawn" open>
+    <LengthField dimension={:post_width}/>
+    <LengthField dimension={:post_thickness}/>
+    <LengthField dimension={:beam_depth}/>
+    <LengthField dimension={:beam_thickness}/>
+    <p>"Thickness is from front to back. The two front faces are flush."</p>
+  </Group>
+}
+
+view TenonFields() {
+  <Group class="of-tenon" title="Tenon and mortise">
+    <LengthField dimension={:tenon_length}/>
+    <LengthField dimension={:end_gap}/>
+    <LengthField dimension={:tenon_height}/>
+    <LengthField dimension={:tenon_drop}/>
+    <LengthField dimension={:tenon_thickness}/>
+    <LengthField dimension={:tenon_inset}/>
+  </Group>
+}
+
+view HousingFields() {
+  live runs_across = bench.design.joint.housing.runs_across
+
+  <Group class="of-housing" title="Housing">
+    <LengthField dimension={:housing_floor}/>
+    <LengthField dimension={:housing_height}/>
+    <label>
+      <input
+        type="checkbox"
+        checked={@runs_across}
+        on.change={bench.change(it => it.joint.housing.runs_across = checked)}
+      />
+      "Right across the post"
+    </label>
+    if not @runs_across { <LengthField dimension={:housing_width}/> }
+    <p id="housing-depth">
+      if bench.design.is_housed() {
+        "In this post it's {bench.units.show(bench.design.housing_depth())} deep."
+      } else {
+        "This post gets no housing."
+      }
+    </p>
+  </Group>
+}
+
+view PegFields() {
+  <Group class="of-peg" title="Pegs">
+    <LengthField dimension={:peg_diameter}/>
+    <LengthField dimension={:drawbore}/>
+    for peg in 0..bench.design.joint.pegs.size {
+      <LengthField dimension={:peg_along(peg)}/>
+      <LengthField dimension={:peg_down(peg)}/>
+    }
+  </Group>
+}
+
+view MarginFields() {
+  <Group class="of-margin" title="Your edge margins">
+    <p>"The least wood to leave, from the rim of a hole. Nothing prints while one is broken."</p>
+    <LengthField dimension={:end_margin}/>
+    <LengthField dimension={:edge_margin}/>
+    <LengthField dimension={:post_margin}/>
+    <LengthField dimension={:hole_margin}/>
+  </Group>
+}

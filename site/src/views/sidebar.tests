@@ -1,0 +1,53 @@
+import test_tabs { css, open_blank_tab, role }
+import ../steps { enter, open_bench }
+
+with test_tabs
+
+test "a fatter post gets a deeper housing, and the joint stays where it was" {
+  tab = open_bench()
+  expect tab.is_visible("In this post it's 5/8 in deep.")
+  enter(tab, "Post width", "8.75")
+  expect tab.value("Post width") == "8 3/4"
+  expect tab.is_visible("In this post it's 1 1/4 in deep.")
+  expect tab.value("Floor from reference") == "7 1/2"
+}
+
+test "an entry that can't be used is put back, with the reason" {
+  tab = open_bench()
+  enter(tab, "Beam depth", each("", "about 8", "77/8"))
+  expect tab.texts(css(".field small")) == ["Not changed. Type a length such as 7 3/8."]
+  enter(tab, "Beam depth", "200")
+  expect tab.texts(css(".field small")) == ["Not changed. It can be 63/64 to 24 in."]
+  expect tab.value("Beam depth") == "7 7/8"
+  enter(tab, "Beam depth", "200 mm")
+  expect tab.count(css(".field small")) == 0
+}
+
+test "changing units converts every figure, and loses nothing" {
+  tab = open_bench()
+  tab.click("Millimeters")
+  expect tab.value("Post width") == "206.4"
+  enter(tab, "Tenon length", "110")
+  expect tab.texts(css("#front-view .measure.of-tenon")) == ["110 mm", "190.5 mm"]
+  tab.click("Inches")
+  expect tab.value("Post width") == "8 1/8"
+  tab.click("Millimeters")
+  expect tab.value("Tenon length") == "110"
+}
+
+test "the design and its units are still there after a reload" {
+  tab = open_bench()
+  tab.click("Millimeters")
+  enter(tab, "Post thickness", "222")
+  tab.reload()
+  expect tab.value("Post thickness") == "222"
+}
+
+test "a saved design with no drawbore isn't loaded" {
+  tab = open_bench()
+  enter(tab, "Post width", "9")
+  saved = tab.stored(:local, "bench") else panic("nothing was saved")
+  tab.store(:local, "bench", saved.replace(`"drawbore":762`, `"drawbore":0`))
+  tab.reload()
+  expect tab.value("Post width") == "8 1/8"
+}
