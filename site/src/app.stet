@@ -1,28 +1,74 @@
 // A designer of full-size paper wraps, for marking a pegged mortise and tenon on real timbers.
+import icons { Icon }
 import site
+import widgets/shortcuts { Command }
+import widgets/tooltips
+import ./bench
 import ./views/fields { UnitsSwitch }
 import ./views/shape_tab { ShapeTab }
 import ./views/sidebar { Sidebar }
 
 const config = site.Config { base: "./" }
 
+type Shortcut = undo | redo | cancel_drag
+
+const commands: List<Command<Shortcut>> = [
+  Command { id: :undo, label: "Undo", keys: "mod+z" },
+  Command { id: :redo, label: "Redo", keys: "mod+shift+z" },
+  Command { id: :redo, label: "Redo", keys: "mod+y" },
+  Command { id: :cancel_drag, label: "Abandon the drag", keys: "escape" },
+]
+
+fn run(shortcut: Shortcut) {
+  match shortcut {
+    :undo => bench.go_back()
+    :redo => bench.go_forward()
+    :cancel_drag => bench.cancel_drag()
+  }
+}
+
 view Page() {
-  <div class="page light">
+  var listener = shortcuts.Listener()
+
+  <div class="page light" on.keydown={if @listener.press(event, commands) is some(id) { run(id) }}>
     <div class="workbench">
-      <header class="masthead">
-        <Logo/>
-        <hgroup>
-          <h1>"Wraparound Joint Templates"</h1>
-          <p>"Measure two timbers, shape the joint, and print wraps that fit."</p>
-        </hgroup>
-        <UnitsSwitch/>
-      </header>
+      <Masthead/>
       <Sidebar/>
       <main>
         <ShapeTab/>
       </main>
+      <tooltips.Tooltips/>
     </div>
   </div>
+}
+
+view Masthead() {
+  <header class="masthead">
+    <Logo/>
+    <hgroup>
+      <h1>"Wraparound Joint Templates"</h1>
+      <p>"Measure two timbers, shape the joint, and print wraps that fit."</p>
+    </hgroup>
+    <button
+      class="ghost icon"
+      aria-label="Undo"
+      data-tip="Undo"
+      disabled={not bench.can_undo}
+      on.click={bench.go_back()}
+    >
+      <Icon name={icons.undo_2}/>
+    </button>
+    <button
+      class="ghost icon"
+      aria-label="Redo"
+      data-tip="Redo"
+      disabled={not bench.can_redo}
+      on.click={bench.go_forward()}
+    >
+      <Icon name={icons.redo_2}/>
+    </button>
+    <UnitsSwitch/>
+  </header>
 }
 
 view Logo() {

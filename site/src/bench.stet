@@ -1,21 +1,81 @@
-// What's on the workbench: the design, and how it's shown. It's saved in the browser.
+// What's on the workbench: the design, its history and the drag that's under way. The design is
+// saved in the browser.
 import json { Json }
 import storage
+import extra/undo { History }
 import ./rules/design { Design }
+import ./rules/dragging { Grip, Pull, dragged }
 import ./rules/length { Units }
 import ./rules/starters
 
 data Saved is Json { design: Design, units: Units = :inches }
 
-live store = storage.slot("bench", Saved { design: starters.first_design() })
+// `x` and `y` are where in the window the pointer took hold.
+pub data Drag { grip: Grip, pointer: Int, x: F64, y: F64, pull: Pull }
 
-pub live design = @store.value.design
-pub live units = @store.value.units
+live store =
+  storage.slot("bench", Saved { design: starters.first_design() }, on.outside_change: forget_past())
 
-pub fn change(make_change: fn(edit Design)) {
-  var changed = @design
-  make_change(edit changed)
-  @store.change(saved => saved.design = changed)
+var history = History<Design>.new()
+pub var drag: Drag? = none
+
+// A drag is only shown until it's let go, so one that's interrupted leaves nothing behind.
+pub live settled = @store.value.design
+
+pub live design = if @drag is some(drag) {
+  dragged(@settled, drag.grip, drag.pull)
+} else {
+  @settled
 }
+
+pub live units = @store.value.units
+pub live can_undo = @history.can_undo()
+pub live can_redo = @history.can_redo()
+
+// Makes one step that can be undone, and abandons any drag.
+pub fn change(make_change: fn(edit Design)) {
+  var changed = @settled
+  @history.change(edit changed, make_change)
+  settle(changed)
+}
+
+pub fn go_back() {
+  var earlier = @settled
+  if @drag is none { @history.undo(edit earlier) }
+  settle(earlier)
+}
+
+pub fn go_forward() {
+  var later = @settled
+  if @drag is none { @history.redo(edit later) }
+  settle(later)
+}
+
+fn settle(take chosen: Design) {
+  @drag = none
+  if chosen != @settled { @store.change(saved => saved.design = chosen) }
+}
+
+// Another tab has changed the design, and Undo mustn't erase its work.
+fn forget_past() {
+  @drag = none
+  @history.clear()
+}
+
+pub fn take_hold(grip: Grip, pointer: Int, x: F64, y: F64) {
+  if @drag is some(drag) and drag.pointer != pointer { return }
+  @drag = Drag { grip, pointer, x, y, pull: Pull { units: @units } }
+}
+
+pub fn pull_to(pull: Pull) {
+  if edit @drag is some(drag) { drag.pull = pull }
+}
+
+pub fn let_go() {
+  dropped = copy @design
+  change(it => it = dropped)
+}
+
+pub fn cancel_drag() { @drag = none }
 
 pub fn set_units(chosen: Units) { @store.change(saved => saved.units = chosen) }

@@ -9,7 +9,8 @@
 .drawing .housing { fill: #45d6c0aa; stroke: var(--housing); stroke-width: 2 }
 .drawing .mortise { fill: #fffdf7; stroke: var(--tenon); stroke-width: 1.5; stroke-dasharray: 5 4 }
 .drawing .tenon { fill: #ffab5e; stroke: var(--tenon); stroke-width: 2 }
-.drawing .peg { fill: #b565de; stroke: var(--peg); stroke-width: 1.5 }
+.drawing .peg { fill: #a04fcf; stroke: var(--peg); stroke-width: 1.5 }
+.drawing .peg-number { fill: white; dominant-baseline: central }
 .drawing .reference { stroke: var(--reference); stroke-width: 5 }
 
 .measure { pointer-events: none }
@@ -19,3 +20,18 @@
 .waste.sawn { --wash: #ffeeec; --stripe: #ff6f61 }
 .waste rect { fill: var(--wash) }
 .waste path { stroke: var(--stripe); stroke-width: 1.5 }
+
+.draggable { touch-action: none }
+.handle { cursor: grab; outline: none }
+.handle.held { cursor: grabbing }
+.handle .reach { fill: transparent }
+.handle:is(:hover, .held) > :is(.tenon, .peg) { stroke-width: 3.5 }
+.handle:focus-visible :is(.tenon, .peg, .face) { stroke: #111; stroke-width: 4 }
+
+.knob .face { fill: white; stroke: var(--tint); stroke-width: 2.5 }
+.knob path, .handle:is(:hover, .held) .face { fill: var(--tint) }
+.handle:is(:hover, .held) .knob path { fill: white }
+
+@media (pointer: coarse) {
+  #front-view .reach { r: 28px }
+}

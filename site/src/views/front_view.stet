@@ -6,6 +6,7 @@ import ../drawing/shapes {
 }
 import ../rules/design { Design }
 import ../rules/geometry { Area, Point, Span }
+import ./handles { Board, Handle, Knob }
 
 const frame = Frame { width: 560.0, height: 500.0 }
 
@@ -14,26 +15,13 @@ pub view FrontView() {
     bench.design.beam.width,
     max(bench.design.joint.housing.height, bench.design.joint.tenon.down().to),
   )
-  live lens = on_joint(bench.design, bench.design, Span(0, @tall), frame)
+  live lens = on_joint(bench.design, bench.settled, Span(0, @tall), frame)
 
-  <svg
-    id="front-view"
-    class="drawing"
-    viewBox="0 0 {frame.width} {frame.height}"
-    role="group"
-    aria-label="The joint from the front"
-  >
+  <Board id="front-view" frame={frame} camera={@lens} aria-label="The joint from the front">
     <Timbers design={bench.design} camera={@lens}/>
     <Measures design={bench.design} camera={@lens}/>
-    for i, peg in bench.design.joint.pegs key i {
-      <Disc
-        class="peg"
-        camera={@lens}
-        center={Point { x: peg.along, y: peg.down }}
-        diameter={bench.design.joint.peg_diameter}
-      />
-    }
-  </svg>
+    <Handles design={bench.design} camera={@lens}/>
+  </Board>
 }
 
 view Timbers(design: Design, camera: Camera) {
@@ -62,7 +50,9 @@ view Timbers(design: Design, camera: Camera) {
   />
   <LevelLine class="reference" camera={camera} x={Span(beam.x.from, 0)} y={0}/>
   <PlumbLine class="reference" camera={camera} x={design.reference_side()} y={seen.y}/>
-  <Block class="tenon" camera={camera} area={Area(tenon.along(), tenon.down())}/>
+  <Handle grip={:tenon_face}>
+    <Block class="tenon" camera={camera} area={Area(tenon.along(), tenon.down())}/>
+  </Handle>
   <text class="name" x={camera.x(post.x.middle())} y="26">"POST"</text>
   <text class="name" x={camera.x(beam.x.middle())} y={camera.y(0) - 12.0}>"BEAM"</text>
 }
@@ -101,5 +91,35 @@ view Measures(design: Design, camera: Camera) {
       x={camera.x(beside - camera.length(64.0))}
       text={units.show(housing.height)}
     />
+  }
+}
+
+view Handles(design: Design, camera: Camera) {
+  (joint, tenon) = (design.joint, design.joint.tenon)
+
+  <Knob grip={:tenon_end} camera={camera} x={tenon.length} y={tenon.drop + tenon.height * 5 / 12}/>
+  <Knob grip={:tenon_top} camera={camera} x={tenon.length / 2} y={tenon.down().from}/>
+  <Knob grip={:tenon_bottom} camera={camera} x={tenon.length / 2} y={tenon.down().to}/>
+  <Knob grip={:housing_floor} camera={camera} x={0} y={design.neck_height() * 5 / 12}/>
+  if design.is_housed() {
+    <Knob
+      grip={:housing_seat}
+      camera={camera}
+      x={-design.housing_depth() / 2}
+      y={joint.housing.height}
+    />
+  }
+  for i, peg in joint.pegs key i {
+    (x, y) = (camera.x(peg.along), camera.y(peg.down))
+    <Handle grip={:peg(i)}>
+      <circle class="reach" cx={x} cy={y} r="16"/>
+      <Disc
+        class="peg"
+        camera={camera}
+        center={Point { x: peg.along, y: peg.down }}
+        diameter={joint.peg_diameter}
+      />
+      <text class="peg-number" x={x} y={y}>"{i + 1}"</text>
+    </Handle>
   }
 }

@@ -5,23 +5,19 @@ import ../drawing/camera { Camera, Frame, on_joint }
 import ../drawing/shapes { Block, Grain, Hatched, LevelLine, PlumbLine, PlumbMeasure }
 import ../rules/design { Design }
 import ../rules/geometry { Area, Span }
+import ./handles { Board, Handle, Knob }
 
 const frame = Frame { width: 380.0, height: 290.0 }
 
 pub view TopView() {
   live thickest = max(bench.design.post.thickness, bench.design.beam.thickness)
-  live lens = on_joint(bench.design, bench.design, upward(Span(0, @thickest)), frame)
+  live lens = on_joint(bench.design, bench.settled, upward(Span(0, @thickest)), frame)
 
-  <svg
-    id="top-view"
-    class="drawing"
-    viewBox="0 0 {frame.width} {frame.height}"
-    role="group"
-    aria-label="The joint from above"
-  >
+  <Board id="top-view" frame={frame} camera={@lens} aria-label="The joint from above">
     <Timbers design={bench.design} camera={@lens}/>
     <Measures design={bench.design} camera={@lens}/>
-  </svg>
+    <Handles design={bench.design} camera={@lens}/>
+  </Board>
 }
 
 fn upward(back: Span) -> Span { Span(-back.to, -back.from) }
@@ -67,7 +63,9 @@ view Timbers(design: Design, camera: Camera) {
       )}
     />
   }
-  <Block class="tenon" camera={camera} area={tenon}/>
+  <Handle grip={:tenon_edge}>
+    <Block class="tenon" camera={camera} area={tenon}/>
+  </Handle>
   <text class="name" x={camera.x(beam.x.middle())} y={camera.y(0) + 22.0}>"FRONT"</text>
 }
 
@@ -104,4 +102,14 @@ view Measures(design: Design, camera: Camera) {
     x={camera.x(beside - camera.length(56.0))}
     text={bench.units.number(tenon.inset)}
   />
+}
+
+view Handles(design: Design, camera: Camera) {
+  (tenon, housing) = (design.joint.tenon, design.joint.housing)
+
+  <Knob grip={:back_cheek} camera={camera} x={tenon.length * 3 / 4} y={-tenon.back().to}/>
+  <Knob grip={:front_cheek} camera={camera} x={tenon.length * 3 / 4} y={-tenon.back().from}/>
+  if design.is_housed() and not housing.runs_across {
+    <Knob grip={:housing_back} camera={camera} x={-design.housing_depth() / 2} y={-housing.width}/>
+  }
 }
