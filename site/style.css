@@ -72,6 +72,28 @@
   background: var(--tint);
 }
 
+/* The verdict is below the drawings, so that it can grow during a drag without moving them. */
+.verdict {
+  position: sticky;
+  bottom: 0;
+  z-index: 3;
+  display: flex;
+  flex-wrap: wrap;
+  align-items: center;
+  gap: 0.6rem;
+  margin-top: 0.75rem;
+  padding: 0.55rem 0.9rem;
+  border: 1px solid;
+  border-radius: 14px;
+  background: #e7f8e6;
+  color: var(--safe);
+}
+
+.verdict.refused { background: #fff0ee; color: #b01426 }
+.verdict > :is(p, div) { flex: 1 1 14rem; margin: 0 }
+.verdict ul { max-height: 4.6em; margin: 0; padding: 0; overflow-y: auto; list-style: none }
+.verdict li { margin: 0 }
+
 /* The fields and the drawings scroll apart, so that a change can be watched as it's typed. */
 @media (min-width: 60.01rem) {
   .workbench { height: 100dvh; grid-template-rows: auto minmax(0, 1fr); padding-bottom: 0 }

@@ -7,6 +7,7 @@ import ./bench
 import ./views/fields { UnitsSwitch }
 import ./views/shape_tab { ShapeTab }
 import ./views/sidebar { Sidebar }
+import ./views/verdict { Verdict }
 
 const config = site.Config { base: "./" }
 
@@ -36,6 +37,7 @@ view Page() {
       <Sidebar/>
       <main>
         <ShapeTab/>
+        <Verdict/>
       </main>
       <tooltips.Tooltips/>
     </div>

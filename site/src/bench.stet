@@ -5,7 +5,9 @@ import storage
 import extra/undo { History }
 import ./rules/design { Design }
 import ./rules/dragging { Grip, Pull, dragged }
+import ./rules/fit
 import ./rules/length { Units }
+import ./rules/margins
 import ./rules/starters
 
 data Saved is Json { design: Design, units: Units = :inches }
@@ -28,6 +30,8 @@ pub live design = if @drag is some(drag) {
   @settled
 }
 
+pub live breaches = margins.breaches(@design)
+pub live misfits = fit.misfits(@design)
 pub live units = @store.value.units
 pub live can_undo = @history.can_undo()
 pub live can_redo = @history.can_redo()
@@ -35,7 +39,8 @@ pub live can_redo = @history.can_redo()
 // Makes one step that can be undone, and abandons any drag.
 pub fn change(make_change: fn(edit Design)) {
   var changed = @settled
-  @history.change(edit changed, make_change)
+  make_change(edit changed)
+  if changed != @settled { @history.record(@settled) }
   settle(changed)
 }
 

@@ -10,6 +10,7 @@
 .drawing .mortise { fill: #fffdf7; stroke: var(--tenon); stroke-width: 1.5; stroke-dasharray: 5 4 }
 .drawing .tenon { fill: #ffab5e; stroke: var(--tenon); stroke-width: 2 }
 .drawing .peg { fill: #a04fcf; stroke: var(--peg); stroke-width: 1.5 }
+.drawing .peg.unsafe { fill: var(--unsafe); stroke: white; stroke-width: 2.5 }
 .drawing .peg-number { fill: white; dominant-baseline: central }
 .drawing .reference { stroke: var(--reference); stroke-width: 5 }
 

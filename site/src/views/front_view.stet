@@ -115,6 +115,7 @@ view Handles(design: Design, camera: Camera) {
       <circle class="reach" cx={x} cy={y} r="16"/>
       <Disc
         class="peg"
+        class.unsafe={bench.breaches.any(breach => breach.involves(i))}
         camera={camera}
         center={Point { x: peg.along, y: peg.down }}
         diameter={joint.peg_diameter}

@@ -108,3 +108,10 @@ test "neither a drag nor Undo erases what another tab has done meanwhile" {
   expect [tab.value("Post width"), tab.value("Tenon length")] == ["9", "4 1/2"]
   expect tab.is_disabled("Undo")
 }
+
+test "with the beam on the left, the tenon grows to the right" {
+  tab = open_bench()
+  tab.type("The beam is on", "the left")
+  drag(tab, "#front-view", "Tenon's end", 1.0, 0.0)
+  expect tab.value("Tenon length") == "5 1/2"
+}

@@ -1,5 +1,7 @@
 // Every measurement in the design, as a field.
 import ../bench
+import ../rules/adjustments { add_peg, remove_last_peg, set_entry }
+import ../rules/design { max_pegs }
 import ./fields { LengthField }
 
 pub view Sidebar() {
@@ -25,7 +27,26 @@ view TimberFields() {
     <LengthField dimension={:post_thickness}/>
     <LengthField dimension={:beam_depth}/>
     <LengthField dimension={:beam_thickness}/>
-    <p>"Thickness is from front to back. The two front faces are flush."</p>
+    <label>
+      "The beam is on"
+      <select value={bench.design.joint.hand} on.change={bench.change(it => it.joint.hand = value)}>
+        <option value="beam_on_right">"the right"</option>
+        <option value="beam_on_left">"the left"</option>
+      </select>
+    </label>
+    <label>
+      "It enters the post's"
+      <select
+        value={bench.design.joint.entry}
+        on.change={bench.change(it => set_entry(edit it, value))}
+      >
+        <option value="far_side">"far side"</option>
+        <option value="reference_side">"reference side"</option>
+      </select>
+    </label>
+    <p>
+      "The front faces are flush. The joint is measured from the blue reference faces, so a fatter timber never moves it."
+    </p>
   </Group>
 }
 
@@ -66,13 +87,24 @@ view HousingFields() {
 }
 
 view PegFields() {
+  live count = bench.design.joint.pegs.size
+
   <Group class="of-peg" title="Pegs">
     <LengthField dimension={:peg_diameter}/>
     <LengthField dimension={:drawbore}/>
-    for peg in 0..bench.design.joint.pegs.size {
+    for peg in 0..@count {
       <LengthField dimension={:peg_along(peg)}/>
       <LengthField dimension={:peg_down(peg)}/>
     }
+    <button
+      disabled={@count == max_pegs}
+      on.click={bench.change(it => add_peg(edit it, bench.units))}
+    >
+      "Add a peg"
+    </button>
+    <button disabled={@count == 1} on.click={bench.change(remove_last_peg)}>
+      "Remove peg {@count}"
+    </button>
   </Group>
 }
 

@@ -51,3 +51,19 @@ test "a saved design with no drawbore isn't loaded" {
   tab.reload()
   expect tab.value("Post width") == "8 1/8"
 }
+
+test "pegs can be added up to six, and removed down to one" {
+  tab = open_bench()
+  for _ in 0..4 { tab.click("Add a peg") }
+  expect tab.count(css("#front-view .peg")) == 6 and tab.is_disabled("Add a peg")
+  for peg in reverse 2..=6 { tab.click("Remove peg {peg}") }
+  expect tab.count(css("#front-view .peg")) == 1 and tab.is_disabled("Remove peg 1")
+}
+
+test "on the reference side, a fatter post leaves the housing as it is" {
+  tab = open_bench()
+  tab.type("It enters the post's", "reference side")
+  enter(tab, "Post width", "9")
+  expect tab.value("Floor from reference") == "5/8"
+  expect tab.is_visible("In this post it's 5/8 in deep.")
+}

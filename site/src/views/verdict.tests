@@ -1,0 +1,40 @@
+import test_tabs { css }
+import ../steps { enter, open_bench }
+
+with test_tabs
+
+test "each broken margin is named, with how much wood is missing" {
+  tab = open_bench()
+  expect tab.is_visible("Ready to print.")
+  enter(tab, "Peg 1 from top", "1 1/4")
+  enter(tab, "Peg 2 from shoulder", "2 1/2")
+  expect tab.texts(css(".verdict li")) == [
+    "Peg 1 needs 1/8 in more wood at the tenon's top.",
+    "Peg 2 needs 9/32 in more wood at the tenon's end.",
+  ]
+
+  enter(tab, "To its other edges", "7/8")
+  expect tab.texts(css("#front-view .handle:has(.unsafe)")) == ["2"]
+  enter(tab, "To tenon's end", "1 23/32")
+  expect tab.is_visible("Ready to print.")
+}
+
+test "the margins in the post and between the holes count too" {
+  tab = open_bench()
+  enter(tab, "Between holes", "3")
+  enter(tab, "To post's edges", "1.126")
+  expect tab.texts(css(".verdict li")) == [
+    "Peg 1 needs 1/64 in more wood at the housing's floor.",
+    "Peg 2 needs 1/64 in more wood at the housing's floor.",
+    "Pegs 1 and 2 need 1/4 in more wood between them.",
+  ]
+}
+
+test "a beam that's too small is reported, and the joint can be trimmed to it" {
+  tab = open_bench()
+  enter(tab, "Beam depth", "7 3/8")
+  expect tab.texts(css(".verdict li")) == ["The beam is too small to fill the housing."]
+  tab.click("Trim the joint to fit")
+  expect [tab.value("Housing height"), tab.value("Tenon height")] == ["7", "7"]
+  expect tab.is_visible("Ready to print.")
+}
