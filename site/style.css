@@ -27,6 +27,7 @@
 .of-housing { --tint: var(--housing) }
 .of-peg { --tint: var(--peg) }
 .of-reference { --tint: var(--reference) }
+.of-wood { --tint: #d99a3d }
 .of-margin { --tint: var(--safe) }
 
 .workbench {

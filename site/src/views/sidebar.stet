@@ -3,10 +3,12 @@ import ../bench
 import ../rules/adjustments { add_peg, remove_last_peg, set_entry }
 import ../rules/design { max_pegs }
 import ./fields { LengthField }
+import ./starter_picker { StarterPicker }
 
 pub view Sidebar() {
   <aside class="sidebar" aria-label="Measurements">
     <TimberFields/>
+    <Group class="of-wood" title="Starting joints, sized to suit" open><StarterPicker/></Group>
     <TenonFields/>
     <HousingFields/>
     <PegFields/>

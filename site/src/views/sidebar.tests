@@ -67,3 +67,17 @@ test "on the reference side, a fatter post leaves the housing as it is" {
   expect tab.value("Floor from reference") == "5/8"
   expect tab.is_visible("In this post it's 5/8 in deep.")
 }
+
+test "a starting joint is sized to the timbers, and keeps them and the margins" {
+  tab = open_bench()
+  tab.click("Millimeters")
+  enter(tab, "Post width", "252")
+  enter(tab, "To post's edges", "40")
+  tab.click("Through tenon")
+  fields = ["Post width", "To post's edges", "Tenon length", "Peg diameter", "Peg 1 from shoulder"]
+  expect fields.map(it => tab.value(it)) == ["252", "40", "240", "20", "50"]
+  expect tab.texts(css(".starter[aria-pressed=true]")) == ["Through tenon"]
+  tab.click("Through tenon")
+  tab.click("Undo")
+  expect tab.value("Tenon length") == "114.3"
+}
