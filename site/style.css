@@ -1,6 +1,7 @@
 @import "stet/look";
 @import "./styles/drawings.css";
 @import "./styles/sidebar.css";
+@import "./styles/wraps.css";
 
 @palette { color: #0b7a6e; gray: warm }
 
@@ -45,6 +46,9 @@
 .masthead h1 { margin: 0; font-size: 1.3rem; font-weight: 800 }
 .masthead p { margin: 0 }
 .masthead .logo { width: 2.75rem; background: none }
+
+[role="tab"] { font-weight: 700 }
+[role="tabpanel"] { margin: 0; padding: 0.75rem 0 0 }
 
 .boards { display: grid; grid-template-columns: 560fr 380fr; gap: 0.75rem; align-items: start }
 .board { min-width: 0; margin: 0; overflow: hidden; border: 1px solid var(--rule); border-radius: 14px; background: white }

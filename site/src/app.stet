@@ -2,14 +2,21 @@
 import icons { Icon }
 import site
 import widgets/shortcuts { Command }
+import widgets/tabs
 import widgets/tooltips
 import ./bench
 import ./views/fields { UnitsSwitch }
 import ./views/shape_tab { ShapeTab }
 import ./views/sidebar { Sidebar }
 import ./views/verdict { Verdict }
+import ./views/wraps_tab { WrapsTab }
 
 const config = site.Config { base: "./" }
+
+table Stage | label: Str {
+  shape     | "Shape the joint"
+  wraps     | "Wraps and sheets"
+}
 
 type Shortcut = undo | redo | cancel_drag
 
@@ -35,13 +42,33 @@ view Page() {
     <div class="workbench">
       <Masthead/>
       <Sidebar/>
-      <main>
-        <ShapeTab/>
-        <Verdict/>
-      </main>
+      <Stages/>
       <tooltips.Tooltips/>
     </div>
   </div>
+}
+
+view Stages() {
+  var stage = Stage.shape
+
+  <main>
+    <tabs.Tabs
+      id="stages"
+      aria-label="Stages"
+      items={Stage.all}
+      selected={@stage}
+      on.select={@stage = value}
+    >
+      view label(item) { {item.label} }
+    </tabs.Tabs>
+    <tabs.Panel id="stages">
+      match @stage {
+        :shape => <ShapeTab/>
+        :wraps => <WrapsTab/>
+      }
+    </tabs.Panel>
+    <Verdict/>
+  </main>
 }
 
 view Masthead() {

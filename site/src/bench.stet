@@ -6,6 +6,7 @@ import extra/undo { History }
 import ./rules/design { Design }
 import ./rules/dragging { Grip, Pull, dragged }
 import ./rules/fit
+import ./rules/job { approve }
 import ./rules/length { Units }
 import ./rules/margins
 import ./rules/starters
@@ -32,6 +33,7 @@ pub live design = if @drag is some(drag) {
 
 pub live breaches = margins.breaches(@design)
 pub live misfits = fit.misfits(@design)
+pub live job = approve(@design, :letter)
 pub live units = @store.value.units
 pub live can_undo = @history.can_undo()
 pub live can_redo = @history.can_redo()

@@ -18,9 +18,8 @@
 .measure path { fill: none; stroke: var(--tint); stroke-width: 1.5 }
 .measure text { fill: var(--tint); stroke: #fffc; stroke-width: 4; stroke-linejoin: round; paint-order: stroke }
 
-.waste.sawn { --wash: #ffeeec; --stripe: #ff6f61 }
 .waste rect { fill: var(--wash) }
-.waste path { stroke: var(--stripe); stroke-width: 1.5 }
+.waste path { stroke: var(--tint); stroke-width: 1.5 }
 
 .draggable { touch-action: none }
 .handle { cursor: grab; outline: none }

@@ -1,0 +1,66 @@
+import test_tabs { BrowserTab, css }
+import ../steps { enter, figures, open_bench }
+
+with test_tabs
+
+fn open_wraps() -> BrowserTab {
+  tab = open_bench()
+  tab.click("Wraps and sheets")
+  tab
+}
+
+fn box(tab: BrowserTab, selector: Str) -> List<Text> {
+  figures(tab, selector, ["x", "y", "width", "height"])
+}
+
+fn first_hole(tab: BrowserTab, wrap: Str) -> List<Text> {
+  figures(tab, "{wrap} [data-face=front] text + .hole circle", ["cx", "cy", "r"])
+}
+
+test "the wraps draw the mortise, the tenon and the holes where they belong" {
+  tab = open_wraps()
+  enter(tab, "In from front", "2")
+
+  // The mortise is 8 1/8 inches round from the fold, and then 2 more.
+  expect box(tab, "#wrap-post .mortised rect") == ["257.18", "0.00", "38.10", "190.50"]
+  expect box(tab, "#wrap-beam [data-face=side] .outline") == ["-88.90", "0.00", "38.10", "114.30"]
+  expect box(tab, "#wrap-beam [data-face=front] .outline") == ["0.00", "0.00", "190.50", "114.30"]
+  expect first_hole(tab, "#wrap-post") == ["152.40", "50.80", "9.53"]
+  expect first_hole(tab, "#wrap-beam") == ["50.80", "35.72", "9.53"]
+}
+
+test "each face is named, and each cut has its depth" {
+  tab = open_wraps()
+  expect tab.texts(css("#wrap-beam .title")) == [
+    "Beam underside, 6 1/8 in",
+    "Beam front (reference), 7 7/8 in",
+    "Beam top (reference), 6 1/8 in",
+    "Beam back, 7 7/8 in",
+  ]
+  expect tab.texts(css("#wrap-beam .depth")) == ["Cut 3/8 in deep", "Cut 5/8 in deep"]
+  expect tab.texts(css("#wrap-post .depth"))
+    == ["Cut 5/8 in deep", "Mortise, 5 3/8 in deep from this face", "Cut 5 1/2 in deep"]
+  expect tab.has_text(css("#wrap-beam .note"), "Bore 3/4 in. The 3/32 in drawbore is already in.")
+}
+
+test "a fatter post moves nothing on its front, and is cut deeper" {
+  tab = open_wraps()
+  before = box(tab, "#wrap-post [data-face=front] .outline")
+  enter(tab, "Post width", "9")
+  enter(tab, "Post thickness", "8 1/2")
+  expect box(tab, "#wrap-post [data-face=front] .outline") == before
+  expect first_hole(tab, "#wrap-post") == ["152.40", "50.80", "9.53"]
+  expect tab.has_text(css("#wrap-post .depth"), "Mortise, 6 1/4 in deep from this face")
+}
+
+test "a through mortise is marked on both sides" {
+  tab = open_wraps()
+  tab.click("Through tenon")
+  expect tab.count(css("#wrap-post .depth", text: "Mortise, right through")) == 2
+}
+
+test "there are no wraps while a margin is broken" {
+  tab = open_wraps()
+  enter(tab, "To tenon's end", "3")
+  expect tab.count(css(".wrap")) == 0 and tab.has_text(css(".empty"), "There are no wraps")
+}
