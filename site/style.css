@@ -2,6 +2,7 @@
 @import "./styles/drawings.css";
 @import "./styles/sidebar.css";
 @import "./styles/wraps.css";
+@import "./styles/print.css";
 
 @palette { color: #0b7a6e; gray: warm }
 
@@ -20,6 +21,7 @@
   --housing: #0b7a6e;
   --peg: #8a36b5;
   --reference: #1f6fe0;
+  --sheets: #d63384;
   --safe: #1c7a34;
   --unsafe: #cc1f33;
 }
@@ -29,6 +31,7 @@
 .of-peg { --tint: var(--peg) }
 .of-reference { --tint: var(--reference) }
 .of-wood { --tint: #d99a3d }
+.of-sheets { --tint: var(--sheets) }
 .of-margin { --tint: var(--safe) }
 
 .workbench {
@@ -45,6 +48,7 @@
 .masthead hgroup { flex: 1 1 15rem; gap: 0 }
 .masthead h1 { margin: 0; font-size: 1.3rem; font-weight: 800 }
 .masthead p { margin: 0 }
+.masthead .primary { min-width: 10rem }
 .masthead .logo { width: 2.75rem; background: none }
 
 [role="tab"] { font-weight: 700 }

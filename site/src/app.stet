@@ -3,9 +3,11 @@ import icons { Icon }
 import site
 import widgets/shortcuts { Command }
 import widgets/tabs
+import widgets/toasts
 import widgets/tooltips
 import ./bench
 import ./views/fields { UnitsSwitch }
+import ./views/printing { PrintButton, Printout }
 import ./views/shape_tab { ShapeTab }
 import ./views/sidebar { Sidebar }
 import ./views/verdict { Verdict }
@@ -13,18 +15,21 @@ import ./views/wraps_tab { WrapsTab }
 
 const config = site.Config { base: "./" }
 
+claim never uses Window.print except [printing.print_if_approved]
+
 table Stage | label: Str {
   shape     | "Shape the joint"
   wraps     | "Wraps and sheets"
 }
 
-type Shortcut = undo | redo | cancel_drag
+type Shortcut = undo | redo | cancel_drag | print
 
 const commands: List<Command<Shortcut>> = [
   Command { id: :undo, label: "Undo", keys: "mod+z" },
   Command { id: :redo, label: "Redo", keys: "mod+shift+z" },
   Command { id: :redo, label: "Redo", keys: "mod+y" },
   Command { id: :cancel_drag, label: "Abandon the drag", keys: "escape" },
+  Command { id: :print, label: "Print the wraps", keys: "mod+p" },
 ]
 
 fn run(shortcut: Shortcut) {
@@ -32,6 +37,7 @@ fn run(shortcut: Shortcut) {
     :undo => bench.go_back()
     :redo => bench.go_forward()
     :cancel_drag => bench.cancel_drag()
+    :print => printing.print_wraps()
   }
 }
 
@@ -44,7 +50,9 @@ view Page() {
       <Sidebar/>
       <Stages/>
       <tooltips.Tooltips/>
+      <toasts.ToastList/>
     </div>
+    <Printout/>
   </div>
 }
 
@@ -97,6 +105,7 @@ view Masthead() {
       <Icon name={icons.redo_2}/>
     </button>
     <UnitsSwitch/>
+    <PrintButton/>
   </header>
 }
 

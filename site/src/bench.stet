@@ -9,9 +9,15 @@ import ./rules/fit
 import ./rules/job { approve }
 import ./rules/length { Units }
 import ./rules/margins
+import ./rules/sheets { Paper }
 import ./rules/starters
 
-data Saved is Json { design: Design, units: Units = :inches }
+data Saved is Json {
+  design: Design,
+  units: Units = :inches,
+  paper: Paper = :letter,
+  owner: Text = "",
+}
 
 // `x` and `y` are where in the window the pointer took hold.
 pub data Drag { grip: Grip, pointer: Int, x: F64, y: F64, pull: Pull }
@@ -33,7 +39,9 @@ pub live design = if @drag is some(drag) {
 
 pub live breaches = margins.breaches(@design)
 pub live misfits = fit.misfits(@design)
-pub live job = approve(@design, :letter)
+pub live job = approve(@design, @paper)
+pub live paper = @store.value.paper
+pub live owner = @store.value.owner
 pub live units = @store.value.units
 pub live can_undo = @history.can_undo()
 pub live can_redo = @history.can_redo()
@@ -86,3 +94,5 @@ pub fn let_go() {
 pub fn cancel_drag() { @drag = none }
 
 pub fn set_units(chosen: Units) { @store.change(saved => saved.units = chosen) }
+pub fn set_paper(chosen: Paper) { @store.change(saved => saved.paper = chosen) }
+pub fn set_owner(name: Str) { @store.change(saved => saved.owner = name) }

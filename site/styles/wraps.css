@@ -27,3 +27,9 @@
 }
 
 .flat { display: block; width: 100%; background: var(--sky) }
+.flat .cell { fill: none; stroke: var(--sheets); stroke-opacity: 0.35; vector-effect: non-scaling-stroke }
+.flat .cell-name { fill: var(--sheets); font-weight: 700 }
+
+.wraps { --gap: 0.75rem }
+.paper-fields { align-items: end }
+.paper-fields p { margin: 0 0 0.5rem }

@@ -17,11 +17,15 @@ table face_name(part: Part, face: Face) -> Str {
   :beam | :far   => "underside"
 }
 
-pub view WrapDrawing(wrap: Wrap, units: Units) {
+// Faces that are wholly outside `shown` are left out.
+pub view WrapDrawing(wrap: Wrap, units: Units, shown: Area) {
   bounds = wrap.bounds()
 
   <g class="wrap">
-    for face in Face.all { <FaceDrawing wrap={wrap} face={face} units={units}/> }
+    for face in Face.all {
+      if wrap.panel(face).within(shown).is_empty() { continue }
+      <FaceDrawing wrap={wrap} face={face} units={units}/>
+    }
     <PlumbLine class="reference-edge" camera={full_size} x={0} y={bounds.y}/>
     <Caption
       class="of-reference"

@@ -54,8 +54,8 @@ pub fn Sheet.alignment_marks(self) -> List<Point> {
   ]
 }
 
-// Rows have letters and columns have numbers, as in "B3".
-pub fn Sheet.name(self) -> Text { "{Char(u8(@row) + 'A')}{@column + 1}" }
+// The row comes first, as in "2C", since "A4" would read as a size of paper.
+pub fn Sheet.name(self) -> Text { "{@row + 1}{Char(u8(@column) + 'A')}" }
 
 // Returns the sheets row by row, on paper that's turned if that takes fewer of them.
 pub fn split(drawing: Area, paper: Paper) -> List<Sheet> {
