@@ -58,7 +58,7 @@
 .board { min-width: 0; margin: 0; overflow: hidden; border: 1px solid var(--rule); border-radius: 14px; background: white }
 .board.main { grid-row: span 2 }
 
-.board figcaption {
+.board figcaption, .legend {
   display: flex;
   flex-wrap: wrap;
   align-items: center;
@@ -70,6 +70,9 @@
 }
 
 .board figcaption > strong { margin-right: auto; font-size: 0.92rem }
+
+.board figcaption small { margin-left: 0.4rem; font-weight: 400 }
+.board figcaption label { font-size: inherit }
 
 .key::before {
   content: "";

@@ -35,3 +35,13 @@
 @media (pointer: coarse) {
   #front-view .reach { r: 28px }
 }
+
+.overlay { pointer-events: none }
+.overlay .room { fill: #ffffff40; stroke: var(--safe); stroke-width: 1.5; stroke-dasharray: 6 4 }
+.overlay text { font-size: 13px; dominant-baseline: central; stroke-width: 3; stroke-linejoin: round; paint-order: stroke }
+.overlay .offset { fill: #5d1f7e; stroke: #fffb }
+.band rect { fill: #d3f5cf }
+.band text { fill: #14602a; stroke: #d3f5cf }
+.band.short rect { fill: #ffe0de }
+.band.short text { fill: var(--unsafe); stroke: #ffe0de }
+.tenon-hole { fill: none; stroke: var(--ink); stroke-width: 1.5; stroke-dasharray: 3 2 }

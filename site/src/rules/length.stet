@@ -38,6 +38,9 @@ pub fn Units.number(self, length: Int) -> Text {
 
 pub fn Units.show(self, length: Int) -> Text { "{@number(length)} {@symbol}" }
 
+// Rounds down to what can be shown, so that the wood that's left is never overstated.
+pub fn Units.at_most(self, length: Int) -> Int { round_down(length, @finest) }
+
 fn mixed_fraction(sixty_fourths: Int) -> Text {
   whole = sixty_fourths / 64
   var top = sixty_fourths % 64, bottom = 64

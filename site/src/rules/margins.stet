@@ -1,5 +1,6 @@
 // How much wood is left round each peg hole, and whether that's enough.
 import ./design { Design, Peg }
+import ./geometry { Area, Point, Span }
 
 pub table Edge  | place: Str {
   tenon_end     | "at the tenon's end"
@@ -33,6 +34,23 @@ pub fn margin_at(design: Design, edge: Edge) -> Int {
     :tenon_top | :tenon_bottom | :shoulder => design.margins.tenon_edge
     :housing_floor | :post_side => design.margins.post_edge
   }
+}
+
+// The part of the joint, along and down, that a whole peg has to be in to keep clear of every edge.
+pub fn room_for_pegs(design: Design) -> Area {
+  claim every peg: Peg {
+    is_inside =
+      result.grown(-design.joint.peg_diameter.ceil_div(2)).has(Point { x: peg.along, y: peg.down })
+    is_inside == every edge: Edge { wood_left(design, peg, edge) >= margin_at(design, edge) }
+  }
+
+  (joint, margins) = (design.joint, design.margins)
+  in_tenon = Span(
+    margins.tenon_edge + joint.drawbore,
+    joint.tenon.length - margins.tenon_end + joint.drawbore,
+  )
+  in_post = Span(0, design.post_along().to).grown(-margins.post_edge)
+  Area(in_tenon.within(in_post), joint.tenon.down().grown(-margins.tenon_edge))
 }
 
 pub fn wood_between(design: Design, one: Peg, other: Peg) -> Int {

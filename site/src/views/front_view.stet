@@ -7,10 +7,11 @@ import ../drawing/shapes {
 import ../rules/design { Design }
 import ../rules/geometry { Area, Point, Span }
 import ./handles { Board, Handle, Knob }
+import ./overlay { TenonHoles, WoodLeft }
 
-const frame = Frame { width: 560.0, height: 500.0 }
+const frame = Frame { width: 560.0, height: 540.0 }
 
-pub view FrontView() {
+pub view FrontView(shows_overlay: Bool) {
   live tall = max(
     bench.design.beam.width,
     max(bench.design.joint.housing.height, bench.design.joint.tenon.down().to),
@@ -20,7 +21,9 @@ pub view FrontView() {
   <Board id="front-view" frame={frame} camera={@lens} aria-label="The joint from the front">
     <Timbers design={bench.design} camera={@lens}/>
     <Measures design={bench.design} camera={@lens}/>
+    if shows_overlay { <WoodLeft design={bench.design} camera={@lens}/> }
     <Handles design={bench.design} camera={@lens}/>
+    if shows_overlay { <TenonHoles design={bench.design} camera={@lens}/> }
   </Board>
 }
 
