@@ -57,6 +57,10 @@
 .boards { display: grid; grid-template-columns: 560fr 380fr; gap: 0.75rem; align-items: start }
 .board { min-width: 0; margin: 0; overflow: hidden; border: 1px solid var(--rule); border-radius: 14px; background: white }
 .board.main { grid-row: span 2 }
+.board.wide { grid-column: 1 / -1 }
+.board .in-pane { --background: white; margin: 0 0.8rem 0.5rem }
+.lesson { grid-template-columns: 1fr 1fr; align-items: stretch }
+.lesson input[type="range"] { flex: 1 }
 
 .board figcaption, .legend {
   display: flex;

@@ -6,6 +6,7 @@ import widgets/tabs
 import widgets/toasts
 import widgets/tooltips
 import ./bench
+import ./views/drawbore_tab { DrawboreTab }
 import ./views/fields { UnitsSwitch }
 import ./views/printing { PrintButton, Printout }
 import ./views/shape_tab { ShapeTab }
@@ -19,6 +20,7 @@ claim never uses Window.print except [printing.print_if_approved]
 
 table Stage | label: Str {
   shape     | "Shape the joint"
+  drawbore  | "See the drawbore"
   wraps     | "Wraps and sheets"
 }
 
@@ -72,6 +74,7 @@ view Stages() {
     <tabs.Panel id="stages">
       match @stage {
         :shape => <ShapeTab/>
+        :drawbore => <DrawboreTab/>
         :wraps => <WrapsTab/>
       }
     </tabs.Panel>

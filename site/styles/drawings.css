@@ -45,3 +45,5 @@
 .band.short rect { fill: #ffe0de }
 .band.short text { fill: var(--unsafe); stroke: #ffe0de }
 .tenon-hole { fill: none; stroke: var(--ink); stroke-width: 1.5; stroke-dasharray: 3 2 }
+.post-hole { fill: none; stroke: var(--peg); stroke-width: 4 }
+.bore { fill: white }

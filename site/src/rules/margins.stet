@@ -2,13 +2,13 @@
 import ./design { Design, Peg }
 import ./geometry { Area, Point, Span }
 
-pub table Edge  | place: Str {
-  tenon_end     | "at the tenon's end"
-  tenon_top     | "at the tenon's top"
-  tenon_bottom  | "at the tenon's bottom"
-  shoulder      | "at the tenon's shoulder"
-  housing_floor | "at the housing's floor"
-  post_side     | "at the post's other side"
+pub table Edge  | heading: Str        | place: Str {
+  tenon_end     | "Tenon's end"       | "at the tenon's end"
+  tenon_top     | "Tenon's top"       | "at the tenon's top"
+  tenon_bottom  | "Tenon's bottom"    | "at the tenon's bottom"
+  shoulder      | "Shoulder"          | "at the tenon's shoulder"
+  housing_floor | "Housing's floor"   | "at the housing's floor"
+  post_side     | "Post's other side" | "at the post's other side"
 }
 
 pub type Breach = near_edge(peg: Size, edge: Edge) | near_hole(peg: Size, other: Size)
