@@ -1,6 +1,7 @@
 @import "stet/look";
 @import "./styles/drawings.css";
 @import "./styles/sidebar.css";
+@import "./styles/solids.css";
 @import "./styles/wraps.css";
 @import "./styles/print.css";
 

@@ -9,3 +9,15 @@ test "the first visit shows a joint, with its sizes" {
   expect tab.texts(css("#top-view .measure")) == ["1 1/2", "1 1/2"]
   expect tab.count(css("#front-view .peg")) == 2
 }
+
+test "pulled apart, the tenon stands clear of its mortise, on the beam's side" {
+  tab = open_tab("/")
+  tab.click("Anchor beam")
+  expect tab.count(css("#apart-view .bored")) == 6
+  for side in ["the right", "the left"] {
+    tab.type("The beam is on", side)
+    mortise = tab.bounding_box(css("#apart-view .mortise"))
+    tenon = tab.bounding_box(css("#apart-view .tenon"))
+    expect not tenon.overlaps(mortise) and (tenon.x > mortise.x) == (side == "the right")
+  }
+}

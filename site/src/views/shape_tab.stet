@@ -1,3 +1,4 @@
+import ./apart_view { ApartView }
 import ./front_view { FrontView }
 import ./top_view { TopView }
 
@@ -24,6 +25,10 @@ pub view ShapeTab() {
     <figure class="board">
       <figcaption><strong>"From above"</strong></figcaption>
       <TopView/>
+    </figure>
+    <figure class="board">
+      <figcaption><strong>"Cut, and pulled apart"</strong></figcaption>
+      <ApartView/>
     </figure>
   </div>
 }
