@@ -27,9 +27,25 @@
 }
 
 .flat { display: block; width: 100%; background: var(--sky) }
+.flat .wrap .hole circle, .flat .wrap .reference-edge { stroke-width: 1.4 }
+.flat .wrap .waste path { stroke-width: 1.3 }
 .flat .cell { fill: none; stroke: var(--sheets); stroke-opacity: 0.35; vector-effect: non-scaling-stroke }
 .flat .cell-name { fill: var(--sheets); font-weight: 700 }
 
 .wraps { --gap: 0.75rem }
 .paper-fields { align-items: end }
-.paper-fields p { margin: 0 0 0.5rem }
+.paper-fields input[type="range"] { width: 13rem }
+
+.flat-and-folded { display: grid; grid-template-columns: 3fr 1fr; align-items: center; background: var(--sky) }
+.folded { aspect-ratio: 1.2; max-height: 18rem }
+.folded .paper-back { fill: #eef0f3; stroke: #99a; stroke-width: 1 }
+.folded .panel { stroke: #99a; stroke-width: 1; stroke-dasharray: none }
+.folded .reference-edge { stroke-width: 4 }
+.folded .waste path, .folded .hole circle { stroke-width: 1.4 }
+
+.instructions { display: grid; grid-template-columns: repeat(auto-fit, minmax(12rem, 1fr)); gap: 0.5rem 1rem; margin: 0; padding: 0; font-size: 0.82rem }
+.instructions li { margin: 0 0 0 1.2rem }
+
+@media (max-width: 44rem) {
+  .flat-and-folded { grid-template-columns: minmax(0, 1fr) }
+}

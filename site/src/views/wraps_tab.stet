@@ -1,6 +1,8 @@
-// The two wraps, laid flat.
+// The two wraps, laid flat and folded round their timbers.
+import extra/zoomable { Zoomable }
 import ../bench
 import ../drawing/camera { full_size }
+import ../drawing/folding { FoldedWrap, Folding }
 import ../drawing/shapes { Block }
 import ../drawing/wrap_drawing { WrapDrawing }
 import ../rules/geometry { Area, Span }
@@ -9,11 +11,14 @@ import ../rules/length { mm, to_mm }
 import ../rules/sheets { Paper }
 import ../rules/wrap { Part }
 
+var percent_folded = 75
+
 pub view WrapsTab() {
   if bench.job is some(job) {
     <div class="stack wraps">
       <PaperFields/>
-      for part in Part.all { <FlatWrap job={job} part={part}/> }
+      for part in Part.all { <WrapBoard job={job} part={part}/> }
+      <Instructions/>
     </div>
   } else {
     <p class="empty">
@@ -39,43 +44,77 @@ view PaperFields() {
         on.input={bench.set_owner(value)}
       />
     </label>
-    <p class="muted">"Print at 100%, on one side of the paper, and never “fit to page”."</p>
+    <label class="end">
+      "Fold them round"
+      <input type="range" min="0" max="100" value={edit @percent_folded}/>
+    </label>
   </div>
 }
 
-view FlatWrap(job: Job, part: Part) {
-  (wrap, sheets) = (job.wrap(part), job.sheets(part))
-  (first, last) = (sheets[0].cell, sheets[sheets.size - 1].cell)
-  box = full_size.rect(
-    Area(Span(first.x.from, last.x.to), Span(first.y.from, last.y.to)).grown(6 * mm)
-  )
-
-  <figure class="board" id="wrap-{part.name}">
+view WrapBoard(job: Job, part: Part) {
+  <figure class="board">
     <figcaption>
       <strong>{part.title}</strong>
       <span class="key sawn">"Saw off"</span>
       <span class="key pared">"Cut to depth"</span>
       if part is :post { <span class="key mortised">"Mortise"</span> }
-      <span class="key of-sheets">{sheets.size.with_noun("sheet", "sheets")}</span>
+      <span class="key of-sheets">{job.sheets(part).size.with_noun("sheet", "sheets")}</span>
     </figcaption>
-    <svg
-      class="flat"
-      viewBox="{box.x} {box.y} {box.width} {box.height}"
-      role="img"
-      aria-label={part.title}
-    >
-      <WrapDrawing wrap={wrap} units={bench.units} shown={wrap.bounds()}/>
-      for i, sheet in sheets key i {
-        <Block class="cell" camera={full_size} area={sheet.cell}/>
-        <text
-          class="cell-name"
-          x={to_mm(sheet.cell.x.from) + 4.0}
-          y={to_mm(sheet.cell.y.to) - 4.0}
-          font-size={box.width / 80.0}
-        >
-          {sheet.name()}
-        </text>
-      }
-    </svg>
+    <div class="flat-and-folded">
+      <Zoomable label="{part.title}, laid flat"><FlatWrap job={job} part={part}/></Zoomable>
+      <FoldedWrap
+        folding={Folding { wrap: job.wrap(part), percent: @percent_folded }}
+        units={bench.units}
+      />
+    </div>
   </figure>
+}
+
+view FlatWrap(job: Job, part: Part) {
+  (wrap, sheets) = (job.wrap(part), job.sheets(part))
+  (first, last) = (sheets[0].cell, sheets[sheets.size - 1].cell)
+  all_cells = Area(Span(first.x.from, last.x.to), Span(first.y.from, last.y.to))
+  box = full_size.rect(all_cells.grown(6 * mm))
+
+  <svg
+    id="wrap-{part.name}"
+    class="flat"
+    viewBox="{box.x} {box.y} {box.width} {box.height}"
+    role="img"
+    aria-label={part.title}
+  >
+    <WrapDrawing wrap={wrap} units={bench.units} shown={wrap.bounds()}/>
+    for i, sheet in sheets key i {
+      <Block class="cell" camera={full_size} area={sheet.cell}/>
+      <text
+        class="cell-name"
+        x={to_mm(sheet.cell.x.from) + 4.0}
+        y={to_mm(sheet.cell.y.to) - 4.0}
+        font-size={box.width / 70.0}
+      >
+        {sheet.name()}
+      </text>
+    }
+  </svg>
+}
+
+view Instructions() {
+  <ol class="instructions">
+    <li>
+      <strong>"Print at 100%,"</strong>
+      " on one side, and never “fit to page”. Measure both rulers on each sheet."
+    </li>
+    <li>
+      <strong>"Tape the sheets up."</strong>
+      " At each join, trim one on its dotted line and match its targets to the other's."
+    </li>
+    <li>
+      <strong>"Fold the blue line"</strong>
+      " over the reference edge, print side out, and slide it to your mark."
+    </li>
+    <li>
+      <strong>"Prick the holes,"</strong>
+      " knife the solid lines, and bore the tenon before you saw its cheeks."
+    </li>
+  </ol>
 }

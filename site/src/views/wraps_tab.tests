@@ -64,3 +64,40 @@ test "there are no wraps while a margin is broken" {
   enter(tab, "To tenon's end", "3")
   expect tab.count(css(".wrap")) == 0 and tab.has_text(css(".empty"), "There are no wraps")
 }
+
+test "folding a wrap hides the faces that go round behind" {
+  tab = open_wraps()
+  tab.type("The beam is on", each("the right", "the left"))
+  tab.type("Fold them round", "0")
+  expect tab.count(css(".folded .title")) == 8
+  tab.type("Fold them round", "100")
+  expect tab.texts(css(".folded .title")) == [
+    "Post far side, 7 7/8 in",
+    "Post front (reference), 8 1/8 in",
+    "Beam front (reference), 7 7/8 in",
+    "Beam top (reference), 6 1/8 in",
+  ]
+}
+
+test "the sheets on the preview are the ones that the button counts" {
+  tab = open_wraps()
+  tab.type("Paper", "A3")
+  expect tab.texts(css(".of-sheets")) == ["3 sheets", "2 sheets"]
+  expect tab.texts(css(".cell-name")) == ["1A", "1B", "1C", "1A", "1B"]
+  expect tab.is_enabled("Print 5 sheets")
+}
+
+test "a folded wrap hugs its post" {
+  tab = open_wraps()
+  tab.type("Fold them round", "100")
+  for (field, choice) in [
+    ("The beam is on", "the left"),
+    ("It enters the post's", "reference side"),
+    ("The beam is on", "the right"),
+  ] {
+    tab.type(field, choice)
+    paper = tab.bounding_box(css(".folded:has(.post) [data-face=front] .panel"))
+    wood = tab.bounding_box(css(".folded .post .facing_front"))
+    expect (paper.x - wood.x).abs() < 1.0 and (paper.width - wood.width).abs() < 1.0
+  }
+}
