@@ -40,7 +40,7 @@
   grid-template: auto 1fr / 19rem minmax(0, 1fr);
   gap: 0 1rem;
   min-height: 100dvh;
-  padding: 0 max(1rem, (100vw - 100rem) / 2) 1rem;
+  padding: 0 max(1rem, (100vw - clamp(72rem, 160dvh, 110rem)) / 2) 1rem;
   background: var(--cream);
   color: var(--ink);
 }
@@ -91,9 +91,6 @@
 
 /* The verdict is below the drawings, so that it can grow during a drag without moving them. */
 .verdict {
-  position: sticky;
-  bottom: 0;
-  z-index: 3;
   display: flex;
   flex-wrap: wrap;
   align-items: center;
@@ -106,7 +103,7 @@
   color: var(--safe);
 }
 
-.verdict.refused { background: #fff0ee; color: #b01426 }
+.verdict.refused { position: sticky; bottom: 0; z-index: 3; background: #fff0ee; color: #b01426 }
 .verdict > :is(p, div) { flex: 1 1 14rem; margin: 0 }
 .verdict ul { max-height: 4.6em; margin: 0; padding: 0; overflow-y: auto; list-style: none }
 .verdict li { margin: 0 }
@@ -117,11 +114,20 @@
   .workbench > :is(aside, main) { position: relative; overflow-y: auto; padding-bottom: 0.75rem; scrollbar-gutter: stable; scrollbar-width: thin }
 }
 
+/* In one column, the timbers come before the drawings and the other fields after them. */
 @media (max-width: 60rem) {
-  .workbench { grid-template: none / minmax(0, 1fr); align-content: start }
-  .sidebar { order: 1; margin-top: 0.75rem }
+  .workbench { display: flex; flex-direction: column; gap: 0.5rem }
+  .workbench > :is(aside, main) { display: contents }
+  .sidebar details + details, .verdict { order: 1 }
 }
 
 @media (max-width: 44rem) {
   .boards { grid-template-columns: minmax(0, 1fr) }
+  .masthead { gap: 0.5rem }
+  .masthead hgroup { flex-basis: 80% }
+  .masthead p { display: none }
+  .masthead .segmented { margin-left: auto }
+  #print, #print button { width: 100% }
+  [role="tablist"] { gap: 0.6rem; justify-content: space-between }
+  [role="tab"] { font-size: 0.78rem }
 }

@@ -1,4 +1,6 @@
-import test_tabs { css, open_tab }
+import json
+import test_tabs { css, open_blank_tab, open_tab }
+import ./rules/design { Design }
 
 with test_tabs
 
@@ -20,4 +22,31 @@ test "pulled apart, the tenon stands clear of its mortise, on the beam's side" {
     tenon = tab.bounding_box(css("#apart-view .tenon"))
     expect not tenon.overlaps(mortise) and (tenon.x > mortise.x) == (side == "the right")
   }
+}
+
+test "every stage fits a phone" {
+  tab = open_tab("/")
+  tab.resize(390, 800)
+  for stage in ["See the drawbore", "Wraps and sheets", "Shape the joint"] {
+    tab.click(stage)
+    expect not tab.overflows_horizontally(css("html"))
+    expect not tab.overflows_horizontally(css("[role=tablist]"))
+  }
+}
+
+test "any saved design can be shown at every stage" (design: Design) {
+  set_time_limit(120s)
+  tab = open_blank_tab()
+  tab.store(:local, "bench", "\{\"design\": {json.encode(design)}}")
+  tab.visit("/")
+  expect tab.count(css("#front-view .peg")) == design.joint.pegs.size
+  tab.click("See the drawbore")
+  expect tab.count(css("tbody tr")) == design.joint.pegs.size
+  tab.click("Wraps and sheets")
+  expect tab.is_visible("Ready to print.") == (tab.count(css(".flat")) == 2)
+}
+
+test "the page survives being used at random" {
+  set_time_limit(120s)
+  open_tab("/").run_random_steps(80)
 }

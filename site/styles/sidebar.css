@@ -7,7 +7,6 @@
 .fields label { row-gap: 0.2rem; font-size: 0.8rem }
 .fields .input input { width: 100%; min-width: 0; font-weight: 600 }
 .fields select { width: 100% }
-.field small { display: block; margin-top: 0.2rem; line-height: 1.25 }
 
 .starter { justify-content: start; gap: 0.45rem; height: auto; padding: 0.3rem; font-size: 0.8rem; line-height: 1.15; text-align: left; white-space: normal }
 .starter[aria-pressed="true"] { border-color: var(--housing); background: #e3f7f3; color: var(--ink) }

@@ -1,43 +1,39 @@
+import widgets/toasts
 import ../bench
 import ../rules/dimensions { Dimension }
 import ../rules/length { Units, round_down, round_up }
 
 // An entry that's refused is put back as it was, so a field always shows what would be printed.
 pub view LengthField(dimension: Dimension) {
-  var problem: Text? = none
-  live shown = bench.units.number(dimension.read(bench.design))
+  <label>
+    {dimension.title()}
+    <span class="input">
+      <input
+        aria-label={dimension.title()}
+        autocomplete="off"
+        value={bench.units.number(dimension.read(bench.design))}
+        on.change={enter(dimension, value)}
+      />
+      <span>{bench.units.symbol}</span>
+    </span>
+  </label>
+}
 
-  task forget_problem {
-    restart on @shown
-
-    @problem = none
+fn enter(dimension: Dimension, typed: Str) {
+  match bench.units.read(typed) {
+    some(length) if dimension.limits.has(length) =>
+      bench.change(it => dimension.write(edit it, length))
+    some(_) => refuse(dimension, describe_limits(dimension, bench.units))
+    none => refuse(dimension, "Type a length such as {example(bench.units)}.")
   }
+}
 
-  fn enter(typed: Str) {
-    @problem = none
-    match bench.units.read(typed) {
-      some(length) if dimension.limits.has(length) =>
-        bench.change(it => dimension.write(edit it, length))
-      some(_) => @problem = "Not changed. {describe_limits(dimension, bench.units)}"
-      none => @problem = "Not changed. Type a length such as {example(bench.units)}."
-    }
-  }
+// This runs on for a moment, so that a press of Print that ended the entry can tell that it failed.
+pub action refuse(dimension: Dimension, advice: Text) {
+  restart if running
 
-  <div class="field">
-    <label>
-      {dimension.title()}
-      <span class="input">
-        <input
-          aria-label={dimension.title()}
-          autocomplete="off"
-          value={@shown}
-          on.change={enter(value)}
-        />
-        <span>{bench.units.symbol}</span>
-      </span>
-    </label>
-    if @problem is some(message) { <small class="danger" role="alert">{message}</small> }
-  </div>
+  toasts.show("{dimension.title()} wasn't changed. {advice}", kind: :error, duration: 8s)
+  await sleep(1s)
 }
 
 fn describe_limits(dimension: Dimension, units: Units) -> Text {

@@ -4,6 +4,7 @@ import ../bench
 import ../drawing/sheet_drawing { SheetDrawing }
 import ../rules/job { Job, approve }
 import ../rules/wrap { Part }
+import ./fields
 import ./verdict { ProblemList }
 
 pub action print_wraps() {
@@ -14,7 +15,11 @@ pub action print_wraps() {
   bench.cancel_drag()
   Window.focus("print")
   _ = await Window.next_frame()
-  print_if_approved()
+  if fields.refuse.running {
+    toasts.show("Nothing was printed. Check that size first.", kind: :error)
+  } else {
+    print_if_approved()
+  }
 }
 
 pub fn print_if_approved() {

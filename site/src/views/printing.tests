@@ -59,3 +59,10 @@ test "Ctrl+P takes account of a size that's still being typed" {
   tab.press("ctrl+p")
   expect becomes_true(1s, () => tab.is_visible("Nothing was printed. Mend the joint first."))
 }
+
+test "Print doesn't fall back on the old size when the new one can't be read" {
+  tab = open_bench()
+  tab.type("Post width", "81/4")
+  tab.click("Print 10 sheets")
+  expect becomes_true(1s, () => tab.is_visible("Nothing was printed. Check that size first."))
+}

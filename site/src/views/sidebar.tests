@@ -1,4 +1,4 @@
-import test_tabs { css, open_blank_tab, role }
+import test_tabs { css }
 import ../steps { enter, open_bench }
 
 with test_tabs
@@ -15,12 +15,12 @@ test "a fatter post gets a deeper housing, and the joint stays where it was" {
 test "an entry that can't be used is put back, with the reason" {
   tab = open_bench()
   enter(tab, "Beam depth", each("", "about 8", "77/8"))
-  expect tab.texts(css(".field small")) == ["Not changed. Type a length such as 7 3/8."]
+  expect tab.is_visible("Beam depth wasn't changed. Type a length such as 7 3/8.")
   enter(tab, "Beam depth", "200")
-  expect tab.texts(css(".field small")) == ["Not changed. It can be 63/64 to 24 in."]
+  expect tab.is_visible("Beam depth wasn't changed. It can be 63/64 to 24 in.")
   expect tab.value("Beam depth") == "7 7/8"
-  enter(tab, "Beam depth", "200 mm")
-  expect tab.count(css(".field small")) == 0
+  enter(tab, "Beam depth", "254 mm")
+  expect tab.value("Beam depth") == "10" and tab.count(css(".toast")) == 2
 }
 
 test "changing units converts every figure, and loses nothing" {
@@ -80,4 +80,12 @@ test "a starting joint is sized to the timbers, and keeps them and the margins" 
   tab.click("Through tenon")
   tab.click("Undo")
   expect tab.value("Tenon length") == "114.3"
+}
+
+test "a refused entry doesn't move what's being clicked" {
+  tab = open_bench()
+  tab.type("Post width", "")
+  before = tab.bounding_box("Wall girt")
+  tab.click("Wall girt")
+  expect tab.bounding_box("Wall girt").overlaps(before) and tab.count(css("#front-view .peg")) == 1
 }
