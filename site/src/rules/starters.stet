@@ -20,14 +20,7 @@ pub fn first_design() -> Design {
     between_holes: 3 * inch / 2,
   }
 
-  brief = Brief {
-    post,
-    beam,
-    margins,
-    entry: :far_side,
-    hand: :beam_on_right,
-    unit: round_unit(:inches),
-  }
+  brief = Brief { post, beam, margins, entry: :far_side, hand: :beam_on_right, units: :inches }
 
   Design { post, beam, margins, joint: brief.joint(:tie_beam) }
 }
@@ -37,25 +30,18 @@ pub fn Starter.applied_to(self, design: Design, units: Units) -> Design {
   claim result == Design { ..design, joint: result.joint }
 
   Design { post, beam, margins, joint } = design
-  brief = Brief {
-    post,
-    beam,
-    margins,
-    entry: joint.entry,
-    hand: joint.hand,
-    unit: round_unit(units),
-  }
+  brief = Brief { post, beam, margins, entry: joint.entry, hand: joint.hand, units }
 
   Design { ..design, joint: brief.joint(self) }
 }
 
-table round_unit(units: Units) -> Int {
-  :inches      => inch / 4
-  :millimeters => 5 * mm
-}
+// What a starting joint has to suit.
+data Brief { post: Timber, beam: Timber, margins: Margins, entry: Entry, hand: Hand, units: Units }
 
-// What a starting joint has to suit. Its sizes are multiples of `unit`.
-data Brief { post: Timber, beam: Timber, margins: Margins, entry: Entry, hand: Hand, unit: Int }
+// The joint's sizes are multiples of this.
+fn Brief.grid(self) -> Int {
+  if @units is :inches { inch / 4 } else { 5 * mm }
+}
 
 fn Brief.joint(self, starter: Starter) -> Joint {
   tenon = @tenon(starter)
@@ -63,7 +49,7 @@ fn Brief.joint(self, starter: Starter) -> Joint {
     entry: @entry,
     hand: @hand,
     tenon,
-    end_gap: @unit,
+    end_gap: @grid(),
     housing: @housing(),
     pegs: @pegs(starter, tenon),
     peg_diameter: @peg_diameter(),
@@ -72,11 +58,11 @@ fn Brief.joint(self, starter: Starter) -> Joint {
 }
 
 // The square rule pictures a perfect timber of a round size inside the sawn one.
-fn Brief.perfect(self, sawn: Int) -> Int { round_down(sawn - @unit, 2 * @unit) }
+fn Brief.perfect(self, sawn: Int) -> Int { round_down(sawn - @grid(), 2 * @grid()) }
 
 fn Brief.housing(self) -> Housing {
   Housing {
-    floor: if @entry is :far_side { @perfect(@post.width) } else { 2 * @unit },
+    floor: if @entry is :far_side { @perfect(@post.width) } else { 2 * @grid() },
     height: @perfect(@beam.width),
     width: @perfect(@beam.thickness),
     runs_across: @beam.thickness >= @perfect(@post.thickness),
@@ -85,19 +71,20 @@ fn Brief.housing(self) -> Housing {
 
 // By the usual rules of thumb, a tenon is a quarter of the timber, and a peg is half of the tenon.
 fn Brief.tenon_thickness(self) -> Int {
-  round_nearest(min(@post.thickness, @beam.thickness) / 4, @unit)
+  round_nearest(min(@post.thickness, @beam.thickness) / 4, @grid())
 }
 
 fn Brief.peg_diameter(self) -> Int {
-  (@tenon_thickness() / 2).clamp(round_up(diameters.from, @unit), round_down(diameters.to, @unit))
+  auger_step = if @units is :inches { inch / 8 } else { 2 * mm }
+  round_down((@tenon_thickness() / 2).clamp(inch / 4, diameters.to), auger_step)
 }
 
-fn Brief.drawbore(self) -> Int { min(@peg_diameter() / 8, @unit / 2) }
+fn Brief.drawbore(self) -> Int { @units.at_most(min(@peg_diameter() / 8, @grid() / 2)) }
 
 // Pegs go as near to the shoulder as the margins allow, which leaves the most wood beyond them.
 fn Brief.first_row(self) -> Int {
   clear = max(@margins.post_edge, @margins.tenon_edge + @drawbore())
-  min(round_up(clear + @peg_diameter() / 2, @unit), @post.width)
+  min(round_up(clear + @peg_diameter() / 2, @grid()), @post.width)
 }
 
 fn Brief.tenon(self, starter: Starter) -> Tenon {
@@ -105,19 +92,19 @@ fn Brief.tenon(self, starter: Starter) -> Tenon {
   through = if @entry is :far_side { housing.floor } else { @post.width - housing.floor }
   needed = @first_row() + @peg_diameter() / 2 + @margins.tenon_end
   length = match starter {
-    :tie_beam | :girt => min(round_up(max(needed, through / 2), 2 * @unit) + 2 * @unit, through)
+    :tie_beam | :girt => min(round_up(max(needed, through / 2), 2 * @grid()) + 2 * @grid(), through)
     :through => through
-    :anchor_beam => through + round_up(@post.width / 4, @unit)
+    :anchor_beam => through + round_up(@post.width / 4, @grid())
   }
 
-  drop = if starter is :girt { round_down(housing.height / 4, @unit) } else { 0 }
+  drop = if starter is :girt { round_down(housing.height / 4, @grid()) } else { 0 }
   thickness = @tenon_thickness()
   Tenon { length, drop, height: housing.height - drop, inset: thickness, thickness }
 }
 
 fn Brief.pegs(self, starter: Starter, tenon: Tenon) -> List<Peg> {
   near = @first_row()
-  far = near + round_up(2 * @peg_diameter(), @unit)
+  far = near + round_up(2 * @peg_diameter(), @grid())
 
   // Each peg's distance from the shoulder, and how far down the tenon it is, in percent.
   places: List<(Int, Int)> = match starter {
@@ -129,6 +116,6 @@ fn Brief.pegs(self, starter: Starter, tenon: Tenon) -> List<Peg> {
 
   places.map(((along, percent)) => Peg {
     along,
-    down: tenon.drop + round_nearest(tenon.height * percent / 100, @unit),
+    down: tenon.drop + round_nearest(tenon.height * percent / 100, @grid()),
   })
 }

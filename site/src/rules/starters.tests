@@ -27,3 +27,10 @@ test "every starting joint keeps the margins in ordinary timbers" (
 test "every starting joint fits any timbers" (starter: Starter, design: Design, units: Units) {
   expect misfits(starter.applied_to(design, units)).is_empty()
 }
+
+test "a starting peg is a size that augers come in" {
+  var design = sample()
+  design.beam.thickness = 100 * mm
+  expect Starter.girt.applied_to(design, :millimeters).joint.peg_diameter == 12 * mm
+  expect Starter.girt.applied_to(design, :inches).joint.peg_diameter == inch / 2
+}
