@@ -42,6 +42,7 @@ pub live misfits = fit.misfits(@design)
 pub live job = approve(@design, @paper)
 pub live paper = @store.value.paper
 pub live owner = @store.value.owner
+pub live is_unreadable = @store.is_unreadable
 pub live units = @store.value.units
 pub live can_undo = @history.can_undo()
 pub live can_redo = @history.can_redo()

@@ -9,5 +9,5 @@
 .fields select { width: 100% }
 
 .starter { justify-content: start; gap: 0.45rem; height: auto; padding: 0.3rem; font-size: 0.8rem; line-height: 1.15; text-align: left; white-space: normal }
-.starter[aria-pressed="true"] { border-color: var(--housing); background: #e3f7f3; color: var(--ink) }
+.starter[aria-pressed="true"] { box-shadow: inset 0 0 0 2px var(--housing); background: #e3f7f3; color: var(--ink) }
 .starter .drawing { flex: none; width: 2.75rem; height: auto; border-radius: 6px }

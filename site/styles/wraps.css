@@ -43,9 +43,15 @@
 .folded .reference-edge { stroke-width: 4 }
 .folded .waste path, .folded .hole circle { stroke-width: 1.4 }
 
+/* The zoom buttons would hide a corner of the wrap, so they wait until they're wanted. */
+@media (hover: hover) {
+  .flat-and-folded:not(:hover, :focus-within) button { opacity: 0 }
+}
+
 .instructions { display: grid; grid-template-columns: repeat(auto-fit, minmax(12rem, 1fr)); gap: 0.5rem 1rem; margin: 0; padding: 0; font-size: 0.82rem }
 .instructions li { margin: 0 0 0 1.2rem }
 
 @media (max-width: 44rem) {
   .flat-and-folded { grid-template-columns: minmax(0, 1fr) }
+  .flat { box-sizing: content-box; padding-bottom: 3.25rem }
 }

@@ -42,7 +42,7 @@ view Band(design: Design, camera: Camera, peg: Peg, edge: Edge) {
 // This goes over them.
 pub view TenonHoles(design: Design, camera: Camera) {
   joint = design.joint
-  offset = bench.units.number(joint.drawbore)
+  offset = "offset {bench.units.number(joint.drawbore)}"
 
   <g class="overlay">
     for i, peg in joint.pegs key i {

@@ -16,7 +16,9 @@ test "the overlay gives the wood beyond each hole, and marks what's too little" 
 test "the tenon's hole is drawn toward the beam, whichever side that's on" {
   tab = open_bench()
   tab.click("Remove peg 2")
-  for (side, label, share) in [("the right", "3/32 →", "0.25"), ("the left", "← 3/32", "-0.25")] {
+  for (side, label, share) in [
+    ("the right", "offset 3/32 →", "0.25"), ("the left", "← offset 3/32", "-0.25"),
+  ] {
     tab.type("The beam is on", side)
     shift = number(tab, ".tenon-hole", "cx") - number(tab, "#front-view .peg", "cx")
     expect (shift / number(tab, ".tenon-hole", "r")).to_fixed(2) == share

@@ -7,6 +7,11 @@ import ./starter_picker { StarterPicker }
 
 pub view Sidebar() {
   <aside class="sidebar" aria-label="Measurements">
+    if bench.is_unreadable {
+      <p class="alert warning" role="alert">
+        "Your saved joint couldn't be read, so this is a new one."
+      </p>
+    }
     <TimberFields/>
     <Group class="of-wood" title="Starting joints, sized to suit" open><StarterPicker/></Group>
     <TenonFields/>

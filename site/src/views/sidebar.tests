@@ -49,6 +49,7 @@ test "a saved design with no drawbore isn't loaded" {
   saved = tab.stored(:local, "bench") else panic("nothing was saved")
   tab.store(:local, "bench", saved.replace(`"drawbore":762`, `"drawbore":0`))
   tab.reload()
+  expect tab.is_visible("Your saved joint couldn't be read, so this is a new one.")
   expect tab.value("Post width") == "8 1/8"
 }
 

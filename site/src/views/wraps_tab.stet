@@ -54,7 +54,7 @@ view PaperFields() {
 view WrapBoard(job: Job, part: Part) {
   <figure class="board">
     <figcaption>
-      <strong>{part.title}</strong>
+      <strong>"{part.title} " <small>"Double-click to zoom."</small></strong>
       <span class="key sawn">"Saw off"</span>
       <span class="key pared">"Cut to depth"</span>
       if part is :post { <span class="key mortised">"Mortise"</span> }
