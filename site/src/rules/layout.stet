@@ -136,6 +136,37 @@ pub proof fn both_describe_one_joint(design: Design, bored: Face, unbored: Face)
   claim floor == if design.joint.entry is :reference_side { reach.x.from } else { reach.x.to }
 }
 
+// The side that the beam enters has the mortise hatched on its outline, deep enough for the tenon.
+pub proof fn the_mortise_is_cut(design: Design) {
+  spec marks = post_marks(design, if design.joint.entry is :far_side { :far } else { :side })
+  spec depth = design.housing_depth() + design.joint.tenon.length + design.joint.end_gap
+
+  claim any waste in marks.waste {
+    waste.area == marks.outline and match waste.cut {
+      :mortised(marked) => marked == depth and depth < design.post.width
+      :mortised_through => depth >= design.post.width
+      else => false
+    }
+  }
+}
+
+// All of the beam that's below or behind a housing is hatched, for at least the housing's depth.
+pub proof fn the_beam_goes_into_its_housing(design: Design) {
+  require design.is_housed()
+
+  spec housing = post_marks(design, entry_face(design)).waste[0].area
+  spec buried = Span(-design.housing_depth(), 0)
+
+  claim housing.x.from == 0 and housing.y.from == 0
+  claim any waste in beam_marks(design, :front).waste {
+    waste.area.x == Span(housing.y.to, design.beam.width) and waste.area.y.covers(buried)
+  }
+
+  claim housing.x.to == design.post.thickness or any waste in beam_marks(design, :side).waste {
+    waste.area.x == Span(housing.x.to, design.beam.thickness) and waste.area.y.covers(buried)
+  }
+}
+
 // Whatever the timbers measure, the mortise, the tenon and the holes stay where they are.
 pub proof fn timber_sizes_shift_nothing(one: Design, other: Design, face: Face) {
   require one.joint == other.joint

@@ -88,3 +88,19 @@ pub proof fn unrolls_at_full_size(wrap: Wrap, face: Face, a: u32, b: u32) {
   claim (wrap.place(face, a) - wrap.place(face, b)).abs() == (Int(a) - b).abs()
   claim wrap.bounds().x.covers(wrap.panel(face).x)
 }
+
+// On paper too, a timber's size moves no outline or hole from the crease that it's measured from.
+pub proof fn timber_sizes_shift_nothing_on_paper(one: Wrap, other: Wrap, face: Face) {
+  require one.design.joint == other.design.joint and one.part == other.part
+
+  spec before = one.marks(face)
+  spec after = other.marks(face)
+  spec crease_shift = other.place(face, 0) - one.place(face, 0)
+
+  claim after.outline.x.from == before.outline.x.from + crease_shift
+    and after.outline.x.to == before.outline.x.to + crease_shift
+    and after.outline.y == before.outline.y
+  claim after.holes.size == before.holes.size and every i, hole in before.holes {
+    after.holes[i].x == hole.x + crease_shift and after.holes[i].y == hole.y
+  }
+}
