@@ -44,3 +44,9 @@ test "driving the peg closes the joint, and the slider takes over from it" {
   wait(5s)
   expect tab.is_visible("The taper draws the tenon in.")
 }
+
+test "wood that's a hair short of a margin never reads as enough" {
+  tab = open_lesson()
+  enter(tab, "Peg 1 from top", "1.374")
+  expect tab.texts(css("td .danger")) == ["63/64 in"]
+}

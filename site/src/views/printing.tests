@@ -66,3 +66,24 @@ test "Print doesn't fall back on the old size when the new one can't be read" {
   tab.click("Print 10 sheets")
   expect becomes_true(1s, () => tab.is_visible("Nothing was printed. Check that size first."))
 }
+
+// Where the middles of some marks are, in millimeters from a sheet's top left corner.
+fn middles(tab: BrowserTab, sheet: Str, marks: Str) -> List<Text> {
+  paper = tab.bounding_box(css("[data-sheet={sheet}]"))
+  tab.bounding_boxes(css("[data-sheet={sheet}] {marks}")).map(box => {
+    (x, y) = (box.x + box.width / 2.0 - paper.x, box.y + box.height / 2.0 - paper.y)
+    "{(x * 25.4 / 96.0).to_fixed(0)}, {(y * 25.4 / 96.0).to_fixed(0)}"
+  })
+}
+
+test "a sheet shows its own part of the wrap, between its alignment marks" {
+  tab = open_bench()
+  tab.set_printing(true)
+  expect middles(tab, "post-1D", ".target") == ["14, 5", "185, 5", "14, 228", "185, 228"]
+
+  // The fold is halfway between 1C's marks, and the holes are 6 inches on from it.
+  expect middles(tab, "post-1C", ".reference-edge") == ["99, 117"]
+  expect middles(tab, "post-1D", ".hole circle") == ["81, 72", "81, 161"]
+  expect tab.texts(css("[data-sheet=post-1D] .across text"))
+    == ["0", "1", "2", "3", "4", "5", "6 in"]
+}

@@ -101,3 +101,10 @@ test "a folded wrap hugs its post" {
     expect (paper.x - wood.x).abs() < 1.0 and (paper.width - wood.width).abs() < 1.0
   }
 }
+
+test "the line to set the wrap by is the beam's top, even when the mortise is lower" {
+  tab = open_wraps()
+  tab.click("Wall girt")
+  expect figures(tab, "#wrap-post [data-face=far] .datum", ["y1", "y2"]) == ["0.00", "0.00"]
+  expect figures(tab, "#wrap-post .mortised rect", ["y", "height"]) == ["44.45", "146.05"]
+}
