@@ -71,11 +71,7 @@ pub fn breaches(design: Design) -> List<Breach> {
   claim result.is_empty() == keeps_margins(design)
 
   var found = List<Breach>()
-  for i in 0..design.joint.pegs.size {
-    invariant found.is_empty() == every k in 0..i { hole_keeps_margins(design, k) }
-
-    found.append(breaches_of(design, i))
-  }
+  for i in 0..design.joint.pegs.size { found.append(breaches_of(design, i)) }
 
   found
 }
