@@ -114,7 +114,7 @@ view Instructions() {
     </li>
     <li>
       <strong>"Prick the holes,"</strong>
-      " knife the solid lines, and bore the tenon before you saw its cheeks."
+      " knife the shoulder and round the waste, and bore before you saw."
     </li>
   </ol>
 }

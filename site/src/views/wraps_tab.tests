@@ -108,3 +108,10 @@ test "the line to set the wrap by is the beam's top, even when the mortise is lo
   expect figures(tab, "#wrap-post [data-face=far] .datum", ["y1", "y2"]) == ["0.00", "0.00"]
   expect figures(tab, "#wrap-post .mortised rect", ["y", "height"]) == ["44.45", "146.05"]
 }
+
+test "a housing that runs right across is sawn from both faces, and spares the beam's back" {
+  tab = open_wraps()
+  tab.click("Right across the post")
+  expect tab.count(css("#wrap-post .sawn")) == 2
+  expect tab.texts(css("#wrap-beam .depth")) == ["Cut 3/8 in deep"]
+}
