@@ -12,6 +12,9 @@ pub table Misfit     | message: Str {
 pub fn misfits(design: Design) -> List<Misfit> {
   spec tenon = design.joint.tenon
 
+  // Every sound joint is accepted, and no other.
+  claim result.is_empty() == fits(design)
+
   // A joint that fits has its tenon inside the beam, and wood on both sides of its mortise.
   claim if result.is_empty() {
     tenon.drop + tenon.height <= design.beam.width
@@ -34,4 +37,24 @@ fn has_misfit(design: Design, misfit: Misfit) -> Bool {
       tenon.down().to > design.neck_height() or tenon.back().to > design.neck_thickness()
     :drawbore_too_large => 4 * design.joint.drawbore > design.joint.peg_diameter
   }
+}
+
+// The rule itself, which is written out from the design's fields and shares no code with the above.
+pub spec fn fits(design: Design) -> Bool {
+  (post, beam, joint) = (design.post, design.beam, design.joint)
+  (tenon, housing) = (joint.tenon, joint.housing)
+  (bottom, back_cheek) = (tenon.drop + tenon.height, tenon.inset + tenon.thickness)
+  depth = if joint.entry is :far_side { post.width - housing.floor } else { housing.floor }
+
+  // The beam's end is pared to the housing's size, so it has to start out at least that large.
+  is_inside_housing = bottom <= housing.height <= beam.width
+    and (housing.runs_across or back_cheek <= housing.width <= beam.thickness)
+
+  0 <= depth < post.width
+    and 0 < tenon.inset
+    and back_cheek < post.thickness
+    and bottom <= beam.width
+    and back_cheek <= beam.thickness
+    and (depth == 0 or is_inside_housing)
+    and 4 * joint.drawbore <= joint.peg_diameter
 }

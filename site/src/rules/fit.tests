@@ -23,3 +23,10 @@ test "each way of not fitting is named" {
   expect misfits_after(it => it.joint.tenon.inset = 106 * mm) == [:tenon_overhangs]
   expect misfits_after(it => it.joint.peg_diameter = 11 * mm) == [:drawbore_too_large]
 }
+
+test "the tenon may reach the housing's seat and its back, but not a tick past either" {
+  expect misfits_after(it => it.joint.tenon.height = 180 * mm).is_empty()
+  expect misfits_after(it => it.joint.tenon.height = 180 * mm + 1) == [:tenon_overhangs]
+  expect misfits_after(it => it.joint.tenon.inset = 105 * mm).is_empty()
+  expect misfits_after(it => it.joint.tenon.inset = 105 * mm + 1) == [:tenon_overhangs]
+}

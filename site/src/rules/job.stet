@@ -1,6 +1,6 @@
 // A print job, which is all that the printed sheets are drawn from.
 import ./design { Design }
-import ./fit { misfits }
+import ./fit { fits, misfits }
 import ./layout { Face }
 import ./margins { breaches, keeps_margins }
 import ./sheets { Paper, Sheet }
@@ -8,10 +8,10 @@ import ./wrap { Part, Wrap }
 
 // No other file can make or change a Job, so there's never one for a joint that breaks a margin.
 pub type Job { pub readonly design: Design, pub readonly paper: Paper }
-  claim keeps_margins(@design) and misfits(@design).is_empty()
+  claim keeps_margins(@design) and fits(@design)
 
 pub fn approve(design: Design, paper: Paper) -> Job? {
-  claim (result is not none) == (keeps_margins(design) and misfits(design).is_empty())
+  claim (result is not none) == (keeps_margins(design) and fits(design))
   claim if result is some(job) { job.design == design and job.paper == paper }
 
   if not breaches(design).is_empty() or not misfits(design).is_empty() { return none }
