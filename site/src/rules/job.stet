@@ -1,9 +1,10 @@
 // A print job, which is all that the printed sheets are drawn from.
 import ./design { Design }
 import ./fit { fits, misfits }
+import ./geometry { Area }
 import ./layout { Face }
 import ./margins { breaches, keeps_margins }
-import ./sheets { Paper, Sheet }
+import ./sheets { Paper, Sheet, is_on_a_sheet }
 import ./wrap { Part, Wrap }
 
 // No other file can make or change a Job, so there's never one for a joint that breaks a margin.
@@ -33,4 +34,42 @@ pub proof fn no_printed_hole_breaks_out(job: Job, part: Part, face: Face) {
   claim every hole in marks.holes {
     every waste in marks.waste { not waste.area.grown(radius - 1).has(hole) }
   }
+}
+
+// All of a wrap's waste is on its own face, and so within the bounds that are split into sheets. So
+// are the whole tenon and the line that the wrap is set by.
+pub proof fn no_mark_is_off_the_wrap(job: Job, part: Part, face: Face) {
+  spec marks = job.wrap(part).marks(face)
+  spec panel = job.wrap(part).panel(face)
+
+  claim every waste in marks.waste { is_inside(waste.area, panel) }
+  claim part is :post or is_inside(marks.outline, panel)
+  claim panel.y.from < 0 < panel.y.to
+  claim is_inside(panel, job.wrap(part).bounds())
+}
+
+// Every point of a face, and so all of its waste and each of its holes, is on one of the sheets.
+pub proof fn every_mark_is_on_a_sheet(job: Job, part: Part, face: Face, x: Int, y: Int) {
+  spec marks = job.wrap(part).marks(face)
+  spec is_printed = is_on_a_sheet(job.sheets(part), x, y)
+
+  claim if holds(job.wrap(part).panel(face), x, y) { is_printed }
+  claim every waste in marks.waste {
+    if holds(waste.area, x, y) { is_printed }
+  }
+
+  claim every hole in marks.holes {
+    if hole.x == x and hole.y == y { is_printed }
+  }
+
+  no_mark_is_off_the_wrap(job, part, face)
+  no_printed_hole_breaks_out(job, part, face)
+}
+
+spec fn holds(area: Area, x: Int, y: Int) -> Bool {
+  area.x.from <= x <= area.x.to and area.y.from <= y <= area.y.to
+}
+
+spec fn is_inside(inner: Area, outer: Area) -> Bool {
+  holds(outer, inner.x.from, inner.y.from) and holds(outer, inner.x.to, inner.y.to)
 }

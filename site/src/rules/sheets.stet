@@ -105,7 +105,7 @@ fn tile(drawing: Area, format: Format) -> List<Sheet> {
   sheets
 }
 
-spec fn is_on_a_sheet(sheets: [Sheet], x: Int, y: Int) -> Bool {
+pub spec fn is_on_a_sheet(sheets: [Sheet], x: Int, y: Int) -> Bool {
   any sheet in sheets {
     sheet.cell.x.from <= x <= sheet.cell.x.to and sheet.cell.y.from <= y <= sheet.cell.y.to
   }
