@@ -64,6 +64,9 @@ pub fn split(drawing: Area, paper: Paper) -> List<Sheet> {
   }
 
   claim every sheet in result { is_full_size(sheet) and sheet.format.paper == paper }
+  claim every one in result {
+    every other in result { are_in_line(one, other) }
+  }
 
   upright = tile(drawing, Format { paper, is_turned: false })
   turned = tile(drawing, Format { paper, is_turned: true })
@@ -75,23 +78,37 @@ spec fn is_full_size(sheet: Sheet) -> Bool {
   sheet.shown().x.size() == window.x.size() and sheet.shown().y.size() == window.y.size()
 }
 
+// Sheets that are laid out by their rows and columns meet edge to edge, and so corner to corner.
+spec fn are_in_line(one: Sheet, other: Sheet) -> Bool {
+  one.format == other.format
+    and (other.column != one.column or other.cell.x == one.cell.x)
+    and (other.row != one.row or other.cell.y == one.cell.y)
+    and (other.column != one.column + 1 or other.cell.x.from == one.cell.x.to)
+    and (other.row != one.row + 1 or other.cell.y.from == one.cell.y.to)
+}
+
 fn tile(drawing: Area, format: Format) -> List<Sheet> {
   claim every x in drawing.x.from..=drawing.x.to {
     every y in drawing.y.from..=drawing.y.to { is_on_a_sheet(result, x, y) }
   }
 
   claim every sheet in result { is_full_size(sheet) and sheet.format == format }
+  claim every one in result {
+    every other in result { are_in_line(one, other) }
+  }
 
   cell = format.window().grown(-lap)
   columns = cover(drawing.x, cell.x.size())
   rows = cover(drawing.y, cell.y.size())
   var sheets = List<Sheet>()
   for row, y in rows {
+    invariant every sheet in sheets { is_in_its_place(sheet, columns, rows) }
     invariant every above in rows[..row] {
       every x in columns { has_cell(sheets, x, above) }
     }
 
     for column, x in columns {
+      invariant every sheet in sheets { is_in_its_place(sheet, columns, rows) }
       invariant every above in rows[..row] {
         every left in columns { has_cell(sheets, left, above) }
       }
@@ -113,6 +130,13 @@ pub spec fn is_on_a_sheet(sheets: [Sheet], x: Int, y: Int) -> Bool {
 
 spec fn is_in_a_piece(pieces: [Span], at: Int) -> Bool {
   any piece in pieces { piece.from <= at <= piece.to }
+}
+
+spec fn is_in_its_place(sheet: Sheet, columns: [Span], rows: [Span]) -> Bool {
+  sheet.column < columns.size
+    and sheet.row < rows.size
+    and sheet.cell.x == columns[sheet.column]
+    and sheet.cell.y == rows[sheet.row]
 }
 
 spec fn has_cell(sheets: [Sheet], x: Span, y: Span) -> Bool {
