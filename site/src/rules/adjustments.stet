@@ -1,12 +1,14 @@
-// Changes to a joint that take more than setting one length.
+// Changes to a joint that take more than setting one length. None changes the timbers or the
+// margins.
 import ./design { Design, Entry, Peg, distances, extents, max_pegs }
-import ./fit { misfits }
+import ./fit { fits, misfits }
 import ./length { Units, round_down, round_up }
 import ./margins { Edge, margin_at, wood_between, wood_left }
 import ./starters { Starter }
 
 // Measures the same housing from the post's other side.
 pub fn set_entry(edit design: Design, entry: Entry) {
+  claim design == Design { ..old design, joint: design.joint }
   claim if misfits(old design).is_empty() { design.housing_depth() == old design.housing_depth() }
 
   if design.joint.entry == entry { return }
@@ -16,6 +18,8 @@ pub fn set_entry(edit design: Design, entry: Entry) {
 
 // The new peg goes near the shoulder, wherever it comes closest to keeping the margins.
 pub fn add_peg(edit design: Design, units: Units) {
+  claim design == Design { ..old design, joint: design.joint }
+
   if design.joint.pegs.size == max_pegs { return }
 
   tenon = design.joint.tenon
@@ -48,11 +52,17 @@ fn shortfall(design: Design, spot: Peg) -> Int {
 }
 
 pub fn remove_last_peg(edit design: Design) {
+  claim design == Design { ..old design, joint: design.joint }
+
   if design.joint.pegs.size > 1 { design.joint.pegs.pop() }
 }
 
 // Changes just the sizes that don't fit the timbers, and leaves the pegs where they are.
 pub fn trim_to_fit(edit design: Design, units: Units) {
+  claim design == Design { ..old design, joint: design.joint }
+  claim fits(design) and design.joint.pegs == old design.joint.pegs
+  claim if fits(old design) { design == old design }
+
   usual = Starter.tie_beam.applied_to(design, units).joint
   if misfits(design).has(:post_too_narrow) { design.joint.housing.floor = usual.housing.floor }
   if design.neck_height() > design.beam.width { design.joint.housing.height = usual.housing.height }

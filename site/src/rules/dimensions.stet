@@ -57,9 +57,18 @@ pub fn Dimension.read(self, design: Design) -> Int {
   }
 }
 
+spec fn is_in(dimension: Dimension, design: Design) -> Bool {
+  if dimension is :peg_along(peg) | :peg_down(peg) { peg < design.joint.pegs.size } else { true }
+}
+
 pub fn Dimension.write(self, edit design: Design, length: Int) {
   require @limits.has(length)
   claim @read(design) == length
+
+  // No other length changes, so entering a size can't loosen a margin.
+  claim every other: Dimension {
+    if other != self and is_in(other, old design) { other.read(design) == other.read(old design) }
+  }
 
   // Measuring a timber again never changes the joint.
   claim if self is :post_width | :post_thickness | :beam_depth | :beam_thickness {

@@ -1,5 +1,6 @@
 // Starting joints, which are proportioned to whatever timbers and margins have been entered.
 import ./design { Design, Entry, Hand, Housing, Joint, Margins, Peg, Tenon, Timber, diameters }
+import ./fit { fits }
 import ./length { Units, inch, mm, round_down, round_nearest, round_up }
 
 pub table Starter | label: Str      | summary: Str {
@@ -28,6 +29,7 @@ pub fn first_design() -> Design {
 // A starting joint always fits. Small timbers may leave no room for the margins, though.
 pub fn Starter.applied_to(self, design: Design, units: Units) -> Design {
   claim result == Design { ..design, joint: result.joint }
+  claim fits(result)
 
   Design { post, beam, margins, joint } = design
   brief = Brief { post, beam, margins, entry: joint.entry, hand: joint.hand, units }

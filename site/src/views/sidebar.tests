@@ -1,4 +1,6 @@
+import json
 import test_tabs { css }
+import ../rules/samples { sample }
 import ../steps { enter, open_bench }
 
 with test_tabs
@@ -89,4 +91,23 @@ test "a refused entry doesn't move what's being clicked" {
   before = tab.bounding_box("Wall girt")
   tab.click("Wall girt")
   expect tab.bounding_box("Wall girt").overlaps(before) and tab.count(css("#front-view .peg")) == 1
+}
+
+test "each field sets the measurement that it names" {
+  tab = open_bench()
+  tab.click("Millimeters")
+  entries = [
+    ("Post width", 205), ("Post thickness", 195), ("Beam depth", 210), ("Beam thickness", 155),
+    ("Tenon length", 120), ("Gap at its end", 6), ("Tenon height", 170), ("Down from top", 20),
+    ("Tenon thickness", 38), ("In from front", 40), ("Floor from reference", 188),
+    ("Housing height", 200), ("Housing width", 143), ("Peg diameter", 24), ("Drawbore offset", 3),
+    ("Peg 1 from shoulder", 50), ("Peg 1 from top", 65), ("Peg 2 from shoulder", 55),
+    ("Peg 2 from top", 140), ("To tenon's end", 50), ("To its other edges", 25),
+    ("To post's edges", 30), ("Between holes", 35),
+  ]
+  for (field, length) in entries { enter(tab, field, "{length}") }
+
+  saved = tab.stored(:local, "bench") else panic("nothing was saved")
+  expect saved.contains(json.encode(sample()))
+  for (field, length) in entries { expect tab.value(field) == "{length}" }
 }
