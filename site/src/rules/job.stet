@@ -12,6 +12,7 @@ pub type Job { pub readonly design: Design, pub readonly paper: Paper }
   claim keeps_margins(@design) and fits(@design)
 
 pub fn approve(design: Design, paper: Paper) -> Job? {
+  claim never panics
   claim (result is not none) == (keeps_margins(design) and fits(design))
   claim if result is some(job) { job.design == design and job.paper == paper }
 
@@ -20,7 +21,13 @@ pub fn approve(design: Design, paper: Paper) -> Job? {
 }
 
 pub fn Job.wrap(self, part: Part) -> Wrap { Wrap { design: @design, part } }
-pub fn Job.sheets(self, part: Part) -> List<Sheet> { sheets.split(@wrap(part).bounds(), @paper) }
+
+pub fn Job.sheets(self, part: Part) -> List<Sheet> {
+  claim never panics
+
+  sheets.split(@wrap(part).bounds(), @paper)
+}
+
 pub fn Job.sheet_count(self) -> Int { Part.all.sum(part => @sheets(part).size) }
 
 // Even with every margin at nothing, each hole that's printed is wholly on its own face and clear

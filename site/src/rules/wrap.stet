@@ -68,6 +68,8 @@ pub fn Wrap.bounds(self) -> Area {
 
 // A face's marks, as they fall on the paper.
 pub fn Wrap.marks(self, face: Face) -> Marks {
+  claim never panics
+
   on_face = match @part {
     :post => layout.post_marks(@design, face)
     :beam => layout.beam_marks(@design, face)
