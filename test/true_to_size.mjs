@@ -2,65 +2,10 @@
 // Page tests can't split a printout into sheets. So this has Chromium print the built site to PDF,
 // and measures the paper and the check rulers on every page.
 import assert from "node:assert/strict";
-import { spawn } from "node:child_process";
-import { once } from "node:events";
-import { mkdtempSync, readFile, rmSync } from "node:fs";
-import { createServer } from "node:http";
-import { tmpdir } from "node:os";
-import { join } from "node:path";
 import { inflateSync } from "node:zlib";
+import { withPage } from "./support/browser.mjs";
 
 const mmPerPoint = 25.4 / 72;
-
-const server = createServer((request, response) => {
-  const path = request.url === "/" ? "index.html" : request.url.split("?")[0];
-  readFile(join(process.env.SITE, path), (error, body) => {
-    const type = path.endsWith(".html") ? "text/html" : "text/javascript";
-    response.writeHead(error ? 404 : 200, { "content-type": type }).end(body);
-  });
-}).listen(0, "127.0.0.1");
-await once(server, "listening");
-
-const profile = mkdtempSync(join(tmpdir(), "wraps-"));
-const flags = ["--headless", "--remote-debugging-pipe", `--user-data-dir=${profile}`];
-if (process.getuid() === 0) flags.push("--no-sandbox"); // Chromium's sandbox doesn't run as root.
-const browser = spawn(process.env.CHROME_PATH || "chromium", flags, {
-  stdio: ["ignore", "ignore", "ignore", "pipe", "pipe"],
-  timeout: 180_000,
-});
-const exited = once(browser, "exit").then(() => server.close());
-
-// Chromium's protocol is JSON messages, each ended by a zero byte.
-const waiting = [];
-let unread = "";
-browser.stdio[4].on("data", (chunk) => {
-  const messages = (unread + chunk).split("\0");
-  unread = messages.pop();
-  for (const message of messages.map((text) => JSON.parse(text))) waiting[message.id]?.(message);
-});
-
-async function send(method, params, sessionId) {
-  const reply = await new Promise((resolve) => {
-    const id = waiting.push(resolve) - 1;
-    browser.stdio[3].write(JSON.stringify({ id, method, params, sessionId }) + "\0");
-  });
-  assert.ok(reply.result && !reply.result.exceptionDetails, JSON.stringify(reply));
-  return reply.result;
-}
-
-// This runs in the page. It fills in the fields that have these labels.
-async function fillIn(fields) {
-  const pause = () => new Promise((resolve) => setTimeout(resolve, 50));
-  [...document.querySelectorAll("[role=tab]")].at(-1).click();
-  for (const [name, value] of Object.entries(fields)) {
-    await pause();
-    const label = [...document.querySelectorAll("label")].find((it) => it.textContent.startsWith(name));
-    label.control.value = value;
-    label.control.dispatchEvent(new Event("change", { bubbles: true }));
-  }
-  await pause();
-  return document.querySelector("#print").textContent;
-}
 
 // Each page's size, and the lengths of its straight lines, in millimeters.
 function readPages(pdf) {
@@ -88,17 +33,10 @@ function readLines(contents) {
 
 const isNear = (found, wanted, error) => found.every((it, i) => Math.abs(it - wanted[i]) <= error);
 
-try {
-  const { targetId } = await send("Target.createTarget", { url: "about:blank" });
-  const { sessionId } = await send("Target.attachToTarget", { targetId, flatten: true });
-  const run = async (expression) =>
-    (await send("Runtime.evaluate", { expression, awaitPromise: true }, sessionId)).result.value;
-  await send("Page.navigate", { url: `http://127.0.0.1:${server.address().port}/` }, sessionId);
-  while (!(await run(`!!document.querySelector("#print")`)));
-
+await withPage(async (page) => {
   async function print(fields) {
-    const button = await run(`(${fillIn})(${JSON.stringify(fields)})`);
-    const { data } = await send("Page.printToPDF", { preferCSSPageSize: true }, sessionId);
+    const button = await page.fillIn(fields);
+    const { data } = await page.send("Page.printToPDF", { preferCSSPageSize: true });
     return { button, pages: readPages(Buffer.from(data, "base64").toString("latin1")) };
   }
 
@@ -126,9 +64,5 @@ try {
 
   const refused = await print({ "Peg 1 from top": "1" });
   assert.equal(refused.button, "Can't print yet");
-  assert.deepEqual(refused.pages.map((page) => page.lines), [[]]);
-} finally {
-  send("Browser.close");
-  await exited;
-  rmSync(profile, { recursive: true, force: true, maxRetries: 10 });
-}
+  assert.deepEqual(refused.pages.map((it) => it.lines), [[]]);
+});
