@@ -32,7 +32,9 @@ pub view SheetDrawing(wrap: Wrap, sheet: Sheet, units: Units, heading: Str) {
       >
         <WrapDrawing wrap={wrap} units={units} shown={sheet.shown()}/>
         <Block class="join" camera={full_size} area={sheet.cell}/>
-        for i, mark in sheet.alignment_marks() key i { <AlignmentMark center={mark}/> }
+        for i, mark in sheet.alignment_marks() key i {
+          <AlignmentMark center={mark} is_hollow={is_on_a_hole(wrap, mark)}/>
+        }
       </svg>
       <Ruler
         class="ruler across"
@@ -61,10 +63,18 @@ fn describe(wrap: Wrap, units: Units) -> Text {
   ].join(" · ")
 }
 
-view AlignmentMark(center: Point) {
+// A target's black quarters would hide the place to prick.
+fn is_on_a_hole(wrap: Wrap, mark: Point) -> Bool {
+  holes = wrap.marks(:front).holes + wrap.marks(:back).holes
+  holes.any(hole => max((hole.x - mark.x).abs(), (hole.y - mark.y).abs()) <= 4 * mm)
+}
+
+view AlignmentMark(center: Point, is_hollow: Bool) {
   <g class="target" transform="translate({to_mm(center.x)} {to_mm(center.y)})">
     <circle r="3"/>
-    <path class="quarters" d="M0 0h3a3 3 0 0 1-3 3zM0 0h-3a3 3 0 0 1 3-3z"/>
+    if not is_hollow {
+      <path class="quarters" d="M0 0h3a3 3 0 0 1-3 3zM0 0h-3a3 3 0 0 1 3-3z"/>
+    }
     <path d="M-4.5 0h9M0-4.5v9"/>
   </g>
 }

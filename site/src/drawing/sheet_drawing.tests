@@ -18,6 +18,7 @@ const tolerance = mm / 20
 table Kind     | selector: Str {
   heading      | ".heading"
   target       | ".target circle"
+  quarters     | ".target .quarters"
   join         | ".join"
   fold         | ".reference-edge"
   setting_line | ".datum"
@@ -186,6 +187,12 @@ fn wrong_marks(leaf: Leaf, wrap: Wrap) -> List<Text> {
     }
   }
 
+  for rim in leaf.find(:rim) {
+    if leaf.find(:quarters).any(it => it.has(middle(rim))) {
+      faults.push("{leaf.heading} has a hole's center under a black target")
+    }
+  }
+
   faults
 }
 
@@ -280,4 +287,12 @@ test "a joint with a housing right across, or with none, comes back whole" {
   design.joint.housing.runs_across = true
   design.joint.housing.floor = each(190 * mm, design.post.width)
   _ = expect_whole_wraps(design, :a4)
+}
+
+// Four of the post's sheets meet at (-82.5, 200), and this hole's center is at (-84, 198.5).
+test "a target that falls on a hole doesn't black out the place to prick" {
+  set_time_limit(120s)
+  var design = deep_joint()
+  design.joint.pegs[0] = Peg { along: 69 * mm, down: 397 * mm / 2 }
+  expect expect_whole_wraps(design, :a4)[0] == "2 by 7, upright"
 }
