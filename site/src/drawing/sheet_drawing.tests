@@ -27,6 +27,7 @@ table Kind     | selector: Str {
   sawn         | ".sawn rect"
   pared        | ".pared rect"
   mortised     | ".mortised rect"
+  stripes      | ".waste path"
   depth        | ".depth"
   rim          | ".hole circle"
   cross        | ".hole line"
@@ -184,6 +185,13 @@ fn wrong_marks(leaf: Leaf, wrap: Wrap) -> List<Text> {
           )
         }
       }
+    }
+  }
+
+  blocks = leaf.find(:sawn) + leaf.find(:pared) + leaf.find(:mortised)
+  for stripes in leaf.find(:stripes) {
+    if not blocks.any(block => is_near(stripes.within(block), stripes)) {
+      faults.push("{leaf.heading} has hatching outside its waste")
     }
   }
 
