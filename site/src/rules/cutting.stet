@@ -190,6 +190,7 @@ pub proof fn the_post_is_cut_exactly(job: Job, speck: Speck) {
   require is_in_post(job.design, speck)
   claim is_cut(job, :post, speck) == should_go(job.design, :post, speck)
 
+  // Whatever should go opens on one of these four.
   each_side_of_the_post_is_marked(job, :front, speck)
   each_side_of_the_post_is_marked(job, :left, speck)
   each_side_of_the_post_is_marked(job, :right, speck)

@@ -70,7 +70,6 @@ pub proof fn every_mark_is_on_a_sheet(job: Job, part: Part, face: Face, x: Int, 
   }
 
   no_mark_is_off_the_wrap(job, part, face)
-  no_printed_hole_breaks_out(job, part, face)
 }
 
 spec fn holds(area: Area, x: Int, y: Int) -> Bool {
