@@ -31,22 +31,33 @@ stet test --thorough --scripts    # needs Node 22.15 or later, and Chromium
   exactly on its margin. The wood that's left is shown rounded down.
 - On the tenon's wrap, each face shows the tenon's outline and hatches what's outside it. So the
   cheeks are hatched on the top and the underside, and the front stays clear for boring.
+- An alignment mark that falls on a hole's center is left hollow, so that the cross still shows.
 
 ## The rules, and what's proved
 
-The proofs are in site/src/rules, and are about the lines and holes that the page works out. They
-cover calls that return. Drawing those lines, on screen or on paper, is only tested.
+The proofs are in site/src/rules, and are about the lines, depths and hole centers that the page
+works out. They cover calls that return, and take each timber to be square and just as it was
+measured, and paper to have no thickness. Drawing those lines, on screen or on paper, is only tested.
 
 | Rule | Proved | Only tested |
 |-|-|-|
-| Both wraps describe the same joint. | The mortise has the tenon's height, thickness and place, and is deep enough for it. The beam is hatched down to its housing's size, and the tenon is never hatched. | That neither wrap is a mirror image, by folding them round model timbers. The housing's own marks and depths. |
-| A fatter timber never shifts the mortise. | Entering a timber's size leaves the joint alone. No size of timber moves the mortise, the tenon or a hole from the reference face that it's measured from. | The fields. |
-| Pegs pull the joint tight. | Each hole in the tenon is level with its hole in the post, and nearer the shoulder by the drawbore, which is never zero. | The overlay's and the lesson's figures. |
-| Prints are true to size. | Unrolling stretches nothing. Every point of a wrap is on a sheet, and each sheet's part of it is exactly as large as its window. | The alignment marks and the rulers. A script prints to PDF on all four papers, and measures every page. |
-| Nothing prints while a hole breaks a margin. | A print job can be made exactly when every margin is kept and the joint fits its timbers. The page opens the print dialog only after making one. Even with no margins, no hole in a job is off its face or in the waste. | That the browser's own Print command gets just the reasons. Some of the checks that a joint fits. |
+| Both wraps describe the same joint. | Fold any printable pair round its timbers, and cut all that's hatched to its depth. The post loses exactly its housing and mortise, and the beam is left with exactly its pared end and tenon, so neither wrap is a mirror image. The two then go together, with no slack round the tenon's sides. The housing and the mortise are marked on every face that they open on (cutting.stet). | The words and depths that are written on a wrap, and the size at which a hole is drawn. |
+| A fatter timber never shifts the mortise. | Entering a timber's size leaves the joint alone. No size of timber moves the mortise, the tenon or a hole from the reference face that it's measured from. | That each field sets the length that it names. |
+| Pegs pull the joint tight. | Each hole in the tenon is level with its hole in the post, and nearer the shoulder by the drawbore, which is never zero. That's still so once the wraps are folded, on the front and on the back. | The cross on each hole. The overlay's and the lesson's figures. |
+| Prints are true to size, and whole. | Unrolling stretches nothing. All of a wrap's faces, waste and holes are on its sheets. Each sheet's part is exactly as large as its window, and the parts in neighboring rows and columns meet edge to edge. | What's drawn on each sheet, with its name, alignment marks and rulers. See below. |
+| Nothing prints while a hole breaks a margin. | A print job can be made exactly when every margin is kept and the joint fits. The page opens the print dialog only after making one. Even with no margins, no hole in a job is off its face or in the waste. No drag, starting joint, trim or entry of another length changes a margin. | That the dialog does open for a sound joint. That the browser's own Print command gets just the reasons for any other. |
+| Only a joint that fits is printed. | A joint is found to fit exactly when its floor is in the post, its mortise has wood on both sides, the beam can fill any housing, the tenon is inside the beam and any housing, and the drawbore is at most a quarter of the peg. Every starting joint and every trimmed joint fits, and no drag makes a housed joint stop fitting. | Which reason is given for one that doesn't. |
 
-It's also proved that no drag can panic, or make a housed joint stop fitting its timbers. Reading
-lengths, the starting joints, trimming, undo and saving are only tested.
+It's also proved that nothing can panic in a drag, in approving a joint, or in working out its marks
+and sheets. Reading lengths, undo and saving are only tested. The limits on each length are checked
+at run time, as it's typed or loaded.
+
+The printed sheets are tested in three ways, each on a few chosen joints.
+
+- site/src/drawing/sheet_drawing.tests tapes them together by their targets, on all four papers.
+  Each cut line, hole and cross of both wraps has to be within 0.05 mm of its proved place.
+- test/in_ink.mjs takes a picture of each sheet, to see that those marks aren't cropped or covered.
+- test/true_to_size.mjs prints to PDF on all four papers, and measures each page and its rulers.
 
 Printing has been tried only to PDF in Chromium, and not on a printer, so do check the rulers.
 
