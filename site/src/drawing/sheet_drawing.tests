@@ -18,7 +18,6 @@ const tolerance = mm / 20
 table Kind     | selector: Str {
   heading      | ".heading"
   target       | ".target circle"
-  quarters     | ".target .quarters"
   join         | ".join"
   fold         | ".reference-edge"
   setting_line | ".datum"
@@ -196,8 +195,8 @@ fn wrong_marks(leaf: Leaf, wrap: Wrap) -> List<Text> {
   }
 
   for rim in leaf.find(:rim) {
-    if leaf.find(:quarters).any(it => it.has(middle(rim))) {
-      faults.push("{leaf.heading} has a hole's center under a black target")
+    if leaf.find(:target).any(it => not it.within(rim).is_empty()) {
+      faults.push("{leaf.heading} has a target on a hole")
     }
   }
 
@@ -298,7 +297,7 @@ test "a joint with a housing right across, or with none, comes back whole" {
 }
 
 // Four of the post's sheets meet at (-82.5, 200), and this hole's center is at (-84, 198.5).
-test "a target that falls on a hole doesn't black out the place to prick" {
+test "where sheets meet in a hole, there's no target to mistake for its center" {
   set_time_limit(120s)
   var design = deep_joint()
   design.joint.pegs[0] = Peg { along: 69 * mm, down: 397 * mm / 2 }
