@@ -2,6 +2,7 @@
 import ../rules/geometry { Area, Point }
 import ../rules/length { Units, inch, mm, to_mm }
 import ../rules/sheets { Sheet }
+import ../rules/targets { targets_on }
 import ../rules/wrap { Wrap }
 import ./camera { full_size }
 import ./shapes { Block }
@@ -32,7 +33,7 @@ pub view SheetDrawing(wrap: Wrap, sheet: Sheet, units: Units, heading: Str) {
       >
         <WrapDrawing wrap={wrap} units={units} shown={sheet.shown()}/>
         <Block class="join" camera={full_size} area={sheet.cell}/>
-        for i, mark in sheet.alignment_marks() key i {
+        for i, mark in targets_on(sheet, wrap) key i {
           <AlignmentMark center={mark} is_hollow={is_on_a_hole(wrap, mark)}/>
         }
       </svg>

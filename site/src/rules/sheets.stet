@@ -44,7 +44,7 @@ pub data Sheet { format: Format, row: Size, column: Size, cell: Area }
 // The part of the drawing that's in the window.
 pub fn Sheet.shown(self) -> Area { @cell.grown(lap) }
 
-pub fn Sheet.alignment_marks(self) -> List<Point> {
+pub fn Sheet.corners(self) -> List<Point> {
   Area { x, y } = @cell
   [
     Point { x: x.from, y: y.from },

@@ -12,7 +12,7 @@ test "the paper is turned only if that saves a sheet" {
   expect split(area(0, 165, 0, 242), :a4).map(sheet => sheet.name()) == ["1A", "2A"]
 }
 
-test "neighbors share two alignment marks, and no sheet is blank" (
+test "neighbors share two corners, and no sheet is blank" (
   paper: Paper,
   width: u16,
   height: u16,
@@ -21,10 +21,10 @@ test "neighbors share two alignment marks, and no sheet is blank" (
   found = split(drawing, paper)
   for one in found {
     expect not one.cell.within(drawing).is_empty()
-    expect one.alignment_marks().all(mark => one.shown().grown(-4 * mm).has(mark))
+    expect one.corners().all(mark => one.shown().grown(-4 * mm).has(mark))
     for other in found {
       if (one.row - other.row).abs() + (one.column - other.column).abs() != 1 { continue }
-      expect one.alignment_marks().count(mark => other.alignment_marks().has(mark)) == 2
+      expect one.corners().count(mark => other.corners().has(mark)) == 2
     }
   }
 }
