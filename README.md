@@ -31,7 +31,8 @@ stet test --thorough --scripts    # needs Node 22.15 or later, and Chromium
   exactly on its margin. The wood that's left is shown rounded down.
 - On the tenon's wrap, each face shows the tenon's outline and hatches what's outside it. So the
   cheeks are hatched on the top and the underside, and the front stays clear for boring.
-- An alignment mark that falls on a hole's center is left hollow, so that the cross still shows.
+- A target that would fall on a hole moves along the join, so that nobody pricks it. If a row of
+  close holes leaves no room within 70 mm, it's left out, and the sheets are matched by those holes.
 
 ## The rules, and what's proved
 

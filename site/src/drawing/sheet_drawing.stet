@@ -34,7 +34,7 @@ pub view SheetDrawing(wrap: Wrap, sheet: Sheet, units: Units, heading: Str) {
         <WrapDrawing wrap={wrap} units={units} shown={sheet.shown()}/>
         <Block class="join" camera={full_size} area={sheet.cell}/>
         for i, mark in targets_on(sheet, wrap) key i {
-          <AlignmentMark center={mark} is_hollow={is_on_a_hole(wrap, mark)}/>
+          <AlignmentMark center={mark}/>
         }
       </svg>
       <Ruler
@@ -64,18 +64,10 @@ fn describe(wrap: Wrap, units: Units) -> Text {
   ].join(" · ")
 }
 
-// A target's black quarters would hide the place to prick.
-fn is_on_a_hole(wrap: Wrap, mark: Point) -> Bool {
-  holes = wrap.marks(:front).holes + wrap.marks(:back).holes
-  holes.any(hole => max((hole.x - mark.x).abs(), (hole.y - mark.y).abs()) <= 4 * mm)
-}
-
-view AlignmentMark(center: Point, is_hollow: Bool) {
+view AlignmentMark(center: Point) {
   <g class="target" transform="translate({to_mm(center.x)} {to_mm(center.y)})">
     <circle r="3"/>
-    if not is_hollow {
-      <path class="quarters" d="M0 0h3a3 3 0 0 1-3 3zM0 0h-3a3 3 0 0 1 3-3z"/>
-    }
+    <path class="quarters" d="M0 0h3a3 3 0 0 1-3 3zM0 0h-3a3 3 0 0 1 3-3z"/>
     <path d="M-4.5 0h9M0-4.5v9"/>
   </g>
 }

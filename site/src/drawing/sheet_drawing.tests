@@ -91,17 +91,15 @@ fn is_near(one: Area, other: Area) -> Bool {
   )
 }
 
-// What's left of a sheet that's trimmed on its dotted line, which has a target on each corner.
+// What's left of a sheet that's trimmed on its dotted line.
 fn Leaf.trimmed(self) -> Area {
   [kept] = @find(:join) else panic("a sheet has one dotted line")
-  targets = @find(:target).map(it => dot(middle(it)))
-  for x in [kept.x.from, kept.x.to] {
-    for y in [kept.y.from, kept.y.to] {
-      expect targets.count(it => is_near(it, dot(Point { x, y }))) == 1
-    }
-  }
-
   kept
+}
+
+fn Leaf.targets_matching(self, other: Leaf) -> Int {
+  theirs = other.find(:target)
+  @find(:target).count(mine => theirs.any(it => is_near(it, mine)))
 }
 
 // Picks out sheets by their printed names, and puts each one's targets on its neighbors'. Then
@@ -125,6 +123,8 @@ fn tape(pile: [Leaf], part: Part) -> List<List<Leaf>> {
 
     laid = leaf.trimmed()
     expect is_near(laid, Area(above?.x else laid.x, left?.y else laid.y))
+    if column > 0 { expect leaf.targets_matching(rows[row][column - 1]) == 2 }
+    if row > 0 { expect leaf.targets_matching(rows[row - 1][column]) == 2 }
     rows[row].push(leaf)
   }
 

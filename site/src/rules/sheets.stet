@@ -1,7 +1,6 @@
 // Splits a drawing over sheets of paper, without ever scaling it.
 //
-// The drawing is cut into equal cells. Each sheet shows its cell and a lap of the cells round it,
-// with an alignment mark on each corner of the cell.
+// The drawing is cut into equal cells. Each sheet shows its cell and a lap of the cells round it.
 import json { Json }
 import ./geometry { Area, Point, Span }
 import ./length { inch, mm }

@@ -12,11 +12,7 @@ test "the paper is turned only if that saves a sheet" {
   expect split(area(0, 165, 0, 242), :a4).map(sheet => sheet.name()) == ["1A", "2A"]
 }
 
-test "neighbors share two corners, and no sheet is blank" (
-  paper: Paper,
-  width: u16,
-  height: u16,
-) {
+test "neighbors share two corners, and no sheet is blank" (paper: Paper, width: u16, height: u16) {
   drawing = Area(Span(-7, 10 * Int(width)), Span(-3, 5 * Int(height)))
   found = split(drawing, paper)
   for one in found {
