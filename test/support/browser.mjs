@@ -69,9 +69,15 @@ export async function withPage(use) {
         const expression = `(${code})(...${JSON.stringify(values)})`;
         return (await page.send("Runtime.evaluate", { expression, awaitPromise: true, returnByValue: true })).result.value;
       },
+      async startAfresh() {
+        const origin = `http://127.0.0.1:${server.address().port}`;
+        await page.send("Page.navigate", { url: "about:blank" });
+        await page.send("Storage.clearDataForOrigin", { origin, storageTypes: "all" });
+        await page.send("Page.navigate", { url: `${origin}/` });
+        while (!(await page.run(() => !!document.querySelector("#print"))));
+      },
     };
-    await page.send("Page.navigate", { url: `http://127.0.0.1:${server.address().port}/` });
-    while (!(await page.run(() => !!document.querySelector("#print"))));
+    await page.startAfresh();
     await use(page);
   } finally {
     send("Browser.close");
