@@ -35,27 +35,36 @@ await withPage(async (page) => {
     await page.send("Input.dispatchMouseEvent", { type: "mouseReleased", ...mouse });
   }
 
-  const ways = {
-    "the browser's command": () => page.send("Page.printToPDF"),
-    "a slow press": () => pressButton(1300),
-  };
+  const pressKey = (key) => page.send("Input.dispatchKeyEvent", { type: "keyDown", ...key });
 
-  // The field, what's typed in it, and what should come out.
+  // Each way to print, and whether it ends the entry first.
+  const ways = [
+    ["the button", true, () => pressButton(50)],
+    ["a slow press", true, () => pressButton(1300)],
+    ["Ctrl+P", true, () => pressKey({ key: "p", code: "KeyP", modifiers: process.platform === "darwin" ? 4 : 2 })],
+    ["the browser's command", false, () => page.send("Page.printToPDF")],
+  ];
+
+  // The field, what's typed in it, and what should come out once the entry has ended.
   const entries = [
+    ["Post width", "9", "Post 9 × 7 7/8 in"],
+    ["Post width", "8.125", "Post 8 1/8 × 7 7/8 in"],
     ["Post width", "81/4", "nothing"],
+    ["Beam depth", "200", "nothing"],
+    ["To tenon's end", "3", "nothing"],
   ];
 
   const wrong = [];
-  for (const [way, print] of Object.entries(ways)) {
+  for (const [way, endsEntry, print] of ways) {
     for (const [field, text, wanted] of entries) {
       await page.startAfresh();
       await page.run(watchPrinter);
       await page.run((label) => document.querySelector(`[aria-label="${label}"]`).select(), field);
       await page.send("Input.insertText", { text });
-      await pause(100);
+      await page.run(() => new Promise(requestAnimationFrame));
       await print();
       const found = await page.run(whatCameOut);
-      if (found !== wanted) wrong.push(`${field} ${text}, by ${way}: ${found}`);
+      if (found !== (endsEntry ? wanted : "nothing")) wrong.push(`${field} ${text}, by ${way}: ${found}`);
     }
   }
   assert.deepEqual(wrong, []);

@@ -87,3 +87,20 @@ test "a sheet shows its own part of the wrap, between its alignment marks" {
   expect tab.texts(css("[data-sheet=post-1D] .across text"))
     == ["0", "1", "2", "3", "4", "5", "6 in"]
 }
+
+test "there are sheets to print only while every field shows its own size" {
+  // The entry is typed back as it was, accepted or refused.
+  ending = each("", " in", " feet")
+  tab = open_bench()
+  labels = tab.texts(css("label:has(.input)"))
+  expect labels.size == 23
+  for label in labels {
+    field = (label.strip_suffix("in") else label).trim()
+    size = tab.value(field)
+    tab.type(field, "2 1/16")
+    expect tab.count(css(".sheet")) == 0
+    tab.type(field, size + ending)
+    if not ending.is_empty() { tab.press("enter") }
+    expect tab.count(css(".sheet")) == 10
+  }
+}
