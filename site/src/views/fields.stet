@@ -3,16 +3,25 @@ import ../bench
 import ../rules/dimensions { Dimension }
 import ../rules/length { Units, round_down, round_up }
 
+// While this is true, a field shows a size that the design doesn't have yet.
+pub var is_typing = false
+
+pub fn stop_typing() { @is_typing = false }
+
 // An entry that's refused is put back as it was, so a field always shows what would be printed.
 pub view LengthField(dimension: Dimension) {
   <label>
     {dimension.title()}
     <span class="input">
+      // With `on.input`, Stet would no longer treat this as a field that waits for `on.change`.
       <input
         aria-label={dimension.title()}
         autocomplete="off"
         value={bench.units.number(dimension.read(bench.design))}
+        on.beforeinput={@is_typing = true}
         on.change={enter(dimension, value)}
+        on.keyup.enter={stop_typing()}
+        on.blur={stop_typing()}
       />
       <span>{bench.units.symbol}</span>
     </span>
@@ -20,6 +29,7 @@ pub view LengthField(dimension: Dimension) {
 }
 
 fn enter(dimension: Dimension, typed: Str) {
+  stop_typing()
   match bench.units.read(typed) {
     some(length) if dimension.limits.has(length) =>
       bench.change(it => dimension.write(edit it, length))

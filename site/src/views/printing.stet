@@ -13,6 +13,7 @@ pub action print_wraps() {
   // Moving the focus commits a size that's been typed, which may be what breaks a margin. The focus
   // only moves after the next draw, so this waits for a whole frame.
   bench.cancel_drag()
+  fields.stop_typing()
   Window.focus("print")
   _ = await Window.next_frame()
   if fields.refuse.running {
@@ -32,9 +33,16 @@ pub fn print_if_approved() {
   }
 }
 
+// A press leaves the focus for `print_wraps` to move, so it sees how an entry ends however long the
+// button is held.
 pub view PrintButton() {
   <span id="print" tabindex="-1">
-    <button class="primary" disabled={bench.job is none} on.click={print_wraps()}>
+    <button
+      class="primary"
+      disabled={bench.job is none}
+      on.mousedown.prevent={}
+      on.click={print_wraps()}
+    >
       <Icon name={icons.printer}/>
       if bench.job is some(job) { "Print {job.sheet_count()} sheets" } else { "Can't print yet" }
     </button>
@@ -46,6 +54,8 @@ pub view Printout() {
   <div class="printout on-{bench.paper.name}">
     if bench.drag is not none {
       <p>"Let go of the drawing, and print again."</p>
+    } else if fields.is_typing {
+      <p>"Press Enter to finish the size that you're typing, and print again."</p>
     } else if bench.job is some(job) {
       for part in Part.all { <WrapSheets job={job} part={part}/> }
     } else {

@@ -88,9 +88,11 @@ test "a sheet shows its own part of the wrap, between its alignment marks" {
     == ["0", "1", "2", "3", "4", "5", "6 in"]
 }
 
-test "there are sheets to print only while every field shows its own size" {
+test "there are no sheets to print from when an entry begins until it ends" {
+  set_time_limit(120s)
+
   // The entry is typed back as it was, accepted or refused.
-  ending = each("", " in", " feet")
+  (ending, key) = each(("", "enter"), ("", "tab"), (" in", "enter"), (" feet", "tab"))
   tab = open_bench()
   labels = tab.texts(css("label:has(.input)"))
   expect labels.size == 23
@@ -100,7 +102,7 @@ test "there are sheets to print only while every field shows its own size" {
     tab.type(field, "2 1/16")
     expect tab.count(css(".sheet")) == 0
     tab.type(field, size + ending)
-    if not ending.is_empty() { tab.press("enter") }
+    tab.press(key)
     expect tab.count(css(".sheet")) == 10
   }
 }
