@@ -26,6 +26,6 @@
 .sheet .heading { font-size: 3.6px; font-weight: 700 }
 .join { fill: none; stroke: var(--sheets); stroke-width: 0.35; stroke-linecap: round; stroke-dasharray: 0.01 1.4 }
 .target { fill: none; stroke: #111; stroke-width: 0.15 }
-.target .quarters { fill: #111; stroke: none }
+.target .quarters { fill: var(--sheets); fill-opacity: 0.3; stroke: none } /* What's under them shows. */
 .ruler :is(line, path) { stroke: #111; stroke-width: 0.18 }
 .ruler text { font-size: 2.4px; text-anchor: middle }
