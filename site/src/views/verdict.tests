@@ -1,4 +1,4 @@
-import test_tabs { css }
+import test_tabs { BrowserTab, css }
 import ../steps { enter, open_bench }
 
 with test_tabs
@@ -37,4 +37,42 @@ test "a beam that's too small is reported, and the joint can be trimmed to it" {
   tab.click("Trim the joint to fit")
   expect [tab.value("Housing height"), tab.value("Tenon height")] == ["7", "7"]
   expect tab.is_visible("Ready to print.")
+}
+
+// The tenon is as deep as the beam, and near its back.
+fn take_away_the_housing(tab: BrowserTab) {
+  enter(tab, "Floor from reference", "8 1/8")
+  enter(tab, "Tenon height", "7 7/8")
+  enter(tab, "In from front", "4 1/2")
+  expect tab.is_visible("This post gets no housing.") and tab.is_visible("Ready to print.")
+}
+
+type Gain = fatter_post | typed_floor | dragged_floor | trim
+
+test "a joint that gains a housing keeps its mortise, and still prints" {
+  tab = open_bench()
+  take_away_the_housing(tab)
+  match each(Gain.fatter_post, :typed_floor, :dragged_floor, :trim) {
+    :fatter_post => enter(tab, "Post width", "8 1/4")
+    :typed_floor => enter(tab, "Floor from reference", "8")
+    :dragged_floor => tab.press_in("Housing's floor", "left")
+    :trim => {
+      enter(tab, "Post width", "8")
+      tab.click("Trim the joint to fit")
+    }
+  }
+
+  expect tab.is_visible("Ready to print.")
+  expect ["Tenon height", "In from front", "Housing height", "Housing width"].map(
+    it => tab.value(it)
+  ) == ["7 7/8", "4 1/2", "7 7/8", "6"]
+}
+
+test "trimming the housing to a thinner beam leaves a mortise that fits where it is" {
+  tab = open_bench()
+  enter(tab, "In from front", "3 3/4")
+  enter(tab, "Beam thickness", "5 3/8")
+  tab.click("Trim the joint to fit")
+  expect ["In from front", "Tenon thickness", "Housing width"].map(it => tab.value(it))
+    == ["3 3/4", "1 1/2", "5 1/4"]
 }
