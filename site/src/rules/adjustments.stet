@@ -63,6 +63,22 @@ pub fn trim_to_fit(edit design: Design, units: Units) {
   claim fits(design) and design.joint.pegs == old design.joint.pegs
   claim if fits(old design) { design == old design }
 
+  // The mortise moves sideways only if it isn't inside both timbers.
+  spec was = old design.joint.tenon
+  spec back_cheek = was.inset + was.thickness
+  claim if 0 < was.inset
+      and back_cheek < design.post.thickness
+      and back_cheek <= design.beam.thickness {
+    design.joint.tenon.inset == was.inset and design.joint.tenon.thickness == was.thickness
+  }
+
+  // It's cut short only by the beam, or by a housing that it already had.
+  claim if was.drop + was.height <= design.beam.width
+      and (not (old design).is_housed()
+        or was.drop + was.height <= old design.joint.housing.height) {
+    design.joint.tenon.drop == was.drop and design.joint.tenon.height == was.height
+  }
+
   usual = Starter.tie_beam.applied_to(design, units).joint
   if misfits(design).has(:post_too_narrow) { design.joint.housing.floor = usual.housing.floor }
   if design.neck_height() > design.beam.width { design.joint.housing.height = usual.housing.height }

@@ -1,6 +1,8 @@
 // The lengths in a design that can be typed in.
 import ./design { Design, diameters, distances, drawbores, extents, timber_sizes }
+import ./fit { fits }
 import ./geometry { Span }
+import ./margins { keeps_margins }
 
 pub table Dimension    | label: Str             | limits: Span {
   post_width           | "Post width"           | timber_sizes
@@ -73,6 +75,14 @@ pub fn Dimension.write(self, edit design: Design, length: Int) {
   // Measuring a timber again never changes the joint.
   claim if self is :post_width | :post_thickness | :beam_depth | :beam_thickness {
     design.joint == old design.joint
+  }
+
+  // A joint that prints still does in a fatter timber, so there's never a reason to trim it.
+  claim if self is :post_width | :post_thickness | :beam_depth | :beam_thickness
+      and length >= @read(old design)
+      and fits(old design)
+      and keeps_margins(old design) {
+    fits(design) and keeps_margins(design)
   }
 
   edit joint = design.joint

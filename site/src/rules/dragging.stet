@@ -34,8 +34,8 @@ pub fn dragged(design: Design, grip: Grip, pull: Pull) -> Design {
   claim never panics
   claim result == Design { ..design, joint: result.joint }
 
-  // No drag makes a housed joint stop fitting its timbers.
-  claim if design.is_housed() and misfits(design).is_empty() { misfits(result).is_empty() }
+  // No drag makes a joint stop fitting its timbers.
+  claim if misfits(design).is_empty() { misfits(result).is_empty() }
 
   var joint = design.joint
   tenon = design.joint.tenon
