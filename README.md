@@ -25,8 +25,10 @@ stet test --thorough --scripts    # needs Node 22.15 or later, and Chromium
   no braces or other angles. Timbers can be 25 mm to 24 inches, with one to six pegs.
 - Layout is by the square rule. The housing's floor is a set distance from the post's reference
   side, and the beam's end is pared to the housing's size.
-- A timber that's too *small* doesn't change the joint either. Printing is refused, and the page
-  offers to trim the joint. It's also refused for a drawbore of over a quarter of the peg.
+- A joint with no housing gains one if its floor is moved, or if a post that it enters from the far
+  side gets wider. That housing is resized, if need be, to hold the tenon and be filled by the beam.
+- A timber that's too *small* doesn't change the joint. Printing is refused, and the page offers to
+  trim the joint. It's also refused for a drawbore of over a quarter of the peg.
 - Margins are measured from a hole's rim, and in the tenon from the offset hole. A hole may be
   exactly on its margin. The wood that's left is shown rounded down.
 - On the tenon's wrap, each face shows the tenon's outline and hatches what's outside it. So the
@@ -43,11 +45,11 @@ measured, and paper to have no thickness. Drawing those lines, on screen or on p
 | Rule | Proved | Only tested |
 |-|-|-|
 | Both wraps describe the same joint. | Fold any printable pair round its timbers, and cut all that's hatched to its depth. The post loses exactly its housing and mortise, and the beam is left with exactly its pared end and tenon, so neither wrap is a mirror image. The two then go together, with no slack round the tenon's sides. The housing and the mortise are marked on every face that they open on (cutting.stet). | The words and depths that are written on a wrap, and the size at which a hole is drawn. |
-| A fatter timber never shifts the mortise. | Entering a timber's size leaves the joint alone. No size of timber moves the mortise, the tenon or a hole from the reference face that it's measured from. | That each field sets the length that it names. |
+| A fatter timber never shifts the mortise. | Entering a timber's size leaves the joint alone, apart from sizing a housing that it didn't have. A joint that prints still does in a fatter timber. No size of timber moves the mortise, the tenon or a hole from the reference face that it's measured from. | That each field sets the length that it names. |
 | Pegs pull the joint tight. | Each hole in the tenon is level with its hole in the post, and nearer the shoulder by the drawbore, which is never zero. That's still so once the wraps are folded, on the front and on the back. | The cross on each hole. The overlay's and the lesson's figures. |
 | Prints are true to size, and whole. | Unrolling stretches nothing. All of a wrap's faces, waste and holes are on its sheets. Each sheet's part is exactly as large as its window, and the parts in neighboring rows and columns meet edge to edge. | What's drawn on each sheet, with its name, alignment marks and rulers. See below. |
 | Nothing prints while a hole breaks a margin. | A print job can be made exactly when every margin is kept and the joint fits. The page opens the print dialog only after making one. Even with no margins, no hole in a job is off its face or in the waste. No drag, starting joint, trim or entry of another length changes a margin. | That the dialog does open for a sound joint. That the browser's own Print command gets just the reasons for any other. |
-| Only a joint that fits is printed. | A joint is found to fit exactly when its floor is in the post, its mortise has wood on both sides, the beam can fill any housing, the tenon is inside the beam and any housing, and the drawbore is at most a quarter of the peg. Every starting joint and every trimmed joint fits, and no drag makes a housed joint stop fitting. | Which reason is given for one that doesn't. |
+| Only a joint that fits is printed. | A joint is found to fit exactly when its floor is in the post, its mortise has wood on both sides, the beam can fill any housing, the tenon is inside the beam and any housing, and the drawbore is at most a quarter of the peg. Every starting joint and every trimmed joint fits, and no drag makes a joint stop fitting. Trimming moves the mortise sideways only if it isn't inside both timbers, and cuts its height only to the beam or to a housing that it already had. | Which reason is given for one that doesn't. |
 
 It's also proved that nothing can panic in a drag, in approving a joint, or in working out its marks
 and sheets. Reading lengths, undo and saving are only tested. The limits on each length are checked

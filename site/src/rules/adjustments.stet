@@ -80,10 +80,18 @@ pub fn trim_to_fit(edit design: Design, units: Units) {
   }
 
   usual = Starter.tie_beam.applied_to(design, units).joint
+  is_below_seat = design.is_housed() and design.joint.tenon.down().to > design.joint.housing.height
   if misfits(design).has(:post_too_narrow) { design.joint.housing.floor = usual.housing.floor }
   if design.neck_height() > design.beam.width { design.joint.housing.height = usual.housing.height }
   if design.neck_thickness() > design.beam.thickness {
     design.joint.housing.width = usual.housing.width
+  }
+
+  // The housing gives way to the tenon, unless its seat was already set above the tenon's bottom.
+  if design.is_housed() {
+    suited = design.suited_housing()
+    design.joint.housing.width = suited.width
+    if not is_below_seat { design.joint.housing.height = suited.height }
   }
 
   if design.joint.tenon.down().to > design.neck_height() {

@@ -102,6 +102,19 @@ pub fn Design.housing_depth(self) -> Int {
 
 pub fn Design.is_housed(self) -> Bool { @housing_depth() > 0 }
 
+// The least change to the housing's size that lets it hold the tenon and be filled by the beam. A
+// housing that has just appeared needs this, since nothing checks its size while it has no depth.
+pub fn Design.suited_housing(self) -> Housing {
+  (bottom, back_cheek) = (@joint.tenon.down().to, @joint.tenon.back().to)
+  var housing = @joint.housing
+  if bottom <= @beam.width { housing.height = housing.height.clamp(bottom, @beam.width) }
+  if back_cheek <= @beam.thickness and not housing.runs_across {
+    housing.width = housing.width.clamp(back_cheek, @beam.thickness)
+  }
+
+  housing
+}
+
 // Where the post's two sides are, along the beam.
 pub fn Design.post_along(self) -> Span { Span(-@housing_depth(), @post.width - @housing_depth()) }
 

@@ -1,5 +1,5 @@
 // The lengths in a design that can be typed in.
-import ./design { Design, diameters, distances, drawbores, extents, timber_sizes }
+import ./design { Design, Joint, diameters, distances, drawbores, extents, timber_sizes }
 import ./fit { fits }
 import ./geometry { Span }
 import ./margins { keeps_margins }
@@ -67,14 +67,19 @@ pub fn Dimension.write(self, edit design: Design, length: Int) {
   require @limits.has(length)
   claim @read(design) == length
 
-  // No other length changes, so entering a size can't loosen a margin.
+  // No other length changes but a new housing's size, so entering a size can't loosen a margin.
   claim every other: Dimension {
-    if other != self and is_in(other, old design) { other.read(design) == other.read(old design) }
+    gains_housing = design.is_housed() and not (old design).is_housed()
+    if other != self and is_in(other, old design) {
+      other.read(design) == other.read(old design)
+        or (gains_housing and other is :housing_height | :housing_width)
+    }
   }
 
-  // Measuring a timber again never changes the joint.
+  // Measuring a timber again changes nothing else in the joint.
   claim if self is :post_width | :post_thickness | :beam_depth | :beam_thickness {
-    design.joint == old design.joint
+    design.joint == Joint { ..old design.joint, housing: design.joint.housing }
+      and design.joint.housing.runs_across == old design.joint.housing.runs_across
   }
 
   // A joint that prints still does in a fatter timber, so there's never a reason to trim it.
@@ -85,6 +90,7 @@ pub fn Dimension.write(self, edit design: Design, length: Int) {
     fits(design) and keeps_margins(design)
   }
 
+  was_housed = design.is_housed()
   edit joint = design.joint
   match self {
     :post_width => design.post.width = length
@@ -109,4 +115,6 @@ pub fn Dimension.write(self, edit design: Design, length: Int) {
     :post_margin => design.margins.post_edge = length
     :hole_margin => design.margins.between_holes = length
   }
+
+  if design.is_housed() and not was_housed { design.joint.housing = design.suited_housing() }
 }

@@ -71,7 +71,9 @@ pub fn dragged(design: Design, grip: Grip, pull: Pull) -> Design {
     :peg(index) => joint.pegs[index] = pull.peg(joint.pegs[index], tenon)
   }
 
-  Design { ..design, joint }
+  var moved = Design { ..design, joint }
+  if moved.is_housed() and not design.is_housed() { moved.joint.housing = moved.suited_housing() }
+  moved
 }
 
 // A tremor moves nothing, so a click keeps an exact size that was typed. What starts outside its
