@@ -12,3 +12,53 @@ test "switching units in another tab doesn't take away Undo" {
   tab.click("Undo")
   expect tab.value("Tenon length") == "127"
 }
+
+type Hands = first_tab | second_tab
+type Step = measure | undo | redo | switch_units | pick_paper | sign
+type Session = List<(Hands, Step)> where it.size <= 16
+
+// The post's widths that one tab should be able to go back and forward to.
+data Trail { past: List<Int> = [], future: List<Int> = [] }
+
+test "each tab can undo all that it has done since the other changed the design" (
+  session: Session,
+) {
+  set_time_limit(120s)
+  tabs = [open_tab("/"), open_tab("/")]
+  for tab in tabs { tab.click("Wraps and sheets") }
+  enter(tabs[1], "Post width", "8")
+  enter(tabs[0], "Post width", "9")
+
+  var width = 9, trails = [Trail { past: [8] }, Trail {}]
+  for turn, (hands, step) in session {
+    (tab, before) = (tabs[Int(hands)], width)
+    edit trail = trails[Int(hands)]
+    match step {
+      :measure => {
+        width = if width == 12 { 8 } else { width + 1 }
+        enter(tab, "Post width", "{width}")
+        trail = Trail { past: trail.past + [before] }
+      }
+      :undo => {
+        width = trail.past.pop() else continue
+        trail.future.push(before)
+        tab.click("Undo")
+      }
+      :redo => {
+        width = trail.future.pop() else continue
+        trail.past.push(before)
+        tab.click("Redo")
+      }
+      :switch_units => for units in ["Millimeters", "Inches"] { tab.click(units) }
+      :pick_paper => tab.type("Paper", if turn % 2 == 0 { "A3" } else { "Tabloid" })
+      :sign => tab.type("Name on the sheets", "Student {turn}")
+    }
+
+    if width != before { trails[1 - Int(hands)] = Trail {} }
+    for i, shown in tabs {
+      expect shown.value("Post width") == "{width}"
+      expect shown.is_disabled("Undo") == trails[i].past.is_empty()
+      expect shown.is_disabled("Redo") == trails[i].future.is_empty()
+    }
+  }
+}
