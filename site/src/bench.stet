@@ -28,6 +28,9 @@ live store =
 var history = History<Design>.new()
 pub var drag: Drag? = none
 
+// The design as this tab last left it, which is where its history leads.
+var last_own: Design? = none
+
 // A drag is only shown until it's let go, so one that's interrupted leaves nothing behind.
 pub live settled = @store.value.design
 
@@ -69,13 +72,14 @@ pub fn go_forward() {
 
 fn settle(take chosen: Design) {
   @drag = none
+  @last_own = chosen
   if chosen != @settled { @store.change(saved => saved.design = chosen) }
 }
 
-// Another tab has changed the design, and Undo mustn't erase its work.
+// If another tab has changed the design, and not just a setting, Undo mustn't erase its work.
 fn forget_past() {
   @drag = none
-  @history.clear()
+  if @last_own != @settled { @history.clear() }
 }
 
 pub fn take_hold(grip: Grip, pointer: Int, x: F64, y: F64) {

@@ -1,3 +1,4 @@
+import random
 import test_tabs { open_tab }
 import ./steps { enter, open_bench }
 
@@ -13,26 +14,26 @@ test "switching units in another tab doesn't take away Undo" {
   expect tab.value("Tenon length") == "127"
 }
 
-type Hands = first_tab | second_tab
 type Step = measure | undo | redo | switch_units | pick_paper | sign
-type Session = List<(Hands, Step)> where it.size <= 16
 
 // The post's widths that one tab should be able to go back and forward to.
 data Trail { past: List<Int> = [], future: List<Int> = [] }
 
-test "each tab can undo all that it has done since the other changed the design" (
-  session: Session,
-) {
+test "each tab can undo all that it has done since the other changed the design" {
   set_time_limit(120s)
+
+  // Tabs are slow to open, so this has a few long sessions.
+  var dice = random.new(each(1, 2, 3))
   tabs = [open_tab("/"), open_tab("/")]
   for tab in tabs { tab.click("Wraps and sheets") }
   enter(tabs[1], "Post width", "8")
   enter(tabs[0], "Post width", "9")
 
   var width = 9, trails = [Trail { past: [8] }, Trail {}]
-  for turn, (hands, step) in session {
-    (tab, before) = (tabs[Int(hands)], width)
-    edit trail = trails[Int(hands)]
+  for turn in 0..40 {
+    (used, step) = (dice.below(2), Step.all[dice.below(Step.all.size)])
+    (tab, before) = (tabs[used], width)
+    edit trail = trails[used]
     match step {
       :measure => {
         width = if width == 12 { 8 } else { width + 1 }
@@ -54,7 +55,7 @@ test "each tab can undo all that it has done since the other changed the design"
       :sign => tab.type("Name on the sheets", "Student {turn}")
     }
 
-    if width != before { trails[1 - Int(hands)] = Trail {} }
+    if width != before { trails[1 - used] = Trail {} }
     for i, shown in tabs {
       expect shown.value("Post width") == "{width}"
       expect shown.is_disabled("Undo") == trails[i].past.is_empty()
