@@ -1,6 +1,6 @@
 // Changes to a joint that take more than setting one length. None changes the timbers or the
 // margins.
-import ./design { Design, Entry, Peg, distances, extents, max_pegs }
+import ./design { Design, Entry, Joint, Peg, distances, extents, max_pegs }
 import ./fit { fits, misfits }
 import ./length { Units, round_down, round_up }
 import ./margins { Edge, margin_at, wood_between, wood_left }
@@ -9,6 +9,7 @@ import ./starters { Starter }
 // Measures the same housing from the post's other side.
 pub fn set_entry(edit design: Design, entry: Entry) {
   claim design == Design { ..old design, joint: design.joint }
+  claim design.joint == Joint { ..old design.joint, entry, housing: design.joint.housing }
   claim if misfits(old design).is_empty() { design.housing_depth() == old design.housing_depth() }
 
   if design.joint.entry == entry { return }
@@ -59,6 +60,7 @@ pub fn remove_last_peg(edit design: Design) {
 
 // Changes just the sizes that don't fit the timbers, and leaves the pegs where they are.
 pub fn trim_to_fit(edit design: Design, units: Units) {
+  claim never panics
   claim design == Design { ..old design, joint: design.joint }
   claim fits(design) and design.joint.pegs == old design.joint.pegs
   claim if fits(old design) { design == old design }

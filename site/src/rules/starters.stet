@@ -28,6 +28,7 @@ pub fn first_design() -> Design {
 
 // A starting joint always fits. Small timbers may leave no room for the margins, though.
 pub fn Starter.applied_to(self, design: Design, units: Units) -> Design {
+  claim never panics
   claim result == Design { ..design, joint: result.joint }
   claim fits(result)
 
