@@ -1,8 +1,9 @@
 // These tests tape the printed sheets together by their targets, as a student would, and measure
 // what's on them against the wrap's proved marks. They use nothing from rules/sheets.stet to do it.
 import json
+import random
 import test_tabs { BoundingBox, BrowserTab, css, open_blank_tab }
-import ../rules/design { Design, Peg }
+import ../rules/design { Design, Entry, Hand, Margins, Peg, Timber }
 import ../rules/geometry { Span }
 import ../rules/layout { Cut, Face }
 import ../rules/samples { sample }
@@ -302,4 +303,17 @@ test "where sheets meet in a hole, there's no target to mistake for its center" 
   var design = deep_joint()
   design.joint.pegs[0] = Peg { along: 69 * mm, down: 397 * mm / 2 }
   expect expect_whole_wraps(design, :a4)[0] == "2 by 7, upright"
+}
+
+test "starting joints in timbers of odd sizes come back whole" {
+  set_time_limit(120s)
+  var dice = random.new(each(1..9)), design = sample()
+  sizes = List.filled_by(4, _ => 90 * mm + dice.below(230 * mm))
+  design.post = Timber { width: sizes[0], thickness: sizes[1] }
+  design.beam = Timber { width: sizes[2], thickness: sizes[3] }
+  design.margins = Margins { tenon_end: 0, tenon_edge: 0, post_edge: 0, between_holes: 0 }
+  (design.joint.hand, design.joint.entry) = (Hand.all[dice.below(2)], Entry.all[dice.below(2)])
+  starter = Starter.all[dice.below(Starter.all.size)]
+  paper = Paper.all[dice.below(Paper.all.size)]
+  _ = expect_whole_wraps(starter.applied_to(design, :millimeters), paper)
 }
