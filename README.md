@@ -19,6 +19,24 @@ stet prove --thorough
 stet test --thorough --scripts    # needs Node 22.15 or later, and Chromium
 ```
 
+## Questions for the owner
+
+1. **Should a wrap allow for a timber that isn't as it was measured?** The mortise is usually on the
+   post's far side, past a fold. If the post is 1/8 inch wider there than was entered, the mortise
+   lands 1/8 inch nearer the front. The page says to measure again if a fold misses its corner.
+   Each face could instead be printed loose, to be set against its own edge.
+2. **How thin may the wood round a mortise be?** The margins are only for holes. So a cheek of a
+   thousandth of an inch prints, and so does a mortise with no gap at its end, or a housing whose
+   depth reads "0 mm". These could have limits of their own.
+3. **Should each sheet carry a code for its joint?** Its foot gives the name and the main sizes, so
+   two prints that differ only in a peg or the mortise's place read alike, and could be mixed up.
+4. **Should Print ask for the paper?** It starts as Letter, and is chosen on the last tab. Fitted
+   to A4, a Letter sheet comes out 2.6% small, and only its rulers show that.
+5. **May the "blind" tie beam go right through?** It does where the margins need it to, or nearly,
+   as in a 5 inch post. The wrap says so. It could stay blind, and break a margin if it has to.
+6. **Should a very thin cut have its depth written beside it?** The words shrink to fit inside, so
+   on a 1/16 inch housing they're too small to read. The next face has a line at that depth.
+
 ## Where the brief was silent
 
 - The joint is a level beam that meets an upright post squarely, with their fronts flush. There are
@@ -29,6 +47,8 @@ stet test --thorough --scripts    # needs Node 22.15 or later, and Chromium
   side gets wider. That housing is resized, if need be, to hold the tenon and be filled by the beam.
 - A timber that's too *small* doesn't change the joint. Printing is refused, and the page offers to
   trim the joint. It's also refused for a drawbore of over a quarter of the peg.
+- The Print button and Ctrl+P first enter a size that's being typed. The browser's own Print
+  command can't, so it gets a line that asks for Enter.
 - Margins are measured from a hole's rim, and in the tenon from the offset hole. A hole may be
   exactly on its margin. The wood that's left is shown rounded down.
 - On the tenon's wrap, each face shows the tenon's outline and hatches what's outside it. So the
@@ -47,19 +67,22 @@ measured, and paper to have no thickness. Drawing those lines, on screen or on p
 | Both wraps describe the same joint. | Fold any printable pair round its timbers, and cut all that's hatched to its depth. The post loses exactly its housing and mortise, and the beam is left with exactly its pared end and tenon, so neither wrap is a mirror image. The two then go together, with no slack round the tenon's sides. The housing and the mortise are marked on every face that they open on (cutting.stet). | The words and depths that are written on a wrap, and the size at which a hole is drawn. |
 | A fatter timber never shifts the mortise. | Entering a timber's size leaves the joint alone, apart from sizing a housing that it didn't have. A joint that prints still does in a fatter timber. No size of timber moves the mortise, the tenon or a hole from the reference face that it's measured from. | That each field sets the length that it names. |
 | Pegs pull the joint tight. | Each hole in the tenon is level with its hole in the post, and nearer the shoulder by the drawbore, which is never zero. That's still so once the wraps are folded, on the front and on the back. | The cross on each hole. The overlay's and the lesson's figures. |
-| Prints are true to size, and whole. | Unrolling stretches nothing. All of a wrap's faces, waste and holes are on its sheets. Each sheet's part is exactly as large as its window, and the parts in neighboring rows and columns meet edge to edge. | What's drawn on each sheet, with its name, alignment marks and rulers. See below. |
-| Nothing prints while a hole breaks a margin. | A print job can be made exactly when every margin is kept and the joint fits. The page opens the print dialog only after making one. Even with no margins, no hole in a job is off its face or in the waste. No drag, starting joint, trim or entry of another length changes a margin. | That the dialog does open for a sound joint. That the browser's own Print command gets just the reasons for any other. |
+| Prints are true to size, and whole. | Unrolling stretches nothing. All of a wrap's faces, waste and holes are on its sheets. Each sheet's part is exactly as large as its window, and the parts in neighboring rows and columns meet edge to edge. No target is placed on a hole, and each corner that's clear of them has one. | What's drawn on each sheet, with its name, targets and rulers. That neighbors share a target that has moved. See below. |
+| Nothing prints while a hole breaks a margin. | A print job can be made exactly when every margin is kept and the joint fits. The page opens the print dialog only after making one. Even with no margins, no hole in a job is off its face or in the waste. No drag, starting joint, trim or entry of another length changes a margin. | That the dialog does open for a sound joint. That the browser's own Print command gets just the reasons for any other. That an old size isn't printed while a new one is being typed. |
 | Only a joint that fits is printed. | A joint is found to fit exactly when its floor is in the post, its mortise has wood on both sides, the beam can fill any housing, the tenon is inside the beam and any housing, and the drawbore is at most a quarter of the peg. Every starting joint and every trimmed joint fits, and no drag makes a joint stop fitting. Trimming moves the mortise sideways only if it isn't inside both timbers, and cuts its height only to the beam or to a housing that it already had. | Which reason is given for one that doesn't. |
 
-It's also proved that nothing can panic in a drag, in approving a joint, or in working out its marks
-and sheets. Reading lengths, undo and saving are only tested. The limits on each length are checked
-at run time, as it's typed or loaded.
+It's also proved that nothing can panic in working out a dragged, starting or trimmed joint, in
+approving it, or in working out its cuts, holes and sheets. Following the pointer, reading lengths,
+undo and saving are only tested. The limits on each length are checked at run time, as it's typed or
+loaded.
 
-The printed sheets are tested in three ways, each on a few chosen joints.
+The printed sheets are tested in four ways, each on a few chosen joints. The first and the third
+also try some that are drawn at random.
 
 - site/src/drawing/sheet_drawing.tests tapes them together by their targets, on all four papers.
   Each cut line, hole and cross of both wraps has to be within 0.05 mm of its proved place.
 - test/in_ink.mjs takes a picture of each sheet, to see that those marks aren't cropped or covered.
+- test/legible.mjs checks that no solid shape is painted over a word.
 - test/true_to_size.mjs prints to PDF on all four papers, and measures each page and its rulers.
 
 Printing has been tried only to PDF in Chromium, and not on a printer, so do check the rulers.

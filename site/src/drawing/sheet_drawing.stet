@@ -54,7 +54,7 @@ pub view SheetDrawing(wrap: Wrap, sheet: Sheet, units: Units, heading: Str) {
   </svg>
 }
 
-// With a class's sheets in one pile, this tells which belong together.
+// This helps to sort a class's sheets, though two joints can have these same sizes.
 fn describe(wrap: Wrap, units: Units) -> Text {
   (post, beam, tenon) = (wrap.design.post, wrap.design.beam, wrap.design.joint.tenon)
   [

@@ -111,6 +111,7 @@ view Instructions() {
     <li>
       <strong>"Fold the blue line"</strong>
       " over the reference edge, print side out, and slide it to your mark."
+      " If the dashed folds miss the other corners, measure again and reprint."
     </li>
     <li>
       <strong>"Prick the holes,"</strong>
