@@ -32,8 +32,8 @@ stet test --thorough --scripts    # needs Node 22.15 or later, and Chromium
    two prints that differ only in a peg or the mortise's place read alike, and could be mixed up.
 4. **Should Print ask for the paper?** It starts as Letter, and is chosen on the last tab. Fitted
    to A4, a Letter sheet comes out 2.6% small, and only its rulers show that.
-5. **May the "blind" tie beam go right through?** It does where the margins need it to, or nearly,
-   as in a 5 inch post. The wrap says so. It could stay blind, and break a margin if it has to.
+5. **May the "blind" tie beam go right through?** It does in a narrow post, such as one of 5
+   inches, and the wrap says so. It could stay blind, and break a margin if it has to.
 6. **Should a very thin cut have its depth written beside it?** The words shrink to fit inside, so
    on a 1/16 inch housing they're too small to read. The next face has a line at that depth.
 
