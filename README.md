@@ -19,24 +19,6 @@ stet prove --thorough
 stet test --thorough --scripts    # needs Node 22.15 or later, and Chromium
 ```
 
-## Questions for the owner
-
-1. **Should a wrap allow for a timber that isn't as it was measured?** The mortise is usually on the
-   post's far side, past a fold. If the post is 1/8 inch wider there than was entered, the mortise
-   lands 1/8 inch nearer the front. The page says to measure again if a fold misses its corner.
-   Each face could instead be printed loose, to be set against its own edge.
-2. **How thin may the wood round a mortise be?** The margins are only for holes. So a cheek of a
-   thousandth of an inch prints, and so does a mortise with no gap at its end, or a housing whose
-   depth reads "0 mm". These could have limits of their own.
-3. **Should each sheet carry a code for its joint?** Its foot gives the name and the main sizes, so
-   two prints that differ only in a peg or the mortise's place read alike, and could be mixed up.
-4. **Should Print ask for the paper?** It starts as Letter, and is chosen on the last tab. Fitted
-   to A4, a Letter sheet comes out 2.6% small, and only its rulers show that.
-5. **May the "blind" tie beam go right through?** It does in a narrow post, such as one of 5
-   inches, and the wrap says so. It could stay blind, and break a margin if it has to.
-6. **Should a very thin cut have its depth written beside it?** The words shrink to fit inside, so
-   on a 1/16 inch housing they're too small to read. The next face has a line at that depth.
-
 ## Where the brief was silent
 
 - The joint is a level beam that meets an upright post squarely, with their fronts flush. There are
@@ -51,6 +33,18 @@ stet test --thorough --scripts    # needs Node 22.15 or later, and Chromium
   command can't, so it gets a line that asks for Enter.
 - Margins are measured from a hole's rim, and in the tenon from the offset hole. A hole may be
   exactly on its margin. The wood that's left is shown rounded down.
+- A fifth margin, "Beside the mortise", is the least wood between the mortise and the post's front,
+  and likewise its back. It starts at 3/4 inch, also in a joint that was saved without it. Exactly
+  that much passes, and less refuses printing. Starting joints and Trim don't try to suit it.
+- A blind mortise with less than that margin under its bottom still prints, with a caution that
+  gives the wood that's left. So do a tenon with no gap at its end and a very shallow housing, which
+  get no caution.
+- Each wrap is one piece. Its two faces that aren't references each point to the edge that their
+  marks are measured from. If that fold misses the timber's corner, the student cuts along it and
+  sets that edge on the corner, keeping the line across the faces level.
+- Every sheet's foot names its paper and has the joint's code, which is also shown with the wraps.
+  The code has six characters, and depends only on the timbers and the joint. Changing any one of
+  their lengths changes it. Two joints may rarely share a code.
 - On the tenon's wrap, each face shows the tenon's outline and hatches what's outside it. So the
   cheeks are hatched on the top and the underside, and the front stays clear for boring.
 - A target that would fall on a hole moves along the join, so that nobody pricks it. If a row of
