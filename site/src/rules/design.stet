@@ -118,6 +118,9 @@ pub fn Design.suited_housing(self) -> Housing {
 // Where the post's two sides are, along the beam.
 pub fn Design.post_along(self) -> Span { Span(-@housing_depth(), @post.width - @housing_depth()) }
 
+// This is zero or less if the mortise goes right through.
+pub fn Design.wood_under_mortise(self) -> Int { @post_along().to - @joint.mortise_depth() }
+
 pub fn Design.reference_side(self) -> Int {
   if @joint.entry is :far_side { @post_along().to } else { @post_along().from }
 }

@@ -3,11 +3,11 @@ import ./design { Design, Entry, Hand, Housing, Joint, Margins, Peg, Tenon, Timb
 import ./fit { fits }
 import ./length { Units, inch, mm, round_down, round_nearest, round_up }
 
-pub table Starter | label: Str      | summary: Str {
-  tie_beam        | "Tie beam"      | "Blind, two pegs"
-  girt            | "Wall girt"     | "Set down, one peg"
-  through         | "Through tenon" | "Two staggered pegs"
-  anchor_beam     | "Anchor beam"   | "Proud, three pegs"
+pub table Starter | label: Str {
+  tie_beam        | "Tie beam"
+  girt            | "Wall girt"
+  through         | "Through tenon"
+  anchor_beam     | "Anchor beam"
 }
 
 // A rough-sawn 8 by 8 post and 6 by 8 beam.
@@ -36,6 +36,19 @@ pub fn Starter.applied_to(self, design: Design, units: Units) -> Design {
   brief = Brief { post, beam, margins, entry: joint.entry, hand: joint.hand, units }
 
   Design { ..design, joint: brief.joint(self) }
+}
+
+// Describes the joint as it comes out in this design's timbers.
+pub fn Starter.summary(self, design: Design, units: Units) -> Text {
+  applied = @applied_to(design, units)
+  match self {
+    :tie_beam if applied.wood_under_mortise() > 0 => "Blind, two pegs"
+    :tie_beam => "Through, two pegs"
+    :girt if applied.joint.tenon.drop > 0 => "Set down, one peg"
+    :girt => "Full height, one peg"
+    :through => "Two staggered pegs"
+    :anchor_beam => "Proud, three pegs"
+  }
 }
 
 // What a starting joint has to suit.

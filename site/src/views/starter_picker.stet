@@ -11,7 +11,7 @@ pub view StarterPicker() {
       class="starter"
       aria-label={starter.label}
       aria-pressed={starter.applied_to(bench.settled, bench.units) == bench.settled}
-      data-tip={starter.summary}
+      data-tip={starter.summary(bench.settled, bench.units)}
       on.click={bench.change(it => it = starter.applied_to(it, bench.units))}
     >
       <Thumbnail design={starter.applied_to(first_design(), :inches)}/>
