@@ -1,6 +1,6 @@
 // The lengths in a design that can be typed in.
 import ./design { Design, Joint, diameters, distances, drawbores, extents, timber_sizes }
-import ./fit { fits }
+import ./fit { fits, is_housing_resized_least }
 import ./geometry { Span }
 import ./margins { keeps_margins }
 
@@ -74,6 +74,10 @@ pub fn Dimension.write(self, edit design: Design, length: Int) {
       other.read(design) == other.read(old design)
         or (gains_housing and other is :housing_height | :housing_width)
     }
+  }
+
+  claim if design.is_housed() and not (old design).is_housed() {
+    is_housing_resized_least(old design.joint.housing, design)
   }
 
   // Measuring a timber again changes nothing else in the joint.

@@ -1,6 +1,6 @@
 // What a drag does to the joint.
 import ./design { Design, Housing, Joint, Peg, Tenon, distances, extents }
-import ./fit { misfits }
+import ./fit { is_housing_resized_least, misfits }
 import ./geometry { Span }
 import ./length { Units, inch, round_nearest }
 
@@ -36,6 +36,10 @@ pub fn dragged(design: Design, grip: Grip, pull: Pull) -> Design {
 
   // No drag makes a joint stop fitting its timbers.
   claim if misfits(design).is_empty() { misfits(result).is_empty() }
+
+  claim if result.is_housed() and not design.is_housed() {
+    is_housing_resized_least(design.joint.housing, result)
+  }
 
   var joint = design.joint
   tenon = design.joint.tenon

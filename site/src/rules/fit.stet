@@ -1,5 +1,5 @@
 // Whether a joint can be cut in its timbers at all.
-import ./design { Design }
+import ./design { Design, Housing }
 
 pub table Misfit     | message: Str {
   post_too_narrow    | "The housing's floor isn't inside the post."
@@ -57,4 +57,23 @@ pub spec fn fits(design: Design) -> Bool {
     and back_cheek <= beam.thickness
     and (depth == 0 or is_inside_housing)
     and 4 * joint.drawbore <= joint.peg_diameter
+}
+
+// A housing that has just appeared changes size only as far as it must to hold the tenon and be
+// filled by the beam. Its width doesn't count if it runs across.
+pub spec fn is_housing_resized_least(was: Housing, design: Design) -> Bool {
+  (tenon, now) = (design.joint.tenon, design.joint.housing)
+  is_least_change(was.height, now.height, tenon.drop + tenon.height, design.beam.width)
+    and now.runs_across == was.runs_across
+    and if now.runs_across {
+      now.width == was.width
+    } else {
+      is_least_change(was.width, now.width, tenon.inset + tenon.thickness, design.beam.thickness)
+    }
+}
+
+// If no size would do, there's no reason to change.
+spec fn is_least_change(was: Int, now: Int, least: Int, most: Int) -> Bool {
+  if least > most { return now == was }
+  least <= now <= most and every size in least..=most { (now - was).abs() <= (size - was).abs() }
 }

@@ -68,6 +68,21 @@ test "a joint that gains a housing keeps its mortise, and still prints" {
   ) == ["7 7/8", "4 1/2", "7 7/8", "6"]
 }
 
+test "a new housing changes size only as far as it must" {
+  (field, size, height, width) = each(
+    ("Tenon height", "7 1/2", "7 1/2", "5 1/2"),
+    ("Tenon height", "7 3/4", "7 3/4", "5 1/2"),
+    ("In from front", "4 1/4", "7 1/2", "5 3/4"),
+    ("Beam thickness", "5 1/4", "7 1/2", "5 1/4"),
+  )
+  tab = open_bench()
+  enter(tab, "Post width", "7 1/2")
+  expect tab.is_visible("This post gets no housing.")
+  enter(tab, field, size)
+  enter(tab, "Post width", "7 5/8")
+  expect [tab.value("Housing height"), tab.value("Housing width")] == [height, width]
+}
+
 test "trimming the housing to a thinner beam leaves a mortise that fits where it is" {
   tab = open_bench()
   enter(tab, "In from front", "3 3/4")
