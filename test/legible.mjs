@@ -39,7 +39,7 @@ function drawJoint() {
     "Housing height": drop + height, "Housing width": inset + thickness + between(0, 10),
     "Peg diameter": peg, "Peg 1 from shoulder": along(), "Peg 1 from top": drop + fromEdge(),
     "Peg 2 from shoulder": along(), "Peg 2 from top": drop + height - fromEdge(),
-    "To tenon's end": 0, "To its other edges": 0, "To post's edges": 0, "Between holes": 0,
+    "To tenon's end": 0, "To its other edges": 0, "To post's edges": 0, "Between holes": 0, "Beside the mortise": 0,
   };
   return {
     Paper: oneOf("letter", "a4"), "The beam is on": oneOf("beam_on_left", "beam_on_right"), "It enters": entry,

@@ -311,7 +311,14 @@ test "starting joints in timbers of odd sizes come back whole" {
   sizes = List.filled_by(4, _ => 90 * mm + dice.below(230 * mm))
   design.post = Timber { width: sizes[0], thickness: sizes[1] }
   design.beam = Timber { width: sizes[2], thickness: sizes[3] }
-  design.margins = Margins { tenon_end: 0, tenon_edge: 0, post_edge: 0, between_holes: 0 }
+  design.margins = Margins {
+    tenon_end: 0,
+    tenon_edge: 0,
+    post_edge: 0,
+    between_holes: 0,
+    beside_mortise: 0,
+  }
+
   (design.joint.hand, design.joint.entry) = (Hand.all[dice.below(2)], Entry.all[dice.below(2)])
   starter = Starter.all[dice.below(Starter.all.size)]
   paper = Paper.all[dice.below(Paper.all.size)]

@@ -64,12 +64,13 @@ pub data Joint is Json {
   drawbore: Drawbore,
 } where 1 <= pegs.size <= max_pegs
 
-// The least wood to leave round a hole, measured from its rim.
+// The least wood to leave round a hole, measured from its rim, and on each side of the mortise.
 pub data Margins is Json {
   tenon_end: Distance,
   tenon_edge: Distance,
   post_edge: Distance,
   between_holes: Distance,
+  beside_mortise: Distance = 3 * inch / 4,
 }
 
 pub data Design is Json { post: Timber, beam: Timber, joint: Joint, margins: Margins }

@@ -26,6 +26,7 @@ pub table Dimension    | label: Str             | limits: Span {
   edge_margin          | "To its other edges"   | distances
   post_margin          | "To post's edges"      | distances
   hole_margin          | "Between holes"        | distances
+  mortise_margin       | "Beside the mortise"   | distances
 }
 
 pub fn Dimension.title(self) -> Text {
@@ -56,6 +57,7 @@ pub fn Dimension.read(self, design: Design) -> Int {
     :edge_margin => design.margins.tenon_edge
     :post_margin => design.margins.post_edge
     :hole_margin => design.margins.between_holes
+    :mortise_margin => design.margins.beside_mortise
   }
 }
 
@@ -118,6 +120,7 @@ pub fn Dimension.write(self, edit design: Design, length: Int) {
     :edge_margin => design.margins.tenon_edge = length
     :post_margin => design.margins.post_edge = length
     :hole_margin => design.margins.between_holes = length
+    :mortise_margin => design.margins.beside_mortise = length
   }
 
   if design.is_housed() and not was_housed { design.joint.housing = design.suited_housing() }

@@ -1,4 +1,4 @@
-// How much wood is left round each peg hole, and whether that's enough.
+// How much wood is left round each peg hole and beside the mortise, and whether that's enough.
 import ./design { Design, Peg }
 import ./geometry { Area, Point, Span }
 
@@ -11,7 +11,13 @@ pub table Edge  | heading: Str        | place: Str {
   post_side     | "Post's other side" | "at the post's other side"
 }
 
-pub type Breach = near_edge(peg: Size, edge: Edge) | near_hole(peg: Size, other: Size)
+// The wood between the mortise and one of these faces of the post.
+pub type Cheek = front | back
+
+pub type Breach =
+  | near_edge(peg: Size, edge: Edge)
+  | near_hole(peg: Size, other: Size)
+  | thin_cheek(Cheek)
 
 // The wood between the rim of a peg's hole and an edge. It's negative if the hole breaks out.
 pub fn wood_left(design: Design, peg: Peg, edge: Edge) -> Int {
@@ -67,13 +73,21 @@ fn are_too_close(design: Design, one: Peg, other: Peg) -> Bool {
   squared_distance(one, other) < least * least
 }
 
+pub fn wood_beside_mortise(design: Design, cheek: Cheek) -> Int {
+  match cheek {
+    :front => design.joint.tenon.back().from
+    :back => design.post.thickness - design.joint.tenon.back().to
+  }
+}
+
 pub fn breaches(design: Design) -> List<Breach> {
   claim result.is_empty() == keeps_margins(design)
 
   var found = List<Breach>()
   for i in 0..design.joint.pegs.size { found.append(breaches_of(design, i)) }
 
-  found
+  thin = Cheek.all.filter(it => wood_beside_mortise(design, it) < design.margins.beside_mortise)
+  found + thin.map(cheek => Breach.thin_cheek(cheek))
 }
 
 // Two holes that are too close are reported once, with the later of them.
@@ -99,12 +113,16 @@ pub fn Breach.involves(self, index: Int) -> Bool {
   match self {
     :near_edge(peg, _) => peg == index
     :near_hole(peg, other) => peg == index or other == index
+    :thin_cheek(_) => false
   }
 }
 
 // The rule itself, which is written out from the design's fields and shares no code with the above.
 pub spec fn keeps_margins(design: Design) -> Bool {
-  every index in 0..design.joint.pegs.size { hole_keeps_margins(design, index) }
+  (tenon, least) = (design.joint.tenon, design.margins.beside_mortise)
+  tenon.inset >= least
+    and design.post.thickness - tenon.inset - tenon.thickness >= least
+    and every index in 0..design.joint.pegs.size { hole_keeps_margins(design, index) }
 }
 
 spec fn hole_keeps_margins(design: Design, index: Int) -> Bool {

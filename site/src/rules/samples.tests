@@ -28,6 +28,7 @@ pub fn sample() -> Design {
       tenon_edge: 25 * mm,
       post_edge: 30 * mm,
       between_holes: 35 * mm,
+      beside_mortise: 18 * mm,
     },
   }
 }

@@ -53,6 +53,28 @@ test "a broken margin stops the button, and the browser's own printing too" {
   expect tab.count(css(".sheet")) == 10
 }
 
+test "a mortise's cheek may be exactly on its margin, and a thinner one isn't printed" {
+  (field, on_margin, thinner, reason) = each(
+    ("In from front", "3/4", "1/64", "The mortise needs 47/64 in more wood at the post's front."),
+    ("Post thickness", "3 3/4", "3 1/2", "The mortise needs 1/4 in more wood at the post's back."),
+  )
+  tab = open_bench()
+  enter(tab, field, on_margin)
+  expect tab.is_visible("Ready to print.") and tab.count(css(".sheet")) > 0
+
+  enter(tab, field, thinner)
+  expect tab.is_disabled("Can't print yet") and tab.count(css(".sheet")) == 0
+  expect tab.texts(css(".verdict li")) == [reason]
+  tab.press("ctrl+p")
+  expect becomes_true(1s, () => tab.is_visible("Nothing was printed. Mend the joint first."))
+  tab.set_printing(true)
+  expect tab.texts(css(".printout li")) == [reason]
+  tab.set_printing(false)
+
+  enter(tab, "Beside the mortise", "0")
+  expect tab.is_visible("Ready to print.") and tab.count(css(".sheet")) > 0
+}
+
 test "Ctrl+P takes account of a size that's still being typed" {
   tab = open_bench()
   tab.type("Tenon length", "3")
@@ -95,7 +117,7 @@ test "there are no sheets to print from when an entry begins until it ends" {
   (ending, key) = each(("", "enter"), ("", "tab"), (" in", "enter"), (" feet", "tab"))
   tab = open_bench()
   labels = tab.texts(css("label:has(.input)"))
-  expect labels.size == 23
+  expect labels.size == 24
   for label in labels {
     field = (label.strip_suffix("in") else label).trim()
     size = tab.value(field)

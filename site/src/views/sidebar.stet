@@ -117,10 +117,13 @@ view PegFields() {
 
 view MarginFields() {
   <Group class="of-margin" title="Your edge margins">
-    <p>"The least wood to leave, from the rim of a hole. Nothing prints while one is broken."</p>
+    <p>
+      "The least wood to leave, from a hole's rim, and from the mortise to the post's front and back. Nothing prints while one is broken."
+    </p>
     <LengthField dimension={:end_margin}/>
     <LengthField dimension={:edge_margin}/>
     <LengthField dimension={:post_margin}/>
     <LengthField dimension={:hole_margin}/>
+    <LengthField dimension={:mortise_margin}/>
   </Group>
 }

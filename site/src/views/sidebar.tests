@@ -55,6 +55,17 @@ test "a saved design with no drawbore isn't loaded" {
   expect tab.value("Post width") == "8 1/8"
 }
 
+test "a joint that was saved with four margins opens with 3/4 inch beside its mortise" {
+  tab = open_bench()
+  enter(tab, "Post width", "9")
+  enter(tab, "Beside the mortise", "0")
+  saved = tab.stored(:local, "bench") else panic("nothing was saved")
+  tab.store(:local, "bench", saved.replace(`,"beside_mortise":0`, ""))
+  tab.reload()
+  tab.click(css("summary", text: "Your edge margins"))
+  expect [tab.value("Post width"), tab.value("Beside the mortise")] == ["9", "3/4"]
+}
+
 test "pegs can be added up to six, and removed down to one" {
   tab = open_bench()
   for _ in 0..4 { tab.click("Add a peg") }
@@ -103,7 +114,7 @@ test "each field sets the measurement that it names" {
     ("Housing height", 200), ("Housing width", 143), ("Peg diameter", 24), ("Drawbore offset", 3),
     ("Peg 1 from shoulder", 50), ("Peg 1 from top", 65), ("Peg 2 from shoulder", 55),
     ("Peg 2 from top", 140), ("To tenon's end", 50), ("To its other edges", 25),
-    ("To post's edges", 30), ("Between holes", 35),
+    ("To post's edges", 30), ("Between holes", 35), ("Beside the mortise", 18),
   ]
   for (field, length) in entries { enter(tab, field, "{length}") }
 

@@ -4,7 +4,7 @@ import ../bench
 import ../rules/adjustments { trim_to_fit }
 import ../rules/design { Design }
 import ../rules/length { Units, round_up }
-import ../rules/margins { Breach, margin_at, wood_between, wood_left }
+import ../rules/margins { Breach, margin_at, wood_beside_mortise, wood_between, wood_left }
 
 pub live problems: List<Text> = bench.misfits.map(misfit => "{misfit.message}")
   + bench.breaches.map(breach => explain(breach, bench.design, bench.units))
@@ -46,6 +46,10 @@ fn explain(breach: Breach, design: Design, units: Units) -> Text {
     :near_hole(peg, other) => {
       short = design.margins.between_holes - wood_between(design, pegs[peg], pegs[other])
       "Pegs {peg + 1} and {other + 1} need {units.show(round_up(short, units.finest))} more wood between them."
+    }
+    :thin_cheek(cheek) => {
+      short = design.margins.beside_mortise - wood_beside_mortise(design, cheek)
+      "The mortise needs {units.show(round_up(short, units.finest))} more wood at the post's {cheek.name}."
     }
   }
 }
