@@ -103,8 +103,10 @@
   color: var(--safe);
 }
 
-.verdict.refused { position: sticky; bottom: 0; z-index: 3; background: #fff0ee; color: #b01426 }
+.verdict:is(.refused, :has(.caution)) { position: sticky; bottom: 0; z-index: 3 }
+.verdict.refused { background: #fff0ee; color: #b01426 }
 .verdict > :is(p, div) { flex: 1 1 14rem; margin: 0 }
+.verdict > .caution { flex-basis: 100%; padding: 0.3rem 0.6rem; border-radius: 8px; background: #ffedb3; color: #6b4300 }
 .verdict ul { max-height: 4.6em; margin: 0; padding: 0; overflow-y: auto; list-style: none }
 .verdict li { margin: 0 }
 

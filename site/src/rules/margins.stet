@@ -80,6 +80,17 @@ pub fn wood_beside_mortise(design: Design, cheek: Cheek) -> Int {
   }
 }
 
+// The wood under a blind mortise, if it's less than the margin. That's no breach, since a fatter
+// post can close a through mortise by any amount, and still has to print.
+pub fn thin_bottom(design: Design) -> Int? {
+  spec left = behind_floor(design) - design.joint.tenon.length - design.joint.end_gap
+  claim (result is not none) == (0 < left < design.margins.beside_mortise)
+  claim if result is some(found) { found == left }
+
+  wood = design.wood_under_mortise()
+  if 0 < wood < design.margins.beside_mortise { wood } else { none }
+}
+
 pub fn breaches(design: Design) -> List<Breach> {
   claim result.is_empty() == keeps_margins(design)
 
@@ -129,12 +140,6 @@ spec fn hole_keeps_margins(design: Design, index: Int) -> Bool {
   (joint, tenon, margins) = (design.joint, design.joint.tenon, design.margins)
   (peg, size) = (joint.pegs[index], joint.peg_diameter)
   in_tenon = peg.along - joint.drawbore
-  behind_floor = if joint.entry is :far_side {
-    joint.housing.floor
-  } else {
-    design.post.width - joint.housing.floor
-  }
-
   apart = size + margins.between_holes
 
   rim_clears(tenon.length - in_tenon, size, margins.tenon_end)
@@ -142,11 +147,16 @@ spec fn hole_keeps_margins(design: Design, index: Int) -> Bool {
     and rim_clears(peg.down - tenon.drop, size, margins.tenon_edge)
     and rim_clears(tenon.drop + tenon.height - peg.down, size, margins.tenon_edge)
     and rim_clears(peg.along, size, margins.post_edge)
-    and rim_clears(behind_floor - peg.along, size, margins.post_edge)
+    and rim_clears(behind_floor(design) - peg.along, size, margins.post_edge)
     and every other in 0..index {
       (x, y) = (peg.along - joint.pegs[other].along, peg.down - joint.pegs[other].down)
       x * x + y * y >= apart * apart
     }
+}
+
+spec fn behind_floor(design: Design) -> Int {
+  floor = design.joint.housing.floor
+  if design.joint.entry is :far_side { floor } else { design.post.width - floor }
 }
 
 spec fn rim_clears(to_center: Int, diameter: Int, margin: Int) -> Bool {

@@ -13,6 +13,7 @@ test "the tie beam's tip says Through in a post that its mortise goes through" {
   tab.click("Wraps and sheets")
   expect tab.value("Tenon length") == "4 1/2"
   expect tab.count(css("#wrap-post .depth", text: "Mortise, right through")) == 2
+  expect tab.count(css(".caution")) == 0
 }
 
 test "in timbers of any size, each tip is true of the joint that its button gives" {

@@ -4,7 +4,9 @@ import ../bench
 import ../rules/adjustments { trim_to_fit }
 import ../rules/design { Design }
 import ../rules/length { Units, round_up }
-import ../rules/margins { Breach, margin_at, wood_beside_mortise, wood_between, wood_left }
+import ../rules/margins {
+  Breach, margin_at, thin_bottom, wood_beside_mortise, wood_between, wood_left,
+}
 
 pub live problems: List<Text> = bench.misfits.map(misfit => "{misfit.message}")
   + bench.breaches.map(breach => explain(breach, bench.design, bench.units))
@@ -25,6 +27,12 @@ pub view Verdict() {
           "Trim the joint to fit"
         </button>
       }
+    }
+    if thin_bottom(bench.design) is some(wood) {
+      <p class="caution">
+        <strong>"Take care."</strong>
+        " Only {bench.units.show(bench.units.at_most(wood))} of wood is left under the mortise."
+      </p>
     }
   </div>
 }

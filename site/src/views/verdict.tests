@@ -30,6 +30,24 @@ test "the margins in the post and between the holes count too" {
   ]
 }
 
+test "a blind mortise with little wood under it prints, with a caution" {
+  tab = open_bench()
+  tab.type("It enters the post's", "reference side")
+  tab.click("Through tenon")
+  for (width, left) in [("8 7/16", "1/16"), ("8.452", "1/16"), ("9.124", "47/64")] {
+    enter(tab, "Post width", width)
+    expect tab.texts(css(".caution"))
+      == ["Take care. Only {left} in of wood is left under the mortise."]
+    expect tab.is_visible("Ready to print.") and tab.count(css(".sheet")) > 0
+  }
+
+  // The first leaves a through mortise, and the second leaves exactly the margin.
+  for width in ["8 3/8", "9 1/8"] {
+    enter(tab, "Post width", width)
+    expect tab.is_visible("Ready to print.") and tab.count(css(".caution")) == 0
+  }
+}
+
 test "a beam that's too small is reported, and the joint can be trimmed to it" {
   tab = open_bench()
   enter(tab, "Beam depth", "7 3/8")
