@@ -51,6 +51,7 @@
 .masthead p { margin: 0 }
 .masthead .primary { min-width: 10rem }
 .masthead .logo { width: 2.75rem; background: none }
+.print-controls, .print-controls label { display: flex; align-items: center; gap: 0.5rem }
 
 [role="tab"] { font-weight: 700 }
 [role="tabpanel"] { margin: 0; padding: 0.75rem 0 0 }
@@ -129,7 +130,8 @@
   .masthead hgroup { flex-basis: 80% }
   .masthead p { display: none }
   .masthead .segmented { margin-left: auto }
-  #print, #print button { width: 100% }
+  .print-controls, #print button { width: 100% }
+  #print { flex: 1 }
   [role="tablist"] { gap: 0.6rem; justify-content: space-between }
   [role="tab"] { font-size: 0.78rem }
 }

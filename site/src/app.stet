@@ -8,7 +8,7 @@ import widgets/tooltips
 import ./bench
 import ./views/drawbore_tab { DrawboreTab }
 import ./views/fields { UnitsSwitch }
-import ./views/printing { PrintButton, Printout }
+import ./views/printing { PaperChoice, PrintButton, Printout }
 import ./views/shape_tab { ShapeTab }
 import ./views/sidebar { Sidebar }
 import ./views/verdict { Verdict }
@@ -108,7 +108,10 @@ view Masthead() {
       <Icon name={icons.redo_2}/>
     </button>
     <UnitsSwitch/>
-    <PrintButton/>
+    <div class="print-controls">
+      <PaperChoice/>
+      <PrintButton/>
+    </div>
   </header>
 }
 

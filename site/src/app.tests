@@ -34,6 +34,17 @@ test "every stage fits a phone" {
   }
 }
 
+test "the paper is chosen beside the Print button at every stage, on a phone too" {
+  tab = open_tab("/")
+  tab.resize(each(320, 390, 800, 1400), 800)
+  for stage in ["See the drawbore", "Wraps and sheets", "Shape the joint"] {
+    tab.click(stage)
+    (paper, print) = (tab.bounding_box("Paper"), tab.bounding_box("Print 10 sheets"))
+    expect tab.is_visible("Paper") and not tab.overflows_horizontally(css(".masthead"))
+    expect (paper.y - print.y).abs() < 5.0 and 0.0 < print.x - paper.x - paper.width < 20.0
+  }
+}
+
 test "any saved design can be shown at every stage" (design: Design) {
   set_time_limit(120s)
   tab = open_blank_tab()

@@ -35,8 +35,8 @@
 .flat .cell-name { fill: var(--sheets); font-weight: 700 }
 
 .wraps { --gap: 0.75rem }
-.paper-fields { align-items: end }
-.paper-fields input[type="range"] { width: 13rem }
+.wrap-fields { align-items: end }
+.wrap-fields input[type="range"] { width: 13rem }
 
 .flat-and-folded { display: grid; grid-template-columns: 3fr 1fr; align-items: center; background: var(--sky) }
 .folded { aspect-ratio: 1.2; max-height: 18rem }

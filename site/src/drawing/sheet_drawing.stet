@@ -50,6 +50,9 @@ pub view SheetDrawing(wrap: Wrap, sheet: Sheet, units: Units, heading: Str) {
           "Check that both rulers measure {units.show(ruler_length(units))}. Trim on the dotted line, and match the targets to the next sheet's."
         </text>
       </g>
+      <g class="foot-end" transform="translate({across - 0.5} {window.height})">
+        <text class="paper" y="7.5">"{sheet.format.paper.label} paper"</text>
+      </g>
     </g>
   </svg>
 }

@@ -3,6 +3,7 @@ import widgets/toasts
 import ../bench
 import ../drawing/sheet_drawing { SheetDrawing }
 import ../rules/job { Job, approve }
+import ../rules/sheets { Paper }
 import ../rules/wrap { Part }
 import ./fields
 import ./verdict { ProblemList }
@@ -31,6 +32,15 @@ pub fn print_if_approved() {
   } else {
     Window.print()
   }
+}
+
+pub view PaperChoice() {
+  <label>
+    "Paper"
+    <select value={bench.paper} on.change={bench.set_paper(value)}>
+      for paper in Paper.all { <option value={paper.name}>{paper.label}</option> }
+    </select>
+  </label>
 }
 
 // A press leaves the focus for `print_wraps` to move, so it sees how an entry ends however long the

@@ -28,6 +28,18 @@ test "every sheet has its name, four alignment marks and two true rulers" {
   expect size_of(tab, "[data-sheet=post-1E] .down path") == "3 by 150"
 }
 
+test "every sheet names the paper that it's for" {
+  tab = open_bench()
+  tab.set_printing(true)
+  expect tab.texts(css(".sheet .paper")) == List.filled(10, "Letter paper")
+  for (paper, count) in [("A4", 10), ("A3", 5), ("Tabloid", 5)] {
+    tab.set_printing(false)
+    tab.type("Paper", paper)
+    tab.set_printing(true)
+    expect tab.texts(css(".sheet .paper")) == List.filled(count, "{paper} paper")
+  }
+}
+
 test "a turned sheet is still upright on the paper, and true to size" {
   tab = open_bench()
   enter(tab, "Tenon height", "7 1/4")

@@ -8,7 +8,6 @@ import ../drawing/wrap_drawing { WrapDrawing }
 import ../rules/geometry { Area, Span }
 import ../rules/job { Job }
 import ../rules/length { mm, to_mm }
-import ../rules/sheets { Paper }
 import ../rules/wrap { Part }
 
 var percent_folded = 75
@@ -16,7 +15,7 @@ var percent_folded = 75
 pub view WrapsTab() {
   if bench.job is some(job) {
     <div class="stack wraps">
-      <PaperFields/>
+      <WrapFields/>
       for part in Part.all { <WrapBoard job={job} part={part}/> }
       <Instructions/>
     </div>
@@ -27,14 +26,8 @@ pub view WrapsTab() {
   }
 }
 
-view PaperFields() {
-  <div class="row paper-fields">
-    <label>
-      "Paper"
-      <select value={bench.paper} on.change={bench.set_paper(value)}>
-        for paper in Paper.all { <option value={paper.name}>{paper.label}</option> }
-      </select>
-    </label>
+view WrapFields() {
+  <div class="row wrap-fields">
     <label>
       "Name on the sheets"
       <input
