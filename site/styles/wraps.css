@@ -36,6 +36,8 @@
 
 .wraps { --gap: 0.75rem }
 .wrap-fields { align-items: end }
+.wrap-fields p { margin: 0 0 0.3rem }
+#joint-code { margin-left: 0.2rem; font-size: 1.1rem; letter-spacing: 0.08em }
 .wrap-fields input[type="range"] { width: 13rem }
 
 .flat-and-folded { display: grid; grid-template-columns: 3fr 1fr; align-items: center; background: var(--sky) }

@@ -1,5 +1,6 @@
 // One printed sheet. Its size is given in millimeters, and so is its viewBox, so it's true to size.
 import ../rules/geometry { Area, Point }
+import ../rules/joint_code { joint_code }
 import ../rules/length { Units, inch, mm, to_mm }
 import ../rules/sheets { Sheet }
 import ../rules/targets { targets_on }
@@ -52,12 +53,14 @@ pub view SheetDrawing(wrap: Wrap, sheet: Sheet, units: Units, heading: Str) {
       </g>
       <g class="foot-end" transform="translate({across - 0.5} {window.height})">
         <text class="paper" y="7.5">"{sheet.format.paper.label} paper"</text>
+        <text class="code" y="15.8">"Code {joint_code(wrap.design)}"</text>
+        <text y="19.2">"Both wraps' codes must match."</text>
       </g>
     </g>
   </svg>
 }
 
-// This helps to sort a class's sheets, though two joints can have these same sizes.
+// This helps to find a sheet's timbers. Two joints can have these same sizes, hence the code.
 fn describe(wrap: Wrap, units: Units) -> Text {
   (post, beam, tenon) = (wrap.design.post, wrap.design.beam, wrap.design.joint.tenon)
   [

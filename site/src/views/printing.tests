@@ -40,6 +40,54 @@ test "every sheet names the paper that it's for" {
   }
 }
 
+// Returns the code that the page shows, having found it and the paper in every sheet's foot.
+fn expect_feet(tab: BrowserTab, paper: Str) -> Text {
+  tab.click("Wraps and sheets")
+  [code] = tab.texts(css("#joint-code")) else panic("the page shows one code")
+  tab.set_printing(true)
+  foot = ["{paper} paper", "Code {code}", "Both wraps' codes must match."]
+  expect tab.texts(css(".foot-end text")) == List.filled_by(30, i => foot[i % 3])
+  tab.set_printing(false)
+  code
+}
+
+test "every sheet has the page's code, which follows the joint and not the settings" {
+  tab = open_bench()
+  first = expect_feet(tab, "Letter")
+  tab.type("Name on the sheets", "Rosa")
+  tab.click("Shape the joint")
+  tab.type("Paper", "A4")
+  tab.click("Millimeters")
+  enter(tab, "Between holes", "30")
+  tab.reload()
+  expect expect_feet(tab, "A4") == first
+
+  tab.click(css("summary", text: "Pegs"))
+  enter(tab, "Peg 1 from top", "51")
+  expect expect_feet(tab, "A4") != first
+  tab.click("Undo")
+  expect expect_feet(tab, "A4") == first
+}
+
+test "the longest foot fits the narrowest sheet" {
+  tab = open_bench()
+  for field in ["Post width", "Post thickness", "Beam depth", "Beam thickness"] {
+    enter(tab, field, "10 63/64")
+  }
+
+  enter(tab, "Tenon length", "4 63/64")
+  enter(tab, "Tenon height", "7 31/64")
+  enter(tab, "Tenon thickness", "1 63/64")
+  tab.type("Paper", "A4")
+  tab.click(each("Inches", "Millimeters"))
+  tab.set_printing(true)
+  expect size_of(tab, "[data-sheet=post-1A] .join") == "165 by 241"
+  words = tab.bounding_boxes(css("[data-sheet=post-1A] > g > g > text"))
+  for box in tab.bounding_boxes(css("[data-sheet=post-1A] .foot-end text")) {
+    expect words.count(other => other.overlaps(box)) == 1
+  }
+}
+
 test "a turned sheet is still upright on the paper, and true to size" {
   tab = open_bench()
   enter(tab, "Tenon height", "7 1/4")

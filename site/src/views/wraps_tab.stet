@@ -7,6 +7,7 @@ import ../drawing/shapes { Block }
 import ../drawing/wrap_drawing { WrapDrawing }
 import ../rules/geometry { Area, Span }
 import ../rules/job { Job }
+import ../rules/joint_code { joint_code }
 import ../rules/length { mm, to_mm }
 import ../rules/wrap { Part }
 
@@ -15,7 +16,7 @@ var percent_folded = 75
 pub view WrapsTab() {
   if bench.job is some(job) {
     <div class="stack wraps">
-      <WrapFields/>
+      <WrapFields job={job}/>
       for part in Part.all { <WrapBoard job={job} part={part}/> }
       <Instructions/>
     </div>
@@ -26,7 +27,7 @@ pub view WrapsTab() {
   }
 }
 
-view WrapFields() {
+view WrapFields(job: Job) {
   <div class="row wrap-fields">
     <label>
       "Name on the sheets"
@@ -37,6 +38,7 @@ view WrapFields() {
         on.input={bench.set_owner(value)}
       />
     </label>
+    <p>"Code on every sheet " <strong id="joint-code">{joint_code(job.design)}</strong></p>
     <label class="end">
       "Fold them round"
       <input type="range" min="0" max="100" value={edit @percent_folded}/>
