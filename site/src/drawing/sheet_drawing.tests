@@ -305,6 +305,17 @@ test "where sheets meet in a hole, there's no target to mistake for its center" 
   expect expect_whole_wraps(design, :a4)[0] == "2 by 7, upright"
 }
 
+test "a join that has two holes at one end still has two targets" {
+  set_time_limit(120s)
+  var design = first_design()
+  (design.beam.width, design.margins.between_holes) = (12 * inch, 3 * inch / 4)
+  edit joint = design.joint
+  (joint.housing.height, joint.tenon.height) = (23 * inch / 2, 23 * inch / 2)
+  joint.tenon.length = 13 * inch / 2
+  joint.pegs = [51 * inch / 8, 8 * inch].map(down => Peg { along: 33 * inch / 8, down })
+  expect expect_whole_wraps(design, :letter)[0] == "2 by 4, turned"
+}
+
 test "starting joints in timbers of odd sizes come back whole" {
   set_time_limit(120s)
   var dice = random.new(each(1..9)), design = sample()
