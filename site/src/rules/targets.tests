@@ -1,5 +1,7 @@
-import ./design { Diameter }
+import random
+import ./design { Design, Diameter, Entry, Hand, Margins, Peg }
 import ./geometry { Span }
+import ./job { approve }
 import ./samples { sample }
 import ./sheets { Paper, split }
 import ./wrap { Part }
@@ -25,5 +27,58 @@ test "wherever four sheets meet in or near a hole, each join has two targets, we
     expect matching.size == 2
     expect matching.all(it => four[one].cell.has(it) and four[other].cell.has(it))
     expect (matching[0].x - matching[1].x).abs() + (matching[0].y - matching[1].y).abs() >= 80 * mm
+  }
+}
+
+// A sound joint whose six pegs are crowded into a row or a block, anywhere on a large tenon.
+fn crowded_joint(edit dice: random.Rng, diameter: Diameter) -> Design {
+  var design = sample()
+  design.margins = Margins {
+    tenon_end: 0,
+    tenon_edge: 0,
+    post_edge: 0,
+    between_holes: 0,
+    beside_mortise: 0,
+  }
+
+  (design.post.width, design.beam.width) = (600 * mm, 600 * mm)
+  design.post.thickness = 80 * mm + dice.below(200 * mm)
+  design.beam.thickness = 80 * mm + dice.below(200 * mm)
+  edit joint = design.joint
+  (joint.hand, joint.entry) = (Hand.all[dice.below(2)], Entry.all[dice.below(2)])
+  joint.housing.floor = if joint.entry is :far_side { 600 * mm } else { 0 }
+  (joint.tenon.length, joint.tenon.drop, joint.tenon.height) = (600 * mm, 0, 600 * mm)
+  joint.peg_diameter = diameter
+  joint.drawbore = mm
+
+  (pitch, per_row) = (diameter + dice.below(30 * mm), [1, 2, 3, 6][dice.below(4)])
+  along = 30 * mm + dice.below(540 * mm - (per_row - 1) * pitch)
+  down = 30 * mm + dice.below(540 * mm - (6 / per_row - 1) * pitch)
+  joint.pegs = List.filled_by(6, i => Peg {
+    along: along + i % per_row * pitch,
+    down: down + i / per_row * pitch,
+  })
+
+  design
+}
+
+test "however the holes are crowded, neighbors share two targets that are 40 mm apart" (
+  seed: u32,
+  diameter: Diameter,
+  paper: Paper,
+  part: Part,
+) {
+  var dice = random.new(seed)
+  job = approve(crowded_joint(edit dice, diameter), paper) else panic("the joint is sound")
+  printed = job.sheets(part).map(sheet => (sheet, targets_on(sheet, job.wrap(part))))
+  for (one, mine) in printed {
+    for (other, theirs) in printed {
+      if (one.row - other.row).abs() + (one.column - other.column).abs() != 1 { continue }
+      matching = mine.filter(it => theirs.has(it))
+      expect matching.size == 2
+      expect matching.all(it => one.cell.has(it) and other.cell.has(it))
+      expect (matching[0].x - matching[1].x).abs() + (matching[0].y - matching[1].y).abs()
+        >= 40 * mm
+    }
   }
 }
