@@ -47,8 +47,9 @@ stet test --thorough --scripts    # needs Node 22.15 or later, and Chromium
   their lengths changes it. Two joints may rarely share a code.
 - On the tenon's wrap, each face shows the tenon's outline and hatches what's outside it. So the
   cheeks are hatched on the top and the underside, and the front stays clear for boring.
-- A target that would fall on a hole moves along the join, so that nobody pricks it. If a row of
-  close holes leaves no room within 70 mm, it's left out, and the sheets are matched by those holes.
+- A target that would fall on a hole moves along the join, so that nobody pricks it. Every join has
+  two, at least 40 mm apart. If holes leave no room for that, the sheets are shifted or turned,
+  which may take more of them.
 
 ## The rules, and what's proved
 

@@ -313,7 +313,17 @@ test "a join that has two holes at one end still has two targets" {
   (joint.housing.height, joint.tenon.height) = (23 * inch / 2, 23 * inch / 2)
   joint.tenon.length = 13 * inch / 2
   joint.pegs = [51 * inch / 8, 8 * inch].map(down => Peg { along: 33 * inch / 8, down })
-  expect expect_whole_wraps(design, :letter)[0] == "2 by 4, turned"
+  expect expect_whole_wraps(design, :letter)[0] == "2 by 5, upright"
+}
+
+// Centered sheets would have a join down these holes, with no room for its second target.
+test "sheets that are shifted off a row of holes come back whole" {
+  set_time_limit(120s)
+  var design = deep_joint()
+  (design.beam.width, design.margins.between_holes) = (600 * mm, 0)
+  (design.joint.housing.height, design.joint.tenon.height) = (600 * mm, 560 * mm)
+  design.joint.pegs = List.filled_by(6, i => Peg { along: 69 * mm, down: (195 + 40 * i) * mm })
+  _ = expect_whole_wraps(design, :a4)
 }
 
 test "starting joints in timbers of odd sizes come back whole" {

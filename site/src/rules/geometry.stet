@@ -16,6 +16,11 @@ pub fn Span.grown(self, extra: Int) -> Span { Span(@from - extra, @to + extra) }
 pub fn Span.within(self, other: Span) -> Span { Span(max(@from, other.from), min(@to, other.to)) }
 
 pub fn Area.new(x: Span, y: Span) -> Area { Area { x, y } }
+
+pub fn Area.round(center: Point, reach: Int) -> Area {
+  Area(Span(center.x, center.x), Span(center.y, center.y)).grown(reach)
+}
+
 pub fn Area.is_empty(self) -> Bool { @x.size() <= 0 or @y.size() <= 0 }
 pub fn Area.has(self, point: Point) -> Bool { @x.has(point.x) and @y.has(point.y) }
 pub fn Area.grown(self, extra: Int) -> Area { Area(@x.grown(extra), @y.grown(extra)) }

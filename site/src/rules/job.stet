@@ -5,6 +5,7 @@ import ./geometry { Area }
 import ./layout { Face }
 import ./margins { breaches, keeps_margins }
 import ./sheets { Paper, Sheet, is_on_a_sheet }
+import ./targets { split_round_holes }
 import ./wrap { Part, Wrap }
 
 // No other file can make or change a Job, so there's never one for a joint that breaks a margin.
@@ -23,10 +24,13 @@ pub fn approve(design: Design, paper: Paper) -> Job? {
 pub fn Job.wrap(self, part: Part) -> Wrap { Wrap { design: @design, part } }
 
 pub fn Job.sheets(self, part: Part) -> List<Sheet> {
-  claim never panics
+  claim never panics except [no_room_for_targets]
 
-  sheets.split(@wrap(part).bounds(), @paper)
+  split_round_holes(@wrap(part), @paper) else no_room_for_targets()
 }
+
+// Six pegs are too few to spoil every shift, but that's only tested.
+fn no_room_for_targets() -> never { panic("some shift leaves room for every target") }
 
 pub fn Job.sheet_count(self) -> Int { Part.all.sum(part => @sheets(part).size) }
 
@@ -58,7 +62,7 @@ pub proof fn no_mark_is_off_the_wrap(job: Job, part: Part, face: Face) {
 // Every point of a face, and so all of its waste and each of its holes, is on one of the sheets.
 pub proof fn every_mark_is_on_a_sheet(job: Job, part: Part, face: Face, x: Int, y: Int) {
   spec marks = job.wrap(part).marks(face)
-  spec is_printed = is_on_a_sheet(job.sheets(part), x, y)
+  spec is_printed = if job.sheets(part) returns printed { is_on_a_sheet(printed, x, y) }
 
   claim if holds(job.wrap(part).panel(face), x, y) { is_printed }
   claim every waste in marks.waste {

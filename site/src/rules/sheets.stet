@@ -38,7 +38,17 @@ pub fn Format.window(self) -> Area {
   Area(Span(side_strip, @width()), Span(0, @height() - foot_strip))
 }
 
-pub data Sheet { format: Format, row: Size, column: Size, cell: Area }
+pub type Sheet {
+  pub readonly format: Format,
+  pub readonly row: Size,
+  pub readonly column: Size,
+  pub readonly cell: Area,
+}
+  claim is_sheet_sized(@cell)
+
+pub spec fn is_sheet_sized(area: Area) -> Bool {
+  0 <= area.x.to - area.x.from < 17 * inch and 0 <= area.y.to - area.y.from < 17 * inch
+}
 
 // The part of the drawing that's in the window.
 pub fn Sheet.shown(self) -> Area { @cell.grown(lap) }
@@ -56,20 +66,47 @@ pub fn Sheet.corners(self) -> List<Point> {
 // The row comes first, as in "2C", since "A4" would read as a size of paper.
 pub fn Sheet.name(self) -> Text { "{@row + 1}{Char(u8(@column) + 'A')}" }
 
+// How far the cells are moved from being centered on the drawing.
+data Shift { left: u32 = 0, up: u32 = 0 }
+
+const shifts =
+  List.filled_by(144, i => Shift { left: u32(i % 12 * 20 * mm), up: u32(i / 12 * 20 * mm) })
+
 // Returns the sheets row by row, on paper that's turned if that takes fewer of them.
 pub fn split(drawing: Area, paper: Paper) -> List<Sheet> {
-  claim every x in drawing.x.from..=drawing.x.to {
-    every y in drawing.y.from..=drawing.y.to { is_on_a_sheet(result, x, y) }
-  }
+  proved require is_within_reach(drawing.x) and is_within_reach(drawing.y)
+  claim never panics
+  claim is_tiling(result, drawing, paper)
 
-  claim every sheet in result { is_full_size(sheet) and sheet.format.paper == paper }
-  claim every one in result {
-    every other in result { are_in_line(one, other) }
-  }
-
-  upright = tile(drawing, Format { paper, is_turned: false })
-  turned = tile(drawing, Format { paper, is_turned: true })
+  upright = tile(drawing, Format { paper, is_turned: false }, Shift {})
+  turned = tile(drawing, Format { paper, is_turned: true }, Shift {})
   if turned.size < upright.size { turned } else { upright }
+}
+
+// Other ways to split a drawing, with its joins in other places. They may take more sheets.
+pub fn shifted_splits(drawing: Area, paper: Paper) -> List<List<Sheet>> {
+  proved require is_within_reach(drawing.x) and is_within_reach(drawing.y)
+  claim never panics
+  claim every sheets in result { is_tiling(sheets, drawing, paper) }
+
+  shifts.map(shift => tile(drawing, Format { paper, is_turned: false }, shift))
+    + shifts.map(shift => tile(drawing, Format { paper, is_turned: true }, shift))
+}
+
+// The sheets have the whole drawing, at full size, and meet edge to edge.
+pub spec fn is_tiling(sheets: [Sheet], drawing: Area, paper: Paper) -> Bool {
+  (every x in drawing.x.from..=drawing.x.to {
+    every y in drawing.y.from..=drawing.y.to { is_on_a_sheet(sheets, x, y) }
+  })
+    and (every sheet in sheets { is_full_size(sheet) and sheet.format.paper == paper })
+    and every one in sheets {
+      every other in sheets { are_in_line(one, other) }
+    }
+}
+
+// Every wrap is far smaller than this, so none of the sums here can overflow.
+spec fn is_within_reach(span: Span) -> Bool {
+  span.from.abs() < 1 << 32 and span.to.abs() < 1 << 32
 }
 
 spec fn is_full_size(sheet: Sheet) -> Bool {
@@ -86,7 +123,9 @@ spec fn are_in_line(one: Sheet, other: Sheet) -> Bool {
     and (other.row != one.row + 1 or other.cell.y.from == one.cell.y.to)
 }
 
-fn tile(drawing: Area, format: Format) -> List<Sheet> {
+fn tile(drawing: Area, format: Format, shift: Shift) -> List<Sheet> {
+  proved require is_within_reach(drawing.x) and is_within_reach(drawing.y)
+  claim never panics
   claim every x in drawing.x.from..=drawing.x.to {
     every y in drawing.y.from..=drawing.y.to { is_on_a_sheet(result, x, y) }
   }
@@ -97,8 +136,8 @@ fn tile(drawing: Area, format: Format) -> List<Sheet> {
   }
 
   cell = format.window().grown(-lap)
-  columns = cover(drawing.x, cell.x.size())
-  rows = cover(drawing.y, cell.y.size())
+  columns = cover(drawing.x, cell.x.size(), shift.left)
+  rows = cover(drawing.y, cell.y.size(), shift.up)
   var sheets = List<Sheet>()
   for row, y in rows {
     invariant every sheet in sheets { is_in_its_place(sheet, columns, rows) }
@@ -142,16 +181,18 @@ spec fn has_cell(sheets: [Sheet], x: Span, y: Span) -> Bool {
   any sheet in sheets { sheet.cell.x == x and sheet.cell.y == y }
 }
 
-// The fewest pieces of this size that cover a span, centered on it.
-fn cover(span: Span, size: Int) -> List<Span> {
+// The fewest pieces of this size that cover a span, centered on it. A shift may add one.
+fn cover(span: Span, size: Int, shift: u32) -> List<Span> {
   require size > 0
+  proved require is_within_reach(span) and size < 17 * inch
+  claim never panics
   claim every at in span.from..=span.to { is_in_a_piece(result, at) }
 
   claim every piece in result { piece.size() == size }
   claim every i in 1..result.size { result[i].from == result[i - 1].to }
 
   spare = (-span.size()).floor_mod(size)
-  var pieces = List<Span>(), start = span.from - spare / 2
+  var pieces = List<Span>(), start = span.from - (spare / 2 + shift) % size
   while pieces.is_empty() or start < span.to {
     invariant if pieces.last() is some(last) { last.to == start } else { start <= span.from }
     invariant every at in span.from..=start { pieces.is_empty() or is_in_a_piece(pieces, at) }

@@ -1,17 +1,46 @@
-// Where a sheet's alignment marks go.
-import ./geometry { Area, Point }
+// Where a sheet's alignment marks go, and how a wrap is split so that there's room for them.
+import ./geometry { Area, Point, Span }
 import ./layout { Face }
 import ./length { mm }
-import ./sheets { Sheet }
+import ./sheets { Paper, Sheet, is_sheet_sized, is_tiling, shifted_splits, split }
 import ./wrap { Wrap }
 
-// Targets that are a stride apart don't touch, and seven strides are under half of any join.
+// Targets that are a stride apart don't touch.
 const stride = 10 * mm
-const strides = [1, 2, 3, 4, 5, 6, 7]
+const least_apart = 40 * mm
+
+// The sheets are centered on the wrap, unless holes would then leave a side of one without its two
+// targets. This is none if no shift mends that.
+pub fn split_round_holes(wrap: Wrap, paper: Paper) -> List<Sheet>? {
+  claim never panics
+  claim if result is some(found) {
+    is_tiling(found, wrap.bounds(), paper) and has_room_for_targets(found, wrap)
+  }
+
+  centered = split(wrap.bounds(), paper)
+  if has_room_for_targets(centered, wrap) { return centered }
+
+  shifted = shifted_splits(wrap.bounds(), paper)
+  shifted.sorted_by(it => it.size).first_where(it => has_room_for_targets(it, wrap))
+}
+
+fn has_room_for_targets(laid_out: [Sheet], wrap: Wrap) -> Bool {
+  claim never panics
+  claim if result {
+    every sheet in laid_out {
+      every side in sides(sheet) { pair_on(side, hole_areas(wrap)).size == 2 }
+    }
+  }
+
+  holes = hole_areas(wrap)
+  laid_out.all(sheet => sides(sheet).all(side => pair_on(side, holes).size == 2))
+}
 
 // There's one on each corner of the dotted line. Where a hole is in the way, there's one further
 // along each of that corner's two sides instead, and the sheet across that side has it too.
 pub fn targets_on(sheet: Sheet, wrap: Wrap) -> List<Point> {
+  claim never panics
+
   // No target can be taken for the place to bore.
   claim every target in result { is_off_every_hole(wrap, target) }
 
@@ -20,30 +49,92 @@ pub fn targets_on(sheet: Sheet, wrap: Wrap) -> List<Point> {
     if is_off_every_hole(wrap, corner) { result.has(corner) }
   }
 
-  sheet.corners().flat_map(corner => targets_for(corner, sheet.cell, wrap))
+  claim every side in sides(sheet) {
+    every target in pair_on(side, hole_areas(wrap)) { result.has(target) }
+  }
+
+  (corners, holes) = (sheet.corners(), hole_areas(wrap))
+  moved = sides(sheet).flat_map(side => pair_on(side, holes)).filter(it => not corners.has(it))
+  corners.filter(corner => is_clear(corner, holes)) + moved
 }
 
-fn targets_for(corner: Point, cell: Area, wrap: Wrap) -> List<Point> {
-  claim every target in result { is_off_every_hole(wrap, target) }
-  claim if is_off_every_hole(wrap, corner) { result == [corner] }
-
-  if is_clear(wrap, corner) { return [corner] }
-
-  right = if corner.x == cell.x.from { stride } else { -stride }
-  down = if corner.y == cell.y.from { stride } else { -stride }
-  sides = [
-    strides.map(count => Point { ..corner, x: corner.x + count * right }),
-    strides.map(count => Point { ..corner, y: corner.y + count * down }),
+// Each side of the dotted line is an area with no height or no width.
+fn sides(sheet: Sheet) -> List<Area> {
+  Area { x, y } = sheet.cell
+  [
+    Area(x, Span(y.from, y.from)),
+    Area(x, Span(y.to, y.to)),
+    Area(Span(x.from, x.from), y),
+    Area(Span(x.to, x.to), y),
   ]
-  sides.filter_map(side => side.first_where(spot => is_clear(wrap, spot)))
 }
 
-fn is_clear(wrap: Wrap, spot: Point) -> Bool {
-  claim result == is_off_every_hole(wrap, spot)
+// The clear spots that are nearest to a side's two ends, or neither if they're too close together.
+fn pair_on(side: Area, holes: [Area]) -> List<Point> {
+  proved require is_sheet_sized(side)
+  claim never panics
+  claim every target in result { side.has(target) and is_clear(target, holes) }
+  claim result.size <= 2
+  claim if result is [a, b] { max(b.x - a.x, b.y - a.y) >= least_apart }
+
+  var start = 0, end = max(side.x.size(), side.y.size())
+  while end - start >= least_apart {
+    (first, last) = (spot_along(side, start), spot_along(side, end))
+    if not is_clear(first, holes) {
+      start += stride
+    } else if not is_clear(last, holes) {
+      end -= stride
+    } else {
+      return [first, last]
+    }
+  }
+
+  []
+}
+
+fn spot_along(side: Area, distance: Int) -> Point {
+  Point {
+    x: side.x.from + min(distance, side.x.size()),
+    y: side.y.from + min(distance, side.y.size()),
+  }
+}
+
+fn is_clear(spot: Point, holes: [Area]) -> Bool { not holes.any(hole => hole.has(spot)) }
+
+// Where a target's center can't go.
+fn hole_areas(wrap: Wrap) -> List<Area> {
+  claim every spot: Point { is_clear(spot, result) == is_off_every_hole(wrap, spot) }
 
   holes = wrap.marks(:front).holes + wrap.marks(:back).holes
   reach = wrap.design.joint.peg_diameter / 2 + 8 * mm
-  holes.all(hole => (hole.x - spot.x).abs() > reach or (hole.y - spot.y).abs() > reach)
+  holes.map(hole => Area.round(hole, reach))
+}
+
+// Sheets that are side by side, or one above the other, have two targets in common on their join,
+// at least 40 mm apart.
+pub proof fn neighbors_share_two_targets(wrap: Wrap, paper: Paper, one: Sheet, other: Sheet) {
+  require split_round_holes(wrap, paper) is some(found) and found.has(one) and found.has(other)
+  require (other.row == one.row and other.column == one.column + 1)
+    or (other.row == one.row + 1 and other.column == one.column)
+
+  spec join = one.cell.within(other.cell)
+  claim if targets_on(one, wrap) returns mine and targets_on(other, wrap) returns theirs {
+    any a in mine {
+      any b in mine {
+        theirs.has(a)
+          and theirs.has(b)
+          and join.has(a)
+          and join.has(b)
+          and max(b.x - a.x, b.y - a.y) >= 40 * mm
+      }
+    }
+  }
+
+  prove sides(one).has(join) and sides(other).has(join)
+  pair = pair_on(join, hole_areas(wrap))
+  prove pair.size == 2
+  prove targets_on(one, wrap).has(pair[0]) and targets_on(one, wrap).has(pair[1])
+  prove targets_on(other, wrap).has(pair[0]) and targets_on(other, wrap).has(pair[1])
 }
 
 // A hole's cross reaches 3 mm past its rim, and a target's reaches 4.5 mm from its center.

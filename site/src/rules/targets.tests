@@ -2,6 +2,7 @@ import random
 import ./design { Design, Diameter, Entry, Hand, Margins, Peg }
 import ./geometry { Span }
 import ./job { approve }
+import ./length { inch }
 import ./samples { sample }
 import ./sheets { Paper, split }
 import ./wrap { Part }
@@ -69,7 +70,34 @@ test "however the holes are crowded, neighbors share two targets that are 40 mm 
   part: Part,
 ) {
   var dice = random.new(seed)
-  job = approve(crowded_joint(edit dice, diameter), paper) else panic("the joint is sound")
+  expect_two_targets_on_every_join(crowded_joint(edit dice, diameter), paper, part)
+}
+
+// A search for the worst places for pegs found these. They spoil every shift of the paper, if it's
+// turned whichever way takes fewer sheets.
+test "pegs that are placed to spoil every shift still leave two targets on each join" {
+  (paper, width, thickness, height, pegs) = each(
+    (
+      Paper.letter,
+      542,
+      138,
+      606,
+      [(302, 180), (323, 112), (375, 171), (361, 240), (324, 43), (376, 106)],
+    ),
+    (Paper.a4, 461, 30, 333, [(149, 133), (27, 185), (88, 205), (31, 255), (94, 135), (29, 118)]),
+  )
+  var dice = random.new(0), design = crowded_joint(edit dice, 2 * inch)
+  (design.post.width, design.post.thickness) = (width * mm, thickness * mm)
+  design.beam.width = height * mm
+  edit joint = design.joint
+  (joint.entry, joint.hand, joint.housing.floor) = (:reference_side, :beam_on_right, 0)
+  (joint.tenon.height, joint.tenon.inset, joint.tenon.thickness) = (height * mm, 9 * mm, 12 * mm)
+  joint.pegs = pegs.map(((along, down)) => Peg { along: along * mm, down: down * mm })
+  expect_two_targets_on_every_join(design, paper, :post)
+}
+
+fn expect_two_targets_on_every_join(design: Design, paper: Paper, part: Part) {
+  job = approve(design, paper) else panic("the joint is sound")
   printed = job.sheets(part).map(sheet => (sheet, targets_on(sheet, job.wrap(part))))
   for (one, mine) in printed {
     for (other, theirs) in printed {
