@@ -19,6 +19,8 @@ pub data Waste { area: Area, cut: Cut }
 // The outline is of the mortise or the tenon, as if the wood in front of it were glass.
 pub data Marks { outline: Area, waste: List<Waste>, holes: List<Point> }
 
+pub fn Waste.is_mortise(self) -> Bool { @cut is :mortised(_) | :mortised_through }
+
 pub fn Face.is_bored(self) -> Bool { self is :front | :back }
 
 pub fn Face.width_on(self, timber: Timber) -> Int {

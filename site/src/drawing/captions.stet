@@ -1,0 +1,101 @@
+// The words on a wrap, and where they go.
+import ../rules/geometry { Area, Span }
+import ../rules/layout { Cut, Face }
+import ../rules/length { Units, mm }
+import ../rules/wrap { Part, Wrap }
+
+const largest_type = 46 * mm / 10
+const line_height = 7 * mm
+
+table face_name(part: Part, face: Face) -> Str {
+  _     | :front => "front (reference)"
+  _     | :back  => "back"
+  :post | :side  => "side (reference)"
+  :post | :far   => "far side"
+  :beam | :side  => "top (reference)"
+  :beam | :far   => "underside"
+}
+
+pub table Role | classes: Literal {
+  title | "title"
+  reference_title | "title of-reference"
+  fold | "of-reference"
+  datum | "datum-name"
+  note | "note"
+  depth | "depth"
+}
+
+// Words in the middle of some room, which run its long way and shrink to fit it.
+pub data Caption { role: Role, text: Text, room: Area }
+
+pub fn Caption.is_upright(self) -> Bool { @room.y.size() > @room.x.size() }
+
+// A line is 4/3 of its type's size in height, and 17 characters are at most 10 times it in length.
+pub fn Caption.type_size(self) -> Int {
+  (width, height) = (@room.x.size(), @room.y.size())
+  min(largest_type, min(min(width, height) * 3 / 4, max(width, height) * 17 / (10 * @text.char_count())))
+}
+
+pub fn fold_caption(wrap: Wrap) -> Caption {
+  Area { x, y } = wrap.bounds()
+  Caption { role: :fold, text: "Fold on the reference edge", room: Area(x, Span(y.to - 11 * mm, y.to - 4 * mm)) }
+}
+
+pub fn face_captions(wrap: Wrap, face: Face, units: Units) -> List<Caption> {
+  (panel, marks) = (wrap.panel(face), wrap.marks(face))
+  outline = marks.outline.within(panel)
+  var found: List<Caption> = [
+    Caption {
+      role: if face is :front | :side { :reference_title } else { :title },
+      text: "{wrap.part.label} {face_name(wrap.part, face)}, {units.show(panel.x.size())}",
+      room: Area(panel.x, Span(panel.y.from + mm, panel.y.from + mm + line_height)),
+    },
+    Caption { role: :datum, text: "↓ {wrap.part.datum} ↓", room: Area(panel.x, Span(-11 * mm / 2, -mm)) },
+  ]
+  for waste in marks.waste {
+    text = depth_text(waste.cut, units) else continue
+    room = if waste.is_mortise() { waste.area } else { clear_of(waste.area, outline) }
+    found.push(Caption { role: :depth, text, room })
+  }
+
+  if not marks.waste.any(it => it.is_mortise()) {
+    for i, text in outline_notes(wrap, face, units) {
+      bottom = outline.y.to - mm - i * line_height
+      found.push(Caption { role: :note, text, room: Area(outline.x, Span(bottom - line_height, bottom)) })
+    }
+  }
+
+  found
+}
+
+fn depth_text(cut: Cut, units: Units) -> Text? {
+  match cut {
+    :pared(depth) => "Cut {units.show(depth)} deep"
+    :mortised(depth) => "Mortise, {units.show(depth)} deep from this face"
+    :mortised_through => "Mortise, right through"
+    :sawn_off => none
+  }
+}
+
+// These go in the mortise's or the tenon's outline, from the bottom up.
+fn outline_notes(wrap: Wrap, face: Face, units: Units) -> List<Text> {
+  joint = wrap.design.joint
+  bore = "Bore {units.show(joint.peg_diameter)}"
+  match wrap.part {
+    :post if face.is_bored() => ["Mortise inside. Don't cut.", bore]
+    :post => ["Don't cut."]
+    :beam if face.is_bored() => [
+      "Tenon. Bore it before you saw the cheeks.",
+      "{bore}. The {units.show(joint.drawbore)} drawbore is already in.",
+    ]
+    :beam => ["Tenon"]
+  }
+}
+
+// The wider strip of an area that's beside an obstacle, or all of it if they don't overlap.
+fn clear_of(area: Area, obstacle: Area) -> Area {
+  if area.within(obstacle).is_empty() { return area }
+
+  (left, right) = (Span(area.x.from, obstacle.x.from), Span(obstacle.x.to, area.x.to))
+  Area(if left.size() > right.size() { left } else { right }, area.y)
+}
