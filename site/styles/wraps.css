@@ -11,6 +11,8 @@
 .wrap .outline.unseen { stroke: #778; stroke-width: 0.35; stroke-dasharray: 1 1.5 }
 .wrap .datum { stroke: #111; stroke-width: 0.4 }
 .wrap .reference-edge { stroke: var(--reference); stroke-width: 0.7 }
+.wrap .pointer { fill: #222 }
+.wrap .pointer line { stroke: #222; stroke-width: 0.3 }
 
 /* A hole can fall on a caption, which has to show through. */
 .wrap .hole circle { fill: var(--peg); fill-opacity: 0.12; stroke: var(--peg); stroke-width: 0.4 }

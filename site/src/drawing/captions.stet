@@ -1,5 +1,5 @@
 // The words on a wrap, and where they go.
-import ../rules/geometry { Area, Span }
+import ../rules/geometry { Area, Point, Span }
 import ../rules/layout { Cut, Face }
 import ../rules/length { Units, mm }
 import ../rules/wrap { Part, Wrap }
@@ -22,11 +22,14 @@ pub table Role | classes: Literal {
   fold | "of-reference"
   datum | "datum-name"
   note | "note"
+  edge_note | "edge-note"
   depth | "depth"
 }
 
+pub data Pointer { from: Point, to: Point }
+
 // Words in the middle of some room, which run its long way and shrink to fit it.
-pub data Caption { role: Role, text: Text, room: Area }
+pub data Caption { role: Role, text: Text, room: Area, pointer: Pointer? = none }
 
 pub fn Caption.is_upright(self) -> Bool { @room.y.size() > @room.x.size() }
 
@@ -65,7 +68,30 @@ pub fn face_captions(wrap: Wrap, face: Face, units: Units) -> List<Caption> {
     }
   }
 
+  if face is :far | :back { found.append(edge_note(wrap, face)) }
   found
+}
+
+const edge_advice = [
+  "Marks here are measured from this edge. If this fold",
+  "misses the corner, cut along it and set this edge on",
+  "the corner, keeping the line across the faces level.",
+]
+
+// A face that isn't a reference slips if the timber isn't as it was measured. This goes at its foot.
+fn edge_note(wrap: Wrap, face: Face) -> List<Caption> {
+  panel = wrap.panel(face)
+  (edge, start, top) = (wrap.place(face, 0), wrap.place(face, 9 * mm), panel.y.to - 13 * mm)
+  across = Span.between(start, wrap.place(face, 101 * mm)).within(panel.x.grown(-mm))
+  var lines = List.filled_by(edge_advice.size, i => Caption {
+    role: :edge_note,
+    text: edge_advice[i],
+    room: Area(across, Span(top + i * 4 * mm, top + (i + 1) * 4 * mm)),
+  })
+
+  y = lines[1].room.y.middle()
+  lines[1].pointer = Pointer { from: Point { x: start, y }, to: Point { x: edge, y } }
+  lines
 }
 
 fn depth_text(cut: Cut, units: Units) -> Text? {

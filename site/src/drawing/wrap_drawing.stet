@@ -4,7 +4,7 @@ import ../rules/layout { Face }
 import ../rules/length { Units, mm, to_mm }
 import ../rules/wrap { Wrap }
 import ./camera { full_size }
-import ./captions { Caption, face_captions, fold_caption }
+import ./captions { Caption, Pointer, face_captions, fold_caption }
 import ./shapes { Block, Disc, Hatched, LevelLine, PlumbLine }
 
 // Faces that are wholly outside `shown` are left out.
@@ -23,6 +23,7 @@ pub view WrapDrawing(wrap: Wrap, units: Units, shown: Area) {
 
 pub view FaceDrawing(wrap: Wrap, face: Face, units: Units) {
   (panel, marks) = (wrap.panel(face), wrap.marks(face))
+  words = face_captions(wrap, face, units)
 
   <g data-face={face.name}>
     <Block class="panel" camera={full_size} area={panel}/>
@@ -44,7 +45,10 @@ pub view FaceDrawing(wrap: Wrap, face: Face, units: Units) {
       area={marks.outline.within(panel)}
     />
     <LevelLine class="datum" camera={full_size} x={panel.x} y={0}/>
-    for i, caption in face_captions(wrap, face, units) key i { <Words caption={caption}/> }
+    for i, caption in words key i {
+      if caption.pointer is some(pointer) { <Arrow class="pointer" data-from={caption.role.name} pointer={pointer}/> }
+    }
+    for i, caption in words key i { <Words caption={caption}/> }
     for i, hole in marks.holes key i {
       <Hole center={hole} diameter={wrap.design.joint.peg_diameter}/>
     }
@@ -58,6 +62,17 @@ view Hole(center: Point, diameter: Int) {
     <Disc camera={full_size} center={center} diameter={diameter}/>
     <LevelLine camera={full_size} x={Span(center.x - reach, center.x + reach)} y={center.y}/>
     <PlumbLine camera={full_size} x={center.x} y={Span(center.y - reach, center.y + reach)}/>
+  </g>
+}
+
+view Arrow(pointer: Pointer, ...g) {
+  (x, y) = (to_mm(pointer.to.x), to_mm(pointer.to.y))
+  (tail_x, tail_y) = (to_mm(pointer.from.x), to_mm(pointer.from.y))
+  degrees = (y - tail_y).atan2(x - tail_x).to_degrees()
+
+  <g ...>
+    <line x1={tail_x} y1={tail_y} x2={x} y2={y}/>
+    <path d="M0 0l-2.4 0.9v-1.8z" transform="translate({x} {y}) rotate({degrees})"/>
   </g>
 }
 

@@ -2,7 +2,8 @@
 //
 // On the paper, x goes round the timber and is 0 at the fold on its reference edge. y is as it is
 // on the faces. The reference faces lie on either side of the fold, so every face is laid out from
-// a reference face. If a timber isn't as it was measured, the other two slip by the difference.
+// a reference face. If a timber isn't as it was measured, the other two slip by the difference,
+// so the student is told to cut them loose and set them by their own edges.
 import ./design { Design, Timber }
 import ./geometry { Area, Point, Span }
 import ./layout { Face, Marks, Waste }

@@ -106,7 +106,10 @@ view Instructions() {
     <li>
       <strong>"Fold the blue line"</strong>
       " over the reference edge, print side out, and slide it to your mark."
-      " If the dashed folds miss the other corners, measure again and reprint."
+    </li>
+    <li>
+      <strong>"Check the two arrowed folds."</strong>
+      " Each is the edge that its face's marks are measured from. If one misses its corner, cut along it and set that edge on the corner, keeping the line across the faces level."
     </li>
     <li>
       <strong>"Prick the holes,"</strong>

@@ -1,5 +1,5 @@
 import test_tabs { BrowserTab, css }
-import ../steps { enter, figures, open_bench }
+import ../steps { enter, figures, number, open_bench }
 
 with test_tabs
 
@@ -51,6 +51,46 @@ test "a fatter post moves nothing on its front, and is cut deeper" {
   expect box(tab, "#wrap-post [data-face=front] .outline") == before
   expect first_hole(tab, "#wrap-post") == ["152.40", "50.80", "9.53"]
   expect tab.has_text(css("#wrap-post .depth"), "Mortise, 6 1/4 in deep from this face")
+}
+
+fn across(tab: BrowserTab, selector: Str) -> List<F64> {
+  left = number(tab, selector, "x")
+  [left, left + number(tab, selector, "width")]
+}
+
+test "each face that isn't a reference points to the edge that it's measured from" {
+  tab = open_wraps()
+  tab.type("The beam is on", each("the right", "the left"))
+  entry = each("far side", "reference side")
+  tab.type("It enters the post's", entry)
+  expect tab.count(css(".flat .pointer")) == 4
+  for wrap in ["#wrap-post", "#wrap-beam"] {
+    for (name, neighbor) in [("far", "front"), ("back", "side")] {
+      face = "{wrap} [data-face={name}]"
+      (tail, tip) =
+        (number(tab, "{face} .pointer line", "x1"), number(tab, "{face} .pointer line", "x2"))
+      edges = across(tab, "{face} .panel")
+      expect edges[0] < tail < edges[1]
+      expect (edges + across(tab, "{wrap} [data-face={neighbor}] .panel")).count(
+        x => (x - tip).abs() < 0.01
+      ) == 2
+      expect tab.texts(css("{face} .edge-note")).join(" ")
+        == "Marks here are measured from this edge. If this fold misses the corner, cut along it and set this edge on the corner, keeping the line across the faces level."
+    }
+  }
+
+  if entry == "far side" {
+    marked = number(tab, "#wrap-post [data-face=far] .pointer line", "x2")
+    expect across(tab, "#wrap-post .mortised rect")
+        .map(x => (x - marked).abs().to_fixed(2))
+        .sorted()
+      == ["38.10", "76.20"]
+  }
+
+  expect tab.has_text(
+    css(".instructions"),
+    "cut along it and set that edge on the corner, keeping the line across the faces level",
+  )
 }
 
 test "a through mortise is marked on both sides" {
