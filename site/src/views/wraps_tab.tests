@@ -93,6 +93,18 @@ test "each face that isn't a reference points to the edge that it's measured fro
   )
 }
 
+test "the depth of a thin notch is written beside it, with a pointer" {
+  tab = open_wraps()
+  enter(tab, "Post width", "7 9/16")
+  front = "#wrap-post [data-face=front]"
+  expect tab.texts(css("{front} .depth")) == ["Cut 5 1/2 in deep"]
+  expect number(tab, "{front} .depth", "font-size") >= 2.5
+  notch = across(tab, "{front} .pared rect")
+  expect notch[0] < number(tab, "{front} .pointer line", "x2") < notch[1]
+  expect notch[0] - 10.0 < number(tab, "{front} .pointer line", "x1") < notch[0]
+  expect tab.has_text(css("#wrap-post [data-face=far] .depth"), "Cut 1/16 in deep")
+}
+
 test "a through mortise is marked on both sides" {
   tab = open_wraps()
   tab.click("Through tenon")
