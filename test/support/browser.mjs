@@ -76,6 +76,14 @@ export async function withPage(use) {
         await page.send("Page.navigate", { url: `${origin}/` });
         while (!(await page.run(() => !!document.querySelector("#print"))));
       },
+      async openSaved(saved) {
+        await page.run((text) => {
+          localStorage.setItem("bench", text);
+          window.isStale = true;
+        }, JSON.stringify(saved));
+        await page.send("Page.navigate", { url: await page.run(() => location.href) });
+        while (!(await page.run(() => !window.isStale && !!document.querySelector("#print"))));
+      },
     };
     await page.startAfresh();
     await use(page);
