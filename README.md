@@ -47,6 +47,12 @@ stet test --thorough --scripts    # needs Node 22.15 or later, and Chromium
   their lengths changes it. Two joints may rarely share a code.
 - On the tenon's wrap, each face shows the tenon's outline and hatches what's outside it. So the
   cheeks are hatched on the top and the underside, and the front stays clear for boring.
+- In timbers of 3 1/2 inches and up, every depth is in type of at least 2.5 mm, clear of other words.
+  One that doesn't fit inside its cut goes in the nearest free place on the same face, with a
+  pointer. To leave room for that, the post's wrap covers at least 76 mm below the beam's top. In a
+  smaller timber with no such place, the words shrink to fit the cut.
+- A starting joint's tip describes it as it comes out in her timbers, so the tie beam's says
+  "Through" in a narrow post.
 - A target that would fall on a hole moves along the join, so that nobody pricks it. Every join has
   two, at least 40 mm apart. If holes leave no room for that, the sheets are shifted or turned,
   which may take more of them.

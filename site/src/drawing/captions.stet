@@ -1,6 +1,6 @@
 // The words on a wrap, and where they go.
 import ../rules/geometry { Area, Point, Span }
-import ../rules/layout { Cut, Face }
+import ../rules/layout { Face }
 import ../rules/length { Units, mm }
 import ../rules/wrap { Part, Wrap }
 
@@ -16,34 +16,61 @@ table face_name(part: Part, face: Face) -> Str {
   :beam | :far   => "underside"
 }
 
-pub table Role | classes: Literal {
-  title | "title"
+pub table Role    | classes: Literal {
+  title           | "title"
   reference_title | "title of-reference"
-  fold | "of-reference"
-  datum | "datum-name"
-  note | "note"
-  edge_note | "edge-note"
-  depth | "depth"
+  fold            | "of-reference"
+  datum           | "datum-name"
+  note            | "note"
+  edge_note       | "edge-note"
+  depth           | "depth"
 }
 
 pub data Pointer { from: Point, to: Point }
+
+pub fn Pointer.bounds(self) -> Area {
+  Area(Span.between(@from.x, @to.x), Span.between(@from.y, @to.y)).grown(mm / 2)
+}
 
 // Words in the middle of some room, which run its long way and shrink to fit it.
 pub data Caption { role: Role, text: Text, room: Area, pointer: Pointer? = none }
 
 pub fn Caption.is_upright(self) -> Bool { @room.y.size() > @room.x.size() }
 
-// A line is 4/3 of its type's size in height, and 17 characters are at most 10 times it in length.
+// A line is 4/3 of its type's size in height, and 17 letters are at most 10 times it in length.
 pub fn Caption.type_size(self) -> Int {
   (width, height) = (@room.x.size(), @room.y.size())
-  min(largest_type, min(min(width, height) * 3 / 4, max(width, height) * 17 / (10 * @text.char_count())))
+  min(
+    largest_type,
+    min(min(width, height) * 3 / 4, max(width, height) * 17 / (10 * letters(@text))),
+  )
+}
+
+// An m counts twice, or "Bore 6 mm" would overrun its room.
+fn letters(text: Str) -> Int { text.char_count() + text.bytes.count(it => it == 'm') }
+
+// The room that a line takes up, along it and then across it.
+pub fn line_size(text: Str, type_size: Int) -> (Int, Int) {
+  ((type_size * letters(text) * 10).ceil_div(17), (type_size * 4).ceil_div(3))
+}
+
+// The part of its room that a caption fills.
+pub fn Caption.filled(self) -> Area {
+  (long, short) = line_size(@text, @type_size())
+  (width, height) = if @is_upright() { (short, long) } else { (long, short) }
+  Area(@room.x.grown((width - @room.x.size()) / 2), @room.y.grown((height - @room.y.size()) / 2))
 }
 
 pub fn fold_caption(wrap: Wrap) -> Caption {
   Area { x, y } = wrap.bounds()
-  Caption { role: :fold, text: "Fold on the reference edge", room: Area(x, Span(y.to - 11 * mm, y.to - 4 * mm)) }
+  Caption {
+    role: :fold,
+    text: "Fold on the reference edge",
+    room: Area(x, Span(y.to - 11 * mm, y.to - 4 * mm)),
+  }
 }
 
+// All of a face's words but its depths, which are then fitted round them.
 pub fn face_captions(wrap: Wrap, face: Face, units: Units) -> List<Caption> {
   (panel, marks) = (wrap.panel(face), wrap.marks(face))
   outline = marks.outline.within(panel)
@@ -53,18 +80,20 @@ pub fn face_captions(wrap: Wrap, face: Face, units: Units) -> List<Caption> {
       text: "{wrap.part.label} {face_name(wrap.part, face)}, {units.show(panel.x.size())}",
       room: Area(panel.x, Span(panel.y.from + mm, panel.y.from + mm + line_height)),
     },
-    Caption { role: :datum, text: "↓ {wrap.part.datum} ↓", room: Area(panel.x, Span(-11 * mm / 2, -mm)) },
+    Caption {
+      role: :datum,
+      text: "↓ {wrap.part.datum} ↓",
+      room: Area(panel.x, Span(-11 * mm / 2, -mm)),
+    },
   ]
-  for waste in marks.waste {
-    text = depth_text(waste.cut, units) else continue
-    room = if waste.is_mortise() { waste.area } else { clear_of(waste.area, outline) }
-    found.push(Caption { role: :depth, text, room })
-  }
-
   if not marks.waste.any(it => it.is_mortise()) {
     for i, text in outline_notes(wrap, face, units) {
       bottom = outline.y.to - mm - i * line_height
-      found.push(Caption { role: :note, text, room: Area(outline.x, Span(bottom - line_height, bottom)) })
+      found.push(Caption {
+        role: :note,
+        text,
+        room: Area(outline.x, Span(bottom - line_height, bottom)),
+      })
     }
   }
 
@@ -78,7 +107,8 @@ const edge_advice = [
   "the corner, keeping the line across the faces level.",
 ]
 
-// A face that isn't a reference slips if the timber isn't as it was measured. This goes at its foot.
+// A face that isn't a reference slips if the timber isn't as it was measured. This goes at its
+// foot.
 fn edge_note(wrap: Wrap, face: Face) -> List<Caption> {
   panel = wrap.panel(face)
   (edge, start, top) = (wrap.place(face, 0), wrap.place(face, 9 * mm), panel.y.to - 13 * mm)
@@ -94,15 +124,6 @@ fn edge_note(wrap: Wrap, face: Face) -> List<Caption> {
   lines
 }
 
-fn depth_text(cut: Cut, units: Units) -> Text? {
-  match cut {
-    :pared(depth) => "Cut {units.show(depth)} deep"
-    :mortised(depth) => "Mortise, {units.show(depth)} deep from this face"
-    :mortised_through => "Mortise, right through"
-    :sawn_off => none
-  }
-}
-
 // These go in the mortise's or the tenon's outline, from the bottom up.
 fn outline_notes(wrap: Wrap, face: Face, units: Units) -> List<Text> {
   joint = wrap.design.joint
@@ -116,12 +137,4 @@ fn outline_notes(wrap: Wrap, face: Face, units: Units) -> List<Text> {
     ]
     :beam => ["Tenon"]
   }
-}
-
-// The wider strip of an area that's beside an obstacle, or all of it if they don't overlap.
-fn clear_of(area: Area, obstacle: Area) -> Area {
-  if area.within(obstacle).is_empty() { return area }
-
-  (left, right) = (Span(area.x.from, obstacle.x.from), Span(obstacle.x.to, area.x.to))
-  Area(if left.size() > right.size() { left } else { right }, area.y)
 }

@@ -5,6 +5,7 @@ import ../rules/length { Units, mm, to_mm }
 import ../rules/wrap { Wrap }
 import ./camera { full_size }
 import ./captions { Caption, Pointer, face_captions, fold_caption }
+import ./depths { depth_captions }
 import ./shapes { Block, Disc, Hatched, LevelLine, PlumbLine }
 
 // Faces that are wholly outside `shown` are left out.
@@ -23,7 +24,7 @@ pub view WrapDrawing(wrap: Wrap, units: Units, shown: Area) {
 
 pub view FaceDrawing(wrap: Wrap, face: Face, units: Units) {
   (panel, marks) = (wrap.panel(face), wrap.marks(face))
-  words = face_captions(wrap, face, units)
+  words = face_captions(wrap, face, units) + depth_captions(wrap, face, units)
 
   <g data-face={face.name}>
     <Block class="panel" camera={full_size} area={panel}/>
@@ -46,7 +47,9 @@ pub view FaceDrawing(wrap: Wrap, face: Face, units: Units) {
     />
     <LevelLine class="datum" camera={full_size} x={panel.x} y={0}/>
     for i, caption in words key i {
-      if caption.pointer is some(pointer) { <Arrow class="pointer" data-from={caption.role.name} pointer={pointer}/> }
+      if caption.pointer is some(pointer) {
+        <Arrow class="pointer" data-from={caption.role.name} pointer={pointer}/>
+      }
     }
     for i, caption in words key i { <Words caption={caption}/> }
     for i, hole in marks.holes key i {

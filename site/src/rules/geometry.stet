@@ -25,3 +25,14 @@ pub fn Area.is_empty(self) -> Bool { @x.size() <= 0 or @y.size() <= 0 }
 pub fn Area.has(self, point: Point) -> Bool { @x.has(point.x) and @y.has(point.y) }
 pub fn Area.grown(self, extra: Int) -> Area { Area(@x.grown(extra), @y.grown(extra)) }
 pub fn Area.within(self, other: Area) -> Area { Area(@x.within(other.x), @y.within(other.y)) }
+pub fn Area.overlaps(self, other: Area) -> Bool { not @within(other).is_empty() }
+
+// Each is an area with no height or no width.
+pub fn Area.sides(self) -> List<Area> {
+  [
+    Area(@x, Span(@y.from, @y.from)),
+    Area(@x, Span(@y.to, @y.to)),
+    Area(Span(@x.from, @x.from), @y),
+    Area(Span(@x.to, @x.to), @y),
+  ]
+}

@@ -1,5 +1,5 @@
 // Where a sheet's alignment marks go, and how a wrap is split so that there's room for them.
-import ./geometry { Area, Point, Span }
+import ./geometry { Area, Point }
 import ./layout { Face }
 import ./length { mm }
 import ./sheets { Paper, Sheet, is_sheet_sized, is_tiling, shifted_splits, split }
@@ -14,26 +14,25 @@ const least_apart = 40 * mm
 pub fn split_round_holes(wrap: Wrap, paper: Paper) -> List<Sheet>? {
   claim never panics
   claim if result is some(found) {
-    is_tiling(found, wrap.bounds(), paper) and has_room_for_targets(found, wrap)
+    is_tiling(found, wrap.bounds(), paper) and has_room_for_targets(found, hole_areas(wrap))
   }
 
-  centered = split(wrap.bounds(), paper)
-  if has_room_for_targets(centered, wrap) { return centered }
+  (centered, holes) = (split(wrap.bounds(), paper), hole_areas(wrap))
+  if has_room_for_targets(centered, holes) { return centered }
 
   shifted = shifted_splits(wrap.bounds(), paper)
-  shifted.sorted_by(it => it.size).first_where(it => has_room_for_targets(it, wrap))
+  shifted.sorted_by(it => it.size).first_where(it => has_room_for_targets(it, holes))
 }
 
-fn has_room_for_targets(laid_out: [Sheet], wrap: Wrap) -> Bool {
+fn has_room_for_targets(laid_out: [Sheet], holes: [Area]) -> Bool {
   claim never panics
   claim if result {
     every sheet in laid_out {
-      every side in sides(sheet) { pair_on(side, hole_areas(wrap)).size == 2 }
+      every side in sheet.cell.sides() { pair_on(side, holes).size == 2 }
     }
   }
 
-  holes = hole_areas(wrap)
-  laid_out.all(sheet => sides(sheet).all(side => pair_on(side, holes).size == 2))
+  laid_out.all(sheet => sheet.cell.sides().all(side => pair_on(side, holes).size == 2))
 }
 
 // There's one on each corner of the dotted line. Where a hole is in the way, there's one further
@@ -49,24 +48,14 @@ pub fn targets_on(sheet: Sheet, wrap: Wrap) -> List<Point> {
     if is_off_every_hole(wrap, corner) { result.has(corner) }
   }
 
-  claim every side in sides(sheet) {
+  claim every side in sheet.cell.sides() {
     every target in pair_on(side, hole_areas(wrap)) { result.has(target) }
   }
 
   (corners, holes) = (sheet.corners(), hole_areas(wrap))
-  moved = sides(sheet).flat_map(side => pair_on(side, holes)).filter(it => not corners.has(it))
+  moved =
+    sheet.cell.sides().flat_map(side => pair_on(side, holes)).filter(it => not corners.has(it))
   corners.filter(corner => is_clear(corner, holes)) + moved
-}
-
-// Each side of the dotted line is an area with no height or no width.
-fn sides(sheet: Sheet) -> List<Area> {
-  Area { x, y } = sheet.cell
-  [
-    Area(x, Span(y.from, y.from)),
-    Area(x, Span(y.to, y.to)),
-    Area(Span(x.from, x.from), y),
-    Area(Span(x.to, x.to), y),
-  ]
 }
 
 // The clear spots that are nearest to a side's two ends, or neither if they're too close together.
@@ -130,7 +119,7 @@ pub proof fn neighbors_share_two_targets(wrap: Wrap, paper: Paper, one: Sheet, o
     }
   }
 
-  prove sides(one).has(join) and sides(other).has(join)
+  prove one.cell.sides().has(join) and other.cell.sides().has(join)
   pair = pair_on(join, hole_areas(wrap))
   prove pair.size == 2
   prove targets_on(one, wrap).has(pair[0]) and targets_on(one, wrap).has(pair[1])

@@ -12,6 +12,9 @@ import ./length { mm }
 // The strip beyond the cuts, which holds the labels.
 const border = 14 * mm
 
+// The post's wrap covers at least this much of it, which leaves room for a short cut's depth.
+const least_height = 76 * mm
+
 pub table Part | label: Str | title: Str     | datum: Str {
   post         | "Post"     | "Mortise wrap" | "Top of beam"
   beam         | "Beam"     | "Tenon wrap"   | "Shoulder"
@@ -25,10 +28,10 @@ pub fn Wrap.timber(self) -> Timber {
 
 pub fn Wrap.along(self) -> Span {
   joint = @design.joint
+  bottom = max(joint.tenon.down().to, least_height)
   match @part {
-    :post if @design.is_housed() =>
-      Span(0, max(joint.housing.height, joint.tenon.down().to)).grown(border)
-    :post => Span(0, joint.tenon.down().to).grown(border)
+    :post if @design.is_housed() => Span(0, max(joint.housing.height, bottom)).grown(border)
+    :post => Span(0, bottom).grown(border)
     :beam => Span(-@design.neck_length() - border, joint.tenon.length + layout.offcut)
   }
 }
