@@ -23,7 +23,7 @@
 .leaf + .leaf { break-before: page }
 
 .sheet { display: block; max-width: none; margin: 0 auto; font-size: 2.7px; text-rendering: geometricPrecision }
-.sheet .heading { font-size: 3.6px; font-weight: 700 }
+.sheet :is(.heading, .code) { font-size: 3.6px; font-weight: 700 }
 .sheet .foot-end { text-anchor: end }
 .join { fill: none; stroke: var(--sheets); stroke-width: 0.35; stroke-linecap: round; stroke-dasharray: 0.01 1.4 }
 .target { fill: none; stroke: #111; stroke-width: 0.15 }

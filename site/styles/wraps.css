@@ -54,7 +54,7 @@
   .flat-and-folded:not(:hover, :focus-within) button { opacity: 0 }
 }
 
-.instructions { display: grid; grid-template-columns: repeat(auto-fit, minmax(12rem, 1fr)); gap: 0.5rem 1rem; margin: 0; padding: 0; font-size: 0.82rem }
+.instructions { display: grid; grid-template-columns: repeat(auto-fit, minmax(17rem, 1fr)); gap: 0.5rem 1rem; margin: 0; padding: 0; font-size: 0.82rem }
 .instructions li { margin: 0 0 0 1.2rem }
 
 @media (max-width: 44rem) {

@@ -111,8 +111,8 @@ const edge_advice = [
 // foot.
 fn edge_note(wrap: Wrap, face: Face) -> List<Caption> {
   panel = wrap.panel(face)
-  (edge, start, top) = (wrap.place(face, 0), wrap.place(face, 9 * mm), panel.y.to - 13 * mm)
-  across = Span.between(start, wrap.place(face, 101 * mm)).within(panel.x.grown(-mm))
+  (edge, start, top) = (wrap.place(face, 0), wrap.place(face, 8 * mm), panel.y.to - 13 * mm)
+  across = Span.between(start, wrap.place(face, 104 * mm)).within(panel.x.grown(-mm))
   var lines = List.filled_by(edge_advice.size, i => Caption {
     role: :edge_note,
     text: edge_advice[i],
