@@ -10,8 +10,9 @@ in the browser.
    or type a size. Escape abandons a drag, and Ctrl+Z undoes a change. The overlay shows each hole's
    offset and the wood beyond it.
 3. **See the drawbore.** Students can look down a hole, and drive a peg to pull the joint shut.
-4. **Print the wraps** at 100% on Letter, Tabloid, A4 or A3. Check the rulers, tape the sheets
-   together by their targets, and fold the blue line over the timber's reference edge.
+4. **Print the wraps** at 100% on Letter, Tabloid, A4 or A3, which you choose beside the Print
+   button. Check the rulers and the codes, tape the sheets together by their targets, and fold the
+   blue line over the timber's reference edge.
 
 ```sh
 stet run --watch                  # serves the page
@@ -26,12 +27,14 @@ stet test --thorough --scripts    # needs Node 22.15 or later, and Chromium
 - Layout is by the square rule. The housing's floor is a set distance from the post's reference
   side, and the beam's end is pared to the housing's size.
 - A joint with no housing gains one if its floor is moved, or if a post that it enters from the far
-  side gets wider. That housing is resized, if need be, to hold the tenon and be filled by the beam.
+  side gets wider. That housing changes size only as far as it must to hold the tenon and be filled
+  by the beam.
 - A timber that's too *small* doesn't change the joint. Printing is refused, and the page offers to
-  trim the joint. It's also refused for a drawbore of over a quarter of the peg.
+  trim the joint. Trim gives a housing that's too large for the beam a starting joint's size.
+  Printing is also refused for a drawbore of over a quarter of the peg.
 - The Print button and Ctrl+P first enter a size that's being typed. The browser's own Print
   command can't, so it gets a line that asks for Enter.
-- Margins are measured from a hole's rim, and in the tenon from the offset hole. A hole may be
+- A hole's margins are measured from its rim, and in the tenon from the offset hole. A hole may be
   exactly on its margin. The wood that's left is shown rounded down.
 - A fifth margin, "Beside the mortise", is the least wood between the mortise and the post's front,
   and likewise its back. It starts at 3/4 inch, also in a joint that was saved without it. Exactly
@@ -65,25 +68,27 @@ measured, and paper to have no thickness. Drawing those lines, on screen or on p
 
 | Rule | Proved | Only tested |
 |-|-|-|
-| Both wraps describe the same joint. | Fold any printable pair round its timbers, and cut all that's hatched to its depth. The post loses exactly its housing and mortise, and the beam is left with exactly its pared end and tenon, so neither wrap is a mirror image. The two then go together, with no slack round the tenon's sides. The housing and the mortise are marked on every face that they open on (cutting.stet). | The words and depths that are written on a wrap, and the size at which a hole is drawn. |
-| A fatter timber never shifts the mortise. | Entering a timber's size leaves the joint alone, apart from sizing a housing that it didn't have. A joint that prints still does in a fatter timber. No size of timber moves the mortise, the tenon or a hole from the reference face that it's measured from. | That each field sets the length that it names. |
+| Both wraps describe the same joint. | Fold any printable pair round its timbers, and cut all that's hatched to its depth. The post loses exactly its housing and mortise, and the beam is left with exactly its pared end and tenon, so neither wrap is a mirror image. The two then go together, with no slack round the tenon's sides. The housing and the mortise are marked on every face that they open on (cutting.stet). | The words and depths that are written on a wrap, their sizes, places and pointers, and the size at which a hole is drawn. |
+| A fatter timber never shifts the mortise. | Entering a timber's size leaves the joint alone, apart from sizing a housing that it didn't have. A housing that appears by an entry or a drag changes size as little as it can. A joint that prints still does in a fatter timber. No size of timber moves the mortise, the tenon or a hole from the reference face that it's measured from. | That each field sets the length that it names. |
 | Pegs pull the joint tight. | Each hole in the tenon is level with its hole in the post, and nearer the shoulder by the drawbore, which is never zero. That's still so once the wraps are folded, on the front and on the back. | The cross on each hole. The overlay's and the lesson's figures. |
-| Prints are true to size, and whole. | Unrolling stretches nothing. All of a wrap's faces, waste and holes are on its sheets. Each sheet's part is exactly as large as its window, and the parts in neighboring rows and columns meet edge to edge. No target is placed on a hole, and each corner that's clear of them has one. | What's drawn on each sheet, with its name, targets and rulers. That neighbors share a target that has moved. See below. |
-| Nothing prints while a hole breaks a margin. | A print job can be made exactly when every margin is kept and the joint fits. The page opens the print dialog only after making one. Even with no margins, no hole in a job is off its face or in the waste. No drag, starting joint, trim or entry of another length changes a margin. | That the dialog does open for a sound joint. That the browser's own Print command gets just the reasons for any other. That an old size isn't printed while a new one is being typed. |
+| Prints are true to size, and whole. | Unrolling stretches nothing. All of a wrap's faces, waste and holes are on its sheets. Each sheet's part is exactly as large as its window, and the parts in neighboring rows and columns meet edge to edge. No target is placed on a hole, and each corner that's clear of them has one. Neighboring sheets share two targets on their join, at least 40 mm apart. | What's drawn on each sheet, with its name, paper, targets and rulers (see below). That some shift of the sheets always leaves room for the targets. That's checked each time that a wrap is split, and if none did, the page would panic and draw no sheets for that wrap. |
+| A changed joint gets a new code. | If just one of the numbers that go into a code changes, so does the number that the code spells. | That those numbers are all of the timbers' and the joint's, and no others. Spelling the code, and that every sheet has the page's. |
+| Nothing prints while a hole or a mortise's cheek breaks its margin. | A print job can be made exactly when every margin is kept and the joint fits. The page opens the print dialog only after making one. Even with no margins, no hole in a job is off its face or in the waste. No drag, starting joint, trim or entry of another length changes a margin. The wood under a mortise is found to be thin exactly when there's some, but less than the margin. | The words and figures of a refusal or a caution. That the dialog does open for a sound joint. That the browser's own Print command gets just the reasons for any other. That an old size isn't printed while a new one is being typed. |
 | Only a joint that fits is printed. | A joint is found to fit exactly when its floor is in the post, its mortise has wood on both sides, the beam can fill any housing, the tenon is inside the beam and any housing, and the drawbore is at most a quarter of the peg. Every starting joint and every trimmed joint fits, and no drag makes a joint stop fitting. Trimming moves the mortise sideways only if it isn't inside both timbers, and cuts its height only to the beam or to a housing that it already had. | Which reason is given for one that doesn't. |
 
 It's also proved that nothing can panic in working out a dragged, starting or trimmed joint, in
-approving it, or in working out its cuts, holes and sheets. Following the pointer, reading lengths,
-undo and saving are only tested. The limits on each length are checked at run time, as it's typed or
-loaded.
+approving it, or in working out its cuts, holes, sheets and targets, apart from that one check on
+room for targets. Following the pointer, reading lengths, undo and saving are only tested. The limits
+on each length are checked at run time, as it's typed or loaded.
 
-The printed sheets are tested in four ways, each on a few chosen joints. The first and the third
-also try some that are drawn at random.
+The printed sheets are tested in five ways, on a few chosen joints or on some that are drawn at
+random.
 
 - site/src/drawing/sheet_drawing.tests tapes them together by their targets, on all four papers.
   Each cut line, hole and cross of both wraps has to be within 0.05 mm of its proved place.
 - test/in_ink.mjs takes a picture of each sheet, to see that those marks aren't cropped or covered.
 - test/legible.mjs checks that no solid shape is painted over a word.
+- test/depths.mjs measures each depth's type, and checks that it's clear of other words.
 - test/true_to_size.mjs prints to PDF on all four papers, and measures each page and its rulers.
 
 Printing has been tried only to PDF in Chromium, and not on a printer, so do check the rulers.
@@ -93,7 +98,8 @@ Printing has been tried only to PDF in Chromium, and not on a printer, so do che
 - site/src/rules has the joint, its checks, the wraps and the sheets, with no state or views. Start
   at design.stet.
 - site/src/bench.stet has the state.
-- site/src/drawing has the SVG pieces, and site/src/views has the rest of the page.
+- site/src/drawing has the SVG pieces and the layout of a wrap's words.
+- site/src/views has the rest of the page.
 
 It uses Stet's look, tabs, toasts, tooltips, shortcuts, icons, undo, data table and zoomable. The two
 drawings with handles aren't zoomable, since a drag or an arrow key there has to move the joint and

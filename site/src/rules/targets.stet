@@ -48,6 +48,7 @@ pub fn targets_on(sheet: Sheet, wrap: Wrap) -> List<Point> {
     if is_off_every_hole(wrap, corner) { result.has(corner) }
   }
 
+  // A side's pair depends on nothing but that side and the holes, so neighbors agree on it.
   claim every side in sheet.cell.sides() {
     every target in pair_on(side, hole_areas(wrap)) { result.has(target) }
   }
