@@ -4,8 +4,8 @@ A web page that makes full-size paper wraps for marking a pegged mortise and ten
 timbers. It's written in Stet, whose pages are experimental. It has no server, and keeps your joint
 in the browser.
 
-1. **Enter the post's and the beam's measured sizes,** such as `7 7/8` or `201 mm`, and pick a
-   starting joint. Set your own edge margins at the foot of the fields.
+1. **Enter the post's and the beam's measured sizes,** such as `7 7/8`, `8¼”`, `201 mm` or
+   `20.1 cm`, and pick a starting joint. Set your own edge margins at the foot of the fields.
 2. **Shape the joint.** Drag the tenon, the housing and the pegs, move a handle with the arrow keys,
    or type a size. Escape abandons a drag, and Ctrl+Z undoes a change. The overlay shows each hole's
    offset and the wood beyond it.
@@ -13,6 +13,8 @@ in the browser.
 4. **Print the wraps** at 100% on Letter, Tabloid, A4 or A3, which you choose beside the Print
    button. Check the rulers and the codes, tape the sheets together by their targets, and fold the
    blue line over the timber's reference edge.
+5. **Print for a whole class.** On "The class", add or paste up to 24 named pairs of timbers. They
+   all get this joint, and one print has every wrap that's ticked, after a handout list.
 
 ```sh
 stet run --watch                  # serves the page
@@ -42,6 +44,8 @@ stet test --thorough --scripts    # needs Node 22.15 or later, and Chromium
 - A blind mortise with less than that margin under its bottom still prints, with a caution that
   gives the wood that's left. So do a tenon with no gap at its end and a very shallow housing, which
   get no caution.
+- A housing over 1 1/2 inches deep still prints, with a caution that gives its depth, rounded up,
+  and asks her to check the post's width.
 - Each wrap is one piece. Its two faces that aren't references each point to the edge that their
   marks are measured from. If that fold misses the timber's corner, the student cuts along it and
   sets that edge on the corner, keeping the line across the faces level.
@@ -58,7 +62,31 @@ stet test --thorough --scripts    # needs Node 22.15 or later, and Chromium
   "Through" in a narrow post.
 - A target that would fall on a hole moves along the join, so that nobody pricks it. Every join has
   two, at least 40 mm apart. If holes leave no room for that, the sheets are shifted or turned,
-  which may take more of them.
+  which may take more of them. If no shift leaves room, printing is refused, and the page says why.
+
+## The class
+
+- A pair has a name, four sizes and two ticks. Names have 1 to 32 characters (Unicode code points),
+  lose their outer spaces, and must differ in more than case. A new pair has the sidebar's sizes,
+  and is the first of "Pair 1", "Pair 2" and so on that's free.
+- The list is saved, and each change to it is a step to undo, as is a whole paste. Older saves open
+  with an empty list.
+- A pasted line has a name, the post's width and thickness, and the beam's depth and thickness, with
+  a tab or a semicolon between them. Bare numbers are in the page's units. Blank lines are skipped,
+  but count in a line's number, and empty cells at a line's end are ignored. If any line can't be
+  added, none is, and the page gives the first one's number and why.
+- Every pair has the current joint, margins, units and paper. If the joint has no housing in the
+  sidebar's post and gains one in a pair's, that housing is sized in the pair's own beam, for that
+  pair alone.
+- Open gives the sidebar just what that pair would print, with its name, as one step to undo. So a
+  housing that the pair gained is then the joint's, and everyone's. No other step's Undo touches
+  "Name on the sheets".
+- On this tab, every way of printing gives a handout list, and then the ticked wraps in the list's
+  order, mortise first. A row counts both of its wraps' sheets. The button and the handout list
+  count just the ticked ones, and not the list's own pages.
+- If a pair with a tick is refused, for either wrap, only the reasons print, with the pairs' names.
+  Unticked pairs and the sidebar's timbers block nothing. With no ticks, there's nothing to print.
+- A name that's being typed holds up printing just as a size does.
 
 ## The rules, and what's proved
 
