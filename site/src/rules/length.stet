@@ -49,13 +49,29 @@ fn mixed_fraction(sixty_fourths: Int) -> Text {
   if whole == 0 { "{top}/{bottom}" } else { "{whole} {top}/{bottom}" }
 }
 
-// Reads "7.5", "7 1/2", "7-1/2" or "1/2". An ending of mm, in or " overrides these units.
+// Reads "7.5", "7 1/2", "7-1/2", "7½" or "1/2". An ending of mm, cm, in or " overrides these units.
 pub fn Units.read(self, typed: Str) -> Int? {
-  text = typed.trim().lower_ascii()
+  text = in_ascii(typed).trim().lower_ascii()
   if text.strip_suffix("mm") is some(number) { return read_number(number, mm) }
+  if text.strip_suffix("cm") is some(number) { return read_number(number, 10 * mm) }
   if text.strip_suffix("in") is some(number) { return read_number(number, inch) }
   if text.strip_suffix("\"") is some(number) { return read_number(number, inch) }
   read_number(text, @whole)
+}
+
+// What a phone or a word processor makes of a size. Each fraction gets a space on both sides, so
+// that it can't run into a digit.
+const respellings: List<(Text, Text)> = [
+  ("½", " 1/2 "), ("¼", " 1/4 "), ("¾", " 3/4 "),
+  ("⅛", " 1/8 "), ("⅜", " 3/8 "), ("⅝", " 5/8 "), ("⅞", " 7/8 "),
+  ("”", "\""), ("“", "\""), ("\u{2033}", "\""), ("\u{a0}", " "),
+]
+
+fn in_ascii(typed: Str) -> Text {
+  var text: Text = typed
+  for (fancy, plain) in respellings { text = text.replace(fancy, plain) }
+
+  text
 }
 
 fn read_number(text: Str, unit: Int) -> Int? {

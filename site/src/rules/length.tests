@@ -18,6 +18,25 @@ test "a length can be typed in any of the usual ways" {
   expect Units.inches.read(".25") == 2032
 }
 
+test "a half, a quarter or an eighth can be one character" {
+  for i, fraction in ["⅛", "¼", "⅜", "½", "⅝", "¾", "⅞"] {
+    part = (i + 1) * inch / 8
+    expect Units.inches.read(fraction) == part
+    for gap in ["", " ", "-", "\u{a0}"] {
+      expect Units.inches.read("8{gap}{fraction}") == 8 * inch + part
+    }
+  }
+}
+
+test "a curly inch mark or cm overrides the units" (units: Units) {
+  expect units.read(each("8¼”", "8.25“", "8 1/4 \u{2033}", "20.955 cm", "20,955CM")) == 67_056
+  expect units.read("20½ cm") == 205 * mm
+}
+
+test "a fraction's character doesn't run into the digits round it" {
+  expect Units.inches.read(each("¼8", "8¼2", "8.5¼", "¼¼", "1/¼", "-¼", "”", "cm", "8 cm”")) is none
+}
+
 test "what isn't a length is refused" {
   typed =
     each("", ".", "oak", "-3", "-1/2", "1/0", "71/2", "1 2", "1.2.3", "1 1/2 3", "9999999999999")

@@ -14,6 +14,14 @@ test "a fatter post gets a deeper housing, and the joint stays where it was" {
   expect tab.value("Floor from reference") == "7 1/2"
 }
 
+test "a field takes a fraction's character, a curly inch mark and centimeters" {
+  tab = open_bench()
+  for (typed, shown) in [("8 ⅜", "8 3/8"), ("8¼”", "8 1/4"), ("20.32 cm", "8")] {
+    enter(tab, "Post width", typed)
+    expect tab.value("Post width") == shown
+  }
+}
+
 test "an entry that can't be used is put back, with the reason" {
   tab = open_bench()
   enter(tab, "Beam depth", each("", "about 8", "77/8"))
