@@ -1,36 +1,65 @@
 // A print job, which is all that the printed sheets are drawn from.
 import ./design { Design }
-import ./fit { fits, misfits }
+import ./fit { Misfit, fits, misfits }
 import ./geometry { Area }
 import ./layout { Face }
-import ./margins { breaches, keeps_margins }
+import ./margins { Breach, breaches, keeps_margins }
 import ./sheets { Paper, Sheet, is_on_a_sheet }
 import ./targets { split_round_holes }
 import ./wrap { Part, Wrap }
 
-// No other file can make or change a Job, so there's never one for a joint that breaks a margin.
-pub type Job { pub readonly design: Design, pub readonly paper: Paper }
+// No other file can make or change a Job, so there's never one for a joint that breaks a margin,
+// or whose sheets have no room for their targets.
+pub type Job {
+  pub readonly design: Design,
+  pub readonly paper: Paper,
+  post_sheets: List<Sheet>,
+  beam_sheets: List<Sheet>,
+}
   claim keeps_margins(@design) and fits(@design)
+  claim split_round_holes(Wrap { design: @design, part: :post }, @paper) == some(@post_sheets)
+  claim split_round_holes(Wrap { design: @design, part: :beam }, @paper) == some(@beam_sheets)
+
+pub type Reason = misfit(Misfit) | breach(Breach) | no_room_for_targets(Part)
+
+pub spec fn is_printable(design: Design, paper: Paper) -> Bool {
+  keeps_margins(design)
+    and fits(design)
+    and every part: Part { split_round_holes(Wrap { design, part }, paper) is not none }
+}
 
 pub fn approve(design: Design, paper: Paper) -> Job? {
   claim never panics
-  claim (result is not none) == (keeps_margins(design) and fits(design))
+  claim (result is not none) == is_printable(design, paper)
   claim if result is some(job) { job.design == design and job.paper == paper }
 
   if not breaches(design).is_empty() or not misfits(design).is_empty() { return none }
-  Job { design, paper }
+  post_sheets = try split_round_holes(Wrap { design, part: :post }, paper)
+  beam_sheets = try split_round_holes(Wrap { design, part: :beam }, paper)
+  Job { design, paper, post_sheets, beam_sheets }
+}
+
+pub fn reasons_to_refuse(design: Design, paper: Paper) -> List<Reason> {
+  claim never panics
+  claim result.is_empty() == is_printable(design, paper)
+
+  faults =
+    misfits(design).map(it => Reason.misfit(it)) + breaches(design).map(it => Reason.breach(it))
+  if not faults.is_empty() { return faults }
+
+  crowded =
+    Part.all.filter(part => split_round_holes(Wrap { design: copy design, part }, paper) is none)
+  crowded.map(part => Reason.no_room_for_targets(part))
 }
 
 pub fn Job.wrap(self, part: Part) -> Wrap { Wrap { design: @design, part } }
 
-pub fn Job.sheets(self, part: Part) -> List<Sheet> {
-  claim never panics except [no_room_for_targets]
+pub fn Job.sheets(self, part: Part) -> [Sheet] {
+  claim never panics
+  claim split_round_holes(@wrap(part), @paper) == some(result)
 
-  split_round_holes(@wrap(part), @paper) else no_room_for_targets()
+  if part is :post { @post_sheets } else { @beam_sheets }
 }
-
-// Six pegs are too few to spoil every shift, but that's only tested.
-fn no_room_for_targets() -> never { panic("some shift leaves room for every target") }
 
 pub fn Job.sheet_count(self) -> Int { Part.all.sum(part => @sheets(part).size) }
 
@@ -62,7 +91,7 @@ pub proof fn no_mark_is_off_the_wrap(job: Job, part: Part, face: Face) {
 // Every point of a face, and so all of its waste and each of its holes, is on one of the sheets.
 pub proof fn every_mark_is_on_a_sheet(job: Job, part: Part, face: Face, x: Int, y: Int) {
   spec marks = job.wrap(part).marks(face)
-  spec is_printed = if job.sheets(part) returns printed { is_on_a_sheet(printed, x, y) }
+  spec is_printed = is_on_a_sheet(job.sheets(part), x, y)
 
   claim if holds(job.wrap(part).panel(face), x, y) { is_printed }
   claim every waste in marks.waste {

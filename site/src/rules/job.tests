@@ -12,4 +12,7 @@ test "a broken margin or a misfit is refused" {
   thin.beam.thickness = 140 * mm
   expect approve(near_edge, :a4) is none
   expect approve(thin, :a4) is none
+  expect reasons_to_refuse(near_edge, :a4) == [:breach(:near_edge(0, :tenon_top))]
+  expect reasons_to_refuse(thin, :a4) == [:misfit(:beam_too_small)]
+  expect reasons_to_refuse(sample(), :a4).is_empty()
 }

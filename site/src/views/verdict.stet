@@ -3,13 +3,17 @@ import icons { Icon }
 import ../bench
 import ../rules/adjustments { trim_to_fit }
 import ../rules/design { Design }
+import ../rules/job { Reason, reasons_to_refuse }
 import ../rules/length { Units, round_up }
 import ../rules/margins {
   Breach, margin_at, thin_bottom, wood_beside_mortise, wood_between, wood_left,
 }
 
-pub live problems: List<Text> = bench.misfits.map(misfit => "{misfit.message}")
-  + bench.breaches.map(breach => explain(breach, bench.design, bench.units))
+live problems: List<Text> = if bench.job is none { problems_with(bench.design) } else { [] }
+
+pub fn problems_with(design: Design) -> List<Text> {
+  reasons_to_refuse(design, bench.paper).map(reason => explain(reason, design, bench.units))
+}
 
 pub view Verdict() {
   <div class="verdict" class.refused={not @problems.is_empty()} role="status">
@@ -43,8 +47,16 @@ pub view ProblemList() {
   </ul>
 }
 
+fn explain(reason: Reason, design: Design, units: Units) -> Text {
+  match reason {
+    :misfit(misfit) => misfit.message
+    :breach(breach) => explain_breach(breach, design, units)
+    :no_room_for_targets(part) => "The holes leave no room for the targets that join the {part.title.lower_ascii()}'s sheets. Move a peg, or choose another paper."
+  }
+}
+
 // A shortfall is rounded up, so that it never reads as nothing.
-fn explain(breach: Breach, design: Design, units: Units) -> Text {
+fn explain_breach(breach: Breach, design: Design, units: Units) -> Text {
   pegs = design.joint.pegs
   match breach {
     :near_edge(peg, edge) => {

@@ -1,4 +1,5 @@
 import test_tabs { BrowserTab, css }
+import ../rules/samples { sample }
 import ../steps { enter, open_bench }
 
 with test_tabs
@@ -28,6 +29,12 @@ test "the margins in the post and between the holes count too" {
     "Peg 2 needs 1/64 in more wood at the housing's floor.",
     "Pegs 1 and 2 need 1/4 in more wood between them.",
   ]
+}
+
+// No joint is known that comes to this, so it can't be seen on the page.
+test "a wrap with no room for its targets is named" {
+  expect explain(:no_room_for_targets(:beam), sample(), :inches)
+    == "The holes leave no room for the targets that join the tenon wrap's sheets. Move a peg, or choose another paper."
 }
 
 test "a blind mortise with little wood under it prints, with a caution" {
