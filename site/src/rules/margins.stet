@@ -1,6 +1,7 @@
 // How much wood is left round each peg hole and beside the mortise, and whether that's enough.
 import ./design { Design, Peg }
 import ./geometry { Area, Point, Span }
+import ./length { inch }
 
 pub table Edge  | heading: Str        | place: Str {
   tenon_end     | "Tenon's end"       | "at the tenon's end"
@@ -89,6 +90,15 @@ pub fn thin_bottom(design: Design) -> Int? {
 
   wood = design.wood_under_mortise()
   if 0 < wood < design.margins.beside_mortise { wood } else { none }
+}
+
+// The housing's depth, if it's so deep that the post's width may have been mistyped.
+pub fn deep_housing(design: Design) -> Int? {
+  spec depth = design.post.width - behind_floor(design)
+  claim (result is not none) == (2 * depth > 3 * inch)
+  claim if result is some(found) { found == depth }
+
+  if design.housing_depth() > 3 * inch / 2 { design.housing_depth() } else { none }
 }
 
 pub fn breaches(design: Design) -> List<Breach> {

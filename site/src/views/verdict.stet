@@ -6,7 +6,7 @@ import ../rules/design { Design }
 import ../rules/job { Reason, reasons_to_refuse }
 import ../rules/length { Units, round_up }
 import ../rules/margins {
-  Breach, margin_at, thin_bottom, wood_beside_mortise, wood_between, wood_left,
+  Breach, deep_housing, margin_at, thin_bottom, wood_beside_mortise, wood_between, wood_left,
 }
 
 live problems: List<Text> = if bench.job is none { problems_with(bench.design) } else { [] }
@@ -32,13 +32,27 @@ pub view Verdict() {
         </button>
       }
     }
-    if thin_bottom(bench.design) is some(wood) {
-      <p class="caution">
-        <strong>"Take care."</strong>
-        " Only {bench.units.show(bench.units.at_most(wood))} of wood is left under the mortise."
-      </p>
-    }
+    <Cautions design={bench.design}/>
   </div>
+}
+
+// The wood that's left is rounded down and the housing's depth up, so neither looks better than it
+// is.
+pub view Cautions(design: Design) {
+  units = bench.units
+
+  if thin_bottom(design) is some(wood) {
+    <p class="caution">
+      <strong>"Take care."</strong>
+      " Only {units.show(units.at_most(wood))} of wood is left under the mortise."
+    </p>
+  }
+  if deep_housing(design) is some(depth) {
+    <p class="caution">
+      <strong>"Take care."</strong>
+      " The housing is {units.show(round_up(depth, units.finest))} deep. Check the post's width."
+    </p>
+  }
 }
 
 pub view ProblemList() {

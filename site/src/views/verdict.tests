@@ -55,6 +55,25 @@ test "a blind mortise with little wood under it prints, with a caution" {
   }
 }
 
+test "a housing over 1 1/2 inches deep prints, with a caution that rounds its depth up" {
+  tab = open_bench()
+  enter(tab, "Post width", "9")
+  expect tab.is_visible("In this post it's 1 1/2 in deep.") and tab.count(css(".caution")) == 0
+  for (width, depth) in [("9 1/8", "1 5/8"), ("9.001", "1 33/64")] {
+    enter(tab, "Post width", width)
+    expect tab.texts(css(".caution"))
+      == ["Take care. The housing is {depth} in deep. Check the post's width."]
+    expect tab.is_visible("Ready to print.") and tab.count(css(".sheet")) > 0
+  }
+
+  tab.click("Millimeters")
+  enter(tab, "Tenon length", "180")
+  expect tab.texts(css(".caution")) == [
+    "Take care. Only 4.1 mm of wood is left under the mortise.",
+    "Take care. The housing is 38.2 mm deep. Check the post's width.",
+  ]
+}
+
 test "a beam that's too small is reported, and the joint can be trimmed to it" {
   tab = open_bench()
   enter(tab, "Beam depth", "7 3/8")
