@@ -3,6 +3,7 @@
 @import "./styles/sidebar.css";
 @import "./styles/solids.css";
 @import "./styles/wraps.css";
+@import "./styles/class.css";
 @import "./styles/print.css";
 
 @palette { color: #0b7a6e; gray: warm }
@@ -107,7 +108,7 @@
 .verdict:is(.refused, :has(.caution)) { position: sticky; bottom: 0; z-index: 3 }
 .verdict.refused { background: #fff0ee; color: #b01426 }
 .verdict > :is(p, div) { flex: 1 1 14rem; margin: 0 }
-.verdict > .caution { flex-basis: 100%; padding: 0.3rem 0.6rem; border-radius: 8px; background: #ffedb3; color: #6b4300 }
+:is(.verdict, .outcome) > .caution { flex-basis: 100%; padding: 0.3rem 0.6rem; border-radius: 8px; background: #ffedb3; color: #6b4300 }
 .verdict ul { max-height: 4.6em; margin: 0; padding: 0; overflow-y: auto; list-style: none }
 .verdict li { margin: 0 }
 
@@ -133,5 +134,5 @@
   .print-controls, #print button { width: 100% }
   #print { flex: 1 }
   [role="tablist"] { gap: 0.6rem; justify-content: space-between }
-  [role="tab"] { font-size: 0.78rem }
+  [role="tab"] { flex: 0 1 auto; height: auto; min-height: 2.6rem; font-size: 0.78rem; line-height: 1.15; white-space: normal }
 }

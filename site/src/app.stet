@@ -6,6 +6,7 @@ import widgets/tabs
 import widgets/toasts
 import widgets/tooltips
 import ./bench
+import ./views/class_tab { ClassTab }
 import ./views/drawbore_tab { DrawboreTab }
 import ./views/fields { UnitsSwitch }
 import ./views/printing { PaperChoice, PrintButton, Printout }
@@ -22,6 +23,7 @@ table Stage | label: Str {
   shape     | "Shape the joint"
   drawbore  | "See the drawbore"
   wraps     | "Wraps and sheets"
+  class     | "The class"
 }
 
 type Shortcut = undo | redo | cancel_drag | print
@@ -76,6 +78,7 @@ view Stages() {
         :shape => <ShapeTab/>
         :drawbore => <DrawboreTab/>
         :wraps => <WrapsTab/>
+        :class => <ClassTab/>
       }
     </tabs.Panel>
     <Verdict/>

@@ -27,7 +27,7 @@ test "pulled apart, the tenon stands clear of its mortise, on the beam's side" {
 test "every stage fits a phone" {
   tab = open_tab("/")
   tab.resize(390, 800)
-  for stage in ["See the drawbore", "Wraps and sheets", "Shape the joint"] {
+  for stage in ["See the drawbore", "Wraps and sheets", "The class", "Shape the joint"] {
     tab.click(stage)
     expect not tab.overflows_horizontally(css("html"))
     expect not tab.overflows_horizontally(css("[role=tablist]"))

@@ -1,5 +1,5 @@
-// What's on the workbench: the design, its history and the drag that's under way. The design is
-// saved in the browser.
+// What's on the workbench: the design, the class's list, their history and the drag that's under
+// way. The design and the list are saved in the browser.
 import json { Json }
 import storage
 import extra/undo { History }
@@ -9,6 +9,7 @@ import ./rules/fit
 import ./rules/job { approve }
 import ./rules/length { Units }
 import ./rules/margins
+import ./rules/roster { Roster }
 import ./rules/sheets { Paper }
 import ./rules/starters
 
@@ -17,7 +18,11 @@ data Saved is Json {
   units: Units = :inches,
   paper: Paper = :letter,
   owner: Text = "",
+  roster: Roster = Roster(),
 }
+
+// What Undo covers.
+data Work { design: Design, roster: Roster }
 
 // `x` and `y` are where in the window the pointer took hold.
 pub data Drag { grip: Grip, pointer: Int, x: F64, y: F64, pull: Pull }
@@ -25,14 +30,16 @@ pub data Drag { grip: Grip, pointer: Int, x: F64, y: F64, pull: Pull }
 live store =
   storage.slot("bench", Saved { design: starters.first_design() }, on.outside_change: forget_past())
 
-var history = History<Design>.new()
+var history = History<Work>.new()
 pub var drag: Drag? = none
 
-// The design as this tab last left it, which is where its history leads.
-var last_own: Design? = none
+// The work as this tab last left it, which is where its history leads.
+var last_own: Work? = none
 
 // A drag is only shown until it's let go, so one that's interrupted leaves nothing behind.
 pub live settled = @store.value.design
+pub live roster = @store.value.roster
+live work = Work { design: @settled, roster: @roster }
 
 pub live design = if @drag is some(drag) {
   dragged(@settled, drag.grip, drag.pull)
@@ -50,36 +57,50 @@ pub live units = @store.value.units
 pub live can_undo = @history.can_undo()
 pub live can_redo = @history.can_redo()
 
-// Makes one step that can be undone, and abandons any drag.
 pub fn change(make_change: fn(edit Design)) {
-  var changed = @settled
-  make_change(edit changed)
-  if changed != @settled { @history.record(@settled) }
+  var changed = @work
+  make_change(edit changed.design)
+  step_to(changed)
+}
+
+// If the change fails, nothing is changed.
+pub fn change_roster<E>(make_change: fn(edit Roster) fails E) fails E {
+  var changed = @work
+  make_change(edit changed.roster)
+  step_to(changed)
+}
+
+// Makes one step that can be undone, and abandons any drag.
+fn step_to(take changed: Work) {
+  if changed != @work { @history.record(@work) }
   settle(changed)
 }
 
 pub fn go_back() {
-  var earlier = @settled
+  var earlier = @work
   if @drag is none { @history.undo(edit earlier) }
   settle(earlier)
 }
 
 pub fn go_forward() {
-  var later = @settled
+  var later = @work
   if @drag is none { @history.redo(edit later) }
   settle(later)
 }
 
-fn settle(take chosen: Design) {
+fn settle(take chosen: Work) {
   @drag = none
   @last_own = chosen
-  if chosen != @settled { @store.change(saved => saved.design = chosen) }
+  if chosen != @work {
+    @store.change(saved => (saved.design, saved.roster) = (chosen.design, chosen.roster))
+  }
 }
 
-// If another tab has changed the design, and not just a setting, Undo mustn't erase its work.
+// If another tab has changed the design or the list, and not just a setting, Undo mustn't erase
+// its work.
 fn forget_past() {
   @drag = none
-  if @last_own != @settled { @history.clear() }
+  if @last_own != @work { @history.clear() }
 }
 
 pub fn take_hold(grip: Grip, pointer: Int, x: F64, y: F64) {

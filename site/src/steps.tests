@@ -11,6 +11,20 @@ pub fn open_bench() -> BrowserTab {
   tab
 }
 
+pub fn open_class() -> BrowserTab {
+  tab = open_bench()
+  tab.click("The class")
+  tab
+}
+
+// What each row of the class's list says, with a bar between its parts.
+pub fn outcomes(tab: BrowserTab) -> List<Text> {
+  List.filled_by(
+    tab.count(css(".outcome")),
+    i => tab.texts(css(".pairs tbody tr:nth-child({i + 1}) .outcome > *")).join(" | "),
+  )
+}
+
 pub fn enter(tab: BrowserTab, field: Str, text: Str) {
   tab.type(field, text)
   tab.press("enter")

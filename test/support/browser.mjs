@@ -46,7 +46,7 @@ async function send(method, params, sessionId) {
 // This runs in the page. It fills in the fields that have these labels.
 async function fillIn(fields) {
   const pause = () => new Promise((resolve) => setTimeout(resolve, 50));
-  [...document.querySelectorAll("[role=tab]")].at(-1).click();
+  [...document.querySelectorAll("[role=tab]")].find((it) => it.textContent === "Wraps and sheets").click();
   for (const [name, value] of Object.entries(fields)) {
     await pause();
     const label = [...document.querySelectorAll("label")].find((it) => it.textContent.startsWith(name));

@@ -15,9 +15,9 @@ const border = 14 * mm
 // The post's wrap covers at least this much of it, which leaves room for a short cut's depth.
 const least_height = 76 * mm
 
-pub table Part | label: Str | title: Str     | datum: Str {
-  post         | "Post"     | "Mortise wrap" | "Top of beam"
-  beam         | "Beam"     | "Tenon wrap"   | "Shoulder"
+pub table Part | label: Str | cut: Str  | title: Str     | datum: Str {
+  post         | "Post"     | "Mortise" | "Mortise wrap" | "Top of beam"
+  beam         | "Beam"     | "Tenon"   | "Tenon wrap"   | "Shoulder"
 }
 
 pub data Wrap { design: Design, part: Part }

@@ -18,7 +18,7 @@ pub action print_wraps() {
   Window.focus("print")
   _ = await Window.next_frame()
   if fields.refuse.running {
-    toasts.show("Nothing was printed. Check that size first.", kind: :error)
+    toasts.show("Nothing was printed. Check that {fields.last_refused.name} first.", kind: :error)
   } else {
     print_if_approved()
   }
@@ -64,8 +64,8 @@ pub view Printout() {
   <div class="printout on-{bench.paper.name}">
     if bench.drag is not none {
       <p>"Let go of the drawing, and print again."</p>
-    } else if fields.is_typing {
-      <p>"Press Enter to finish the size that you're typing, and print again."</p>
+    } else if fields.typing is some(typed) {
+      <p>"Press Enter to finish the {typed.name} that you're typing, and print again."</p>
     } else if bench.job is some(job) {
       for part in Part.all { <WrapSheets job={job} part={part}/> }
     } else {

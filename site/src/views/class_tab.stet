@@ -1,0 +1,147 @@
+// The class's list, in which each pair of timbers gets the current joint.
+import fields as record_fields
+import icons { Icon }
+import extra/data_table
+import widgets/toasts
+import ../bench
+import ../rules/design { Design }
+import ../rules/job { approve }
+import ../rules/joint_code { joint_code }
+import ../rules/roster { Measure, Objection, Pair, longest_name, max_pairs }
+import ../rules/wrap { Part }
+import ./fields { Entry, LengthInput }
+import ./verdict { Cautions, problems_with }
+
+data Row is record_fields.Fields { id: Int }
+
+pub view ClassTab() {
+  <div class="stack class-tab">
+    <figure class="board">
+      <figcaption>
+        <strong>"Their timbers " <small>"Each pair gets this joint."</small></strong>
+        <span id="pair-count">"{bench.roster.pairs.size} of {max_pairs} pairs"</span>
+        <button class="small" disabled={bench.roster.is_full()} on.click={add_pair()}>
+          <Icon name={icons.plus}/>"Add a pair"
+        </button>
+      </figcaption>
+      <PairTable/>
+    </figure>
+  </div>
+}
+
+fn add_pair() {
+  (post, beam) = (bench.settled.post, bench.settled.beam)
+  bench.change_roster(it => it.add(it.unused_name(), post, beam)) catch objection {
+    toasts.show("No pair was added. {explain(objection)}", kind: :error)
+  }
+}
+
+fn column(field: Str, label: Str, class: Literal) -> data_table.Column {
+  data_table.column(field, label, sortable: false, cell_class: "{class}", has_data: false)
+}
+
+view PairTable() {
+  live rows = bench.roster.pairs.map(pair => Row { id: pair.id })
+  live columns = [column("name", "Name", "pair-name")]
+    + Measure.all.map(measure => column(measure.name, measure.dimension.label, "pair-size"))
+    + [
+      column("buttons", "Actions", "pair-buttons"),
+      column("ticks", "Print", "pair-ticks"),
+      column("outcome", "Status", "pair-outcome"),
+    ]
+  live table = data_table.table(@rows, row => "{row.id}", @columns)
+
+  <data_table.Table
+    table={@table}
+    label="The class"
+    class="pairs"
+    cards={false}
+    empty="There are no pairs yet. Add one, or paste a list below."
+  >
+    view cell(row, field) {
+      if bench.roster.get(row.id) is some(pair) { <PairCell pair={pair} field={field}/> }
+    }
+  </data_table.Table>
+}
+
+view PairCell(pair: Pair, field: Str) {
+  if Measure.from_name(field) is some(measure) {
+    <LengthInput
+      title="{pair.name}'s {measure.dimension.label.lower_ascii()}"
+      length={pair.size(measure)}
+      limits={measure.dimension.limits}
+      on.enter={bench.change_roster(it => it.resize(pair.id, measure, value))}
+    />
+  } else {
+    match field {
+      "name" => <Entry
+        kind={:name}
+        title="{pair.name}'s name"
+        text={pair.name}
+        on.enter={rename(pair, value)}
+      />
+      "ticks" => for part in Part.all { <Tick pair={pair} part={part}/> }
+      "buttons" => <PairButtons pair={pair}/>
+      else => <Outcome design={pair.design(bench.settled)}/>
+    }
+  }
+}
+
+fn rename(pair: Pair, typed: Str) {
+  bench.change_roster(it => it.rename(pair.id, typed)) catch objection {
+    fields.refuse(:name, "{pair.name}'s name", explain(objection))
+  }
+}
+
+view Tick(pair: Pair, part: Part) {
+  <label>
+    <input
+      type="checkbox"
+      aria-label="{pair.name}'s {part.cut}"
+      checked={pair.is_ticked(part)}
+      on.change={bench.change_roster(it => it.tick(pair.id, part, checked))}
+    />
+    {part.cut}
+  </label>
+}
+
+view PairButtons(pair: Pair) {
+  <button
+    class="ghost icon small"
+    aria-label="Remove {pair.name}"
+    data-tip="Remove"
+    on.click={bench.change_roster(it => it.remove(pair.id))}
+  >
+    <Icon name={icons.trash_2}/>
+  </button>
+}
+
+view Outcome(design: Design) {
+  <div class="outcome">
+    if approve(design, bench.paper) is some(job) {
+      <strong class="badge success">"Ready"</strong>
+      <span>"Code " <strong>{joint_code(design)}</strong></span>
+      <span>"{job.sheet_count()} sheets"</span>
+    } else {
+      <strong class="badge danger">"Refused"</strong>
+      for i, problem in problems_with(design) key i { <span class="problem">{problem}</span> }
+    }
+    <span>
+      if design.is_housed() {
+        "Housing {bench.units.show(design.housing_depth())} deep"
+      } else {
+        "No housing"
+      }
+    </span>
+    <Cautions design={design}/>
+  </div>
+}
+
+fn explain(objection: Objection) -> Text {
+  match objection {
+    :full => "The list holds no more than {max_pairs} pairs."
+    :no_name => "A pair needs a name."
+    :long_name => "A name can have up to {longest_name} characters."
+    :name_taken(name) => "Another pair is already named {name}."
+  }
+}

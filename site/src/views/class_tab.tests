@@ -1,0 +1,139 @@
+import json
+import test_tabs { BrowserTab, css, open_blank_tab, open_tab }
+import ../rules/samples { sample }
+import ../steps { enter, open_class, outcomes }
+
+with test_tabs
+
+fn names(tab: BrowserTab) -> List<Text> {
+  List.filled_by(
+    tab.count(css(".pair-name input")),
+    i => tab.value(css(".pairs tbody tr:nth-child({i + 1}) .pair-name input")),
+  )
+}
+
+fn sizes_of(tab: BrowserTab, name: Str) -> List<Text> {
+  ["post width", "post thickness", "beam depth", "beam thickness"].map(
+    it => tab.value("{name}'s {it}")
+  )
+}
+
+test "a new pair has the sidebar's sizes and an unused name, and keeps those sizes" {
+  tab = open_class()
+  expect tab.is_visible("There are no pairs yet. Add one, or paste a list below.")
+  tab.click("Add a pair")
+  expect outcomes(tab) == ["Ready | Code 5823ZV | 10 sheets | Housing 5/8 in deep"]
+  expect tab.is_checked("Pair 1's Mortise") and tab.is_checked("Pair 1's Tenon")
+
+  enter(tab, "Pair 1's name", "PAIR 2")
+  enter(tab, "Beam depth", "9")
+  for _ in 0..2 { tab.click("Add a pair") }
+  expect names(tab) == ["PAIR 2", "Pair 1", "Pair 3"]
+  expect sizes_of(tab, "PAIR 2") == ["8 1/8", "7 7/8", "7 7/8", "6 1/8"]
+  expect sizes_of(tab, "Pair 3") == ["8 1/8", "7 7/8", "9", "6 1/8"]
+}
+
+test "a row follows its own sizes, and the joint, margins, units and paper" {
+  tab = open_class()
+  tab.click("Add a pair")
+  for (field, size) in [
+    ("post width", "8¼"), ("post thickness", "8”"), ("beam depth", "20.32 cm"),
+    ("beam thickness", "6"),
+  ] {
+    enter(tab, "Pair 1's {field}", size)
+  }
+
+  expect outcomes(tab) == ["Ready | Code ZC4SD8 | 10 sheets | Housing 3/4 in deep"]
+  tab.click("Millimeters")
+  tab.type("Paper", "A3")
+  expect sizes_of(tab, "Pair 1") == ["209.6", "203.2", "203.2", "152.4"]
+  expect outcomes(tab) == ["Ready | Code ZC4SD8 | 5 sheets | Housing 19.1 mm deep"]
+  enter(tab, "Floor from reference", "130")
+  enter(tab, "Beside the mortise", "40")
+  expect outcomes(tab) == [
+    [
+      "Refused",
+      "The mortise needs 1.9 mm more wood at the post's front.",
+      "Housing 79.6 mm deep",
+      "Take care. Only 9.3 mm of wood is left under the mortise.",
+      "Take care. The housing is 79.6 mm deep. Check the post's width.",
+    ].join(" | "),
+  ]
+}
+
+test "a name or a size that can't be used is put back, with the reason" {
+  (field, typed, advice) = each(
+    ("name", " ", "A pair needs a name."),
+    ("name", " PAIR 2 ", "Another pair is already named Pair 2."),
+    ("name", "abcdefghijklmnopqrstuvwxyz1234567", "A name can have up to 32 characters."),
+    ("post width", "81/4", "Type a length such as 7 3/8."),
+    ("beam depth", "25", "It can be 63/64 to 24 in."),
+  )
+  tab = open_class()
+  for _ in 0..2 { tab.click("Add a pair") }
+  before = tab.value("Pair 1's {field}")
+  enter(tab, "Pair 1's {field}", typed)
+  expect tab.is_visible("Pair 1's {field} wasn't changed. {advice}")
+  expect tab.value("Pair 1's {field}") == before
+}
+
+test "Tab goes on from a name that has just been changed" {
+  tab = open_class()
+  tab.click("Add a pair")
+  tab.type("Pair 1's name", " Ann ")
+  tab.press("tab")
+  expect tab.is_focused("Ann's post width") and names(tab) == ["Ann"]
+}
+
+test "Undo and Redo cover the list and the joint, in the order that they changed" {
+  tab = open_class()
+  tab.click("Add a pair")
+  enter(tab, "Tenon length", "5")
+  enter(tab, "Pair 1's post width", "9")
+  tab.click("Pair 1's Tenon")
+  tab.click("Remove Pair 1")
+  tab.click("Undo")
+  expect not tab.is_checked("Pair 1's Tenon") and tab.value("Pair 1's post width") == "9"
+  for _ in 0..2 { tab.click("Undo") }
+  expect tab.is_checked("Pair 1's Tenon") and tab.value("Pair 1's post width") == "8 1/8"
+  expect tab.value("Tenon length") == "5"
+  for _ in 0..2 { tab.click("Undo") }
+  expect names(tab).is_empty() and tab.value("Tenon length") == "4 1/2" and tab.is_disabled("Undo")
+  tab.click("Redo")
+  expect names(tab) == ["Pair 1"]
+}
+
+test "a save from before the class opens with an empty list" {
+  tab = open_blank_tab()
+  tab.store(:local, "bench", "\{\"design\": {json.encode(sample())}, \"units\": \"millimeters\"}")
+  tab.visit("/")
+  tab.click("The class")
+  expect tab.value("Post width") == "205" and tab.is_visible("0 of 24 pairs")
+}
+
+test "two tabs share the list, and Undo in one can't erase the other's pair" {
+  (one, other) = (open_class(), open_tab("/"))
+  other.click("The class")
+  for _ in 0..2 { one.click("Add a pair") }
+  one.type("Pair 2's post width", "9")
+  other.click("Remove Pair 1")
+  expect one.is_disabled("Undo")
+  one.press("enter")
+  other.click("Add a pair")
+  for tab in [one, other] {
+    expect names(tab) == ["Pair 2", "Pair 1"]
+    expect [tab.value("Pair 2's post width"), tab.value("Pair 1's post width")] == ["9", "8 1/8"]
+  }
+
+  expect one.is_disabled("Undo") and other.is_enabled("Undo")
+}
+
+test "the widest sizes can be read in full, on a phone too" {
+  tab = open_class()
+  tab.click("Add a pair")
+  enter(tab, "Pair 1's post width", "23 63/64")
+  tab.resize(each(320, 390, 800, 1000, 1280), 800)
+  expect not tab.overflows_horizontally(css("html"))
+    and not tab.overflows_horizontally(css(".pairs"))
+  expect not tab.overflows_horizontally("Pair 1's post width")
+}
