@@ -17,6 +17,16 @@ pub fn open_class() -> BrowserTab {
   tab
 }
 
+pub const ann = "Ann; 8 1/4; 8; 8; 6"
+pub const ben = "Ben; 7 3/4; 7 3/4; 7 5/8; 5 3/4"
+pub const cy = "Cy; 7 3/8; 8; 8; 6"
+pub const di = "Di; 8; 3 1/2; 8; 6"
+
+pub fn paste_pairs(tab: BrowserTab, lines: [Str]) {
+  tab.type("Paste a list", lines.join("\n"))
+  tab.click("Add these pairs")
+}
+
 // What each row of the class's list says, with a bar between its parts.
 pub fn outcomes(tab: BrowserTab) -> List<Text> {
   List.filled_by(

@@ -28,6 +28,10 @@
 .outcome .problem { color: #b01426 }
 .outcome .caution { margin: 0 }
 
+.paste-box { display: grid; justify-items: start; gap: 0.5rem; max-width: none; padding: 0.6rem 0.8rem 0.8rem }
+.paste-box > :is(label, .alert) { width: 100%; margin: 0 }
+.paste-box textarea { width: 100%; min-height: 4.5rem }
+
 /* With no room for columns, each pair is a card whose sizes have their own labels. */
 @container (max-width: 49rem) {
   .pairs thead { display: none }

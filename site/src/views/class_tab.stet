@@ -7,12 +7,17 @@ import ../bench
 import ../rules/design { Design }
 import ../rules/job { approve }
 import ../rules/joint_code { joint_code }
+import ../rules/length { Units }
+import ../rules/pasting { Fault, paste }
 import ../rules/roster { Measure, Objection, Pair, longest_name, max_pairs }
 import ../rules/wrap { Part }
-import ./fields { Entry, LengthInput }
+import ./fields { Entry, LengthInput, ask_for_length, describe_limits }
 import ./verdict { Cautions, problems_with }
 
 data Row is record_fields.Fields { id: Int }
+
+// This outlasts a visit to another tab.
+var pasted = ""
 
 pub view ClassTab() {
   <div class="stack class-tab">
@@ -26,6 +31,7 @@ pub view ClassTab() {
       </figcaption>
       <PairTable/>
     </figure>
+    <PasteBox/>
   </div>
 }
 
@@ -135,6 +141,47 @@ view Outcome(design: Design) {
     </span>
     <Cautions design={design}/>
   </div>
+}
+
+view PasteBox() {
+  var complaint = ""
+
+  fn add_pairs() {
+    @complaint = ""
+    bench.change_roster(it => paste(edit it, @pasted, bench.units)) catch bad {
+      @complaint = "Nothing was added. Line {bad.number}: {explain_fault(bad.fault, bench.units)}"
+      return
+    }
+
+    @pasted = ""
+  }
+
+  <form class="board paste-box" on.submit={add_pairs()}>
+    <label>
+      "Paste a list"
+      <textarea
+        aria-label="Paste a list"
+        placeholder="A name; 8 1/4; 8; 8; 6"
+        spellcheck="false"
+        value={edit @pasted}
+      ></textarea>
+      <small>
+        "A line for each pair: its name, post width, post thickness, beam depth and beam thickness, with tabs or semicolons between them."
+      </small>
+    </label>
+    <button>"Add these pairs"</button>
+    if not @complaint.is_empty() { <p class="alert danger" role="alert">{@complaint}</p> }
+  </form>
+}
+
+fn explain_fault(fault: Fault, units: Units) -> Text {
+  match fault {
+    :missing(measure) => "{measure.dimension.label} is missing."
+    :unreadable(measure) => "{measure.dimension.label} can't be read. {ask_for_length(units)}"
+    :beyond_limits(measure) => "{measure.dimension.label} is out of range. {describe_limits(measure.dimension.limits, units)}"
+    :too_many_sizes => "There's more than a name and four sizes."
+    :objection(objection) => explain(objection)
+  }
 }
 
 fn explain(objection: Objection) -> Text {

@@ -1,7 +1,7 @@
 import json
 import test_tabs { BrowserTab, css, open_blank_tab, open_tab }
 import ../rules/samples { sample }
-import ../steps { enter, open_class, outcomes }
+import ../steps { ann, ben, enter, open_class, outcomes, paste_pairs }
 
 with test_tabs
 
@@ -136,4 +136,45 @@ test "the widest sizes can be read in full, on a phone too" {
   expect not tab.overflows_horizontally(css("html"))
     and not tab.overflows_horizontally(css(".pairs"))
   expect not tab.overflows_horizontally("Pair 1's post width")
+}
+
+test "a paste with a bad line adds nothing, and says which line and why" {
+  tab = open_class()
+  paste_pairs(tab, [ann, "", "Jo; 81/4; 8; 8; 6"])
+  expect tab.texts(css(".paste-box .alert"))
+    == ["Nothing was added. Line 3: Post width can't be read. Type a length such as 7 3/8."]
+  expect names(tab).is_empty() and tab.is_disabled("Undo")
+  expect tab.value("Paste a list").ends_with("Jo; 81/4; 8; 8; 6")
+
+  paste_pairs(tab, [ann])
+  expect tab.count(css(".paste-box .alert")) == 0 and tab.value("Paste a list") == ""
+  for (line, why) in [
+    (" ANN ; 8; 8; 8; 6", "Another pair is already named Ann."),
+    ("Kit; 8; 8; 8", "Beam thickness is missing."),
+    ("Kit; 25; 8; 8; 6", "Post width is out of range. It can be 63/64 to 24 in."),
+    ("Kit; 8; 8; 8; 6; 4", "There's more than a name and four sizes."),
+  ] {
+    paste_pairs(tab, [line])
+    expect tab.texts(css(".paste-box .alert")) == ["Nothing was added. Line 1: {why}"]
+  }
+
+  paste_pairs(tab, ["Kit; 8¼; 8”; 20.32 cm; 6", "Lee\t8¼\t8”\t20.32 cm\t6"])
+  expect names(tab) == ["Ann", "Kit", "Lee"]
+  expect outcomes(tab) == List.filled(3, "Ready | Code ZC4SD8 | 10 sheets | Housing 3/4 in deep")
+}
+
+const hal = "Hal; 8; 8; 7 7/8; 5 1/4"
+
+test "a pair that gains a housing has it sized in its own beam, and for itself alone" {
+  tab = open_class()
+  enter(tab, "Post width", "7 1/2")
+  enter(tab, "Tenon height", "7 3/4")
+  paste_pairs(tab, [hal, ann, "Gus; 7 1/2; 8; 8; 6", ben])
+  expect outcomes(tab) == [
+    "Ready | Code 2D992S | 12 sheets | Housing 1/2 in deep",
+    "Ready | Code 6BJP4F | 13 sheets | Housing 3/4 in deep",
+    "Ready | Code CB3J6V | 13 sheets | No housing",
+    "Refused | The tenon runs off the beam's end. | Housing 1/4 in deep",
+  ]
+  expect [tab.value("Housing height"), tab.value("Housing width")] == ["7 1/2", "5 1/2"]
 }

@@ -65,13 +65,13 @@ pub action refuse(kind: Typed, title: Text, advice: Text) {
   await sleep(1s)
 }
 
-fn describe_limits(limits: Span, units: Units) -> Text {
+pub fn describe_limits(limits: Span, units: Units) -> Text {
   least = round_up(limits.from, units.finest)
   most = round_down(limits.to, units.finest)
   "It can be {units.number(least)} to {units.show(most)}."
 }
 
-fn ask_for_length(units: Units) -> Text { "Type a length such as {example(units)}." }
+pub fn ask_for_length(units: Units) -> Text { "Type a length such as {example(units)}." }
 
 table example(units: Units) -> Str {
   :inches      => "7 3/8"
