@@ -24,13 +24,18 @@ data Saved is Json {
 // What Undo covers.
 data Work { design: Design, roster: Roster }
 
+// Typing the name on the sheets is no step, so Undo leaves the name alone unless it crosses the
+// opening of a pair. `openings` counts those.
+data Version { work: Work, owner: Text, openings: Int }
+
 // `x` and `y` are where in the window the pointer took hold.
 pub data Drag { grip: Grip, pointer: Int, x: F64, y: F64, pull: Pull }
 
 live store =
   storage.slot("bench", Saved { design: starters.first_design() }, on.outside_change: forget_past())
 
-var history = History<Work>.new()
+var history = History<Version>.new()
+var openings = 0
 pub var drag: Drag? = none
 
 // The work as this tab last left it, which is where its history leads.
@@ -40,6 +45,7 @@ var last_own: Work? = none
 pub live settled = @store.value.design
 pub live roster = @store.value.roster
 live work = Work { design: @settled, roster: @roster }
+live version = Version { work: @work, owner: @owner, openings: @openings }
 
 pub live design = if @drag is some(drag) {
   dragged(@settled, drag.grip, drag.pull)
@@ -58,42 +64,54 @@ pub live can_undo = @history.can_undo()
 pub live can_redo = @history.can_redo()
 
 pub fn change(make_change: fn(edit Design)) {
-  var changed = @work
-  make_change(edit changed.design)
+  var changed = @version
+  make_change(edit changed.work.design)
   step_to(changed)
 }
 
 // If the change fails, nothing is changed.
 pub fn change_roster<E>(make_change: fn(edit Roster) fails E) fails E {
-  var changed = @work
-  make_change(edit changed.roster)
+  var changed = @version
+  make_change(edit changed.work.roster)
   step_to(changed)
 }
 
+// Gives the sidebar just what this pair prints in the class.
+pub fn open_pair(id: Size) {
+  pair = @roster.get(id) else return
+  opened = Work { ..@work, design: pair.design(@settled) }
+  if opened == @work and pair.name == @owner { return }
+  step_to(Version { work: opened, owner: pair.name, openings: @openings + 1 })
+}
+
 // Makes one step that can be undone, and abandons any drag.
-fn step_to(take changed: Work) {
-  if changed != @work { @history.record(@work) }
+fn step_to(take changed: Version) {
+  if changed != @version { @history.record(@version) }
   settle(changed)
 }
 
 pub fn go_back() {
-  var earlier = @work
+  var earlier = @version
   if @drag is none { @history.undo(edit earlier) }
   settle(earlier)
 }
 
 pub fn go_forward() {
-  var later = @work
+  var later = @version
   if @drag is none { @history.redo(edit later) }
   settle(later)
 }
 
-fn settle(take chosen: Work) {
+fn settle(take chosen: Version) {
+  sets_owner = chosen.openings != @openings
   @drag = none
-  @last_own = chosen
-  if chosen != @work {
-    @store.change(saved => (saved.design, saved.roster) = (chosen.design, chosen.roster))
-  }
+  @last_own = chosen.work
+  @openings = chosen.openings
+  if chosen.work == @work and not sets_owner { return }
+  @store.change(saved => {
+    (saved.design, saved.roster) = (chosen.work.design, chosen.work.roster)
+    if sets_owner { saved.owner = chosen.owner }
+  })
 }
 
 // If another tab has changed the design or the list, and not just a setting, Undo mustn't erase

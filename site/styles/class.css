@@ -13,6 +13,7 @@
   border-top: 1px solid var(--rule);
 }
 
+.pairs tr:has([aria-current="true"]) { background: var(--sky); box-shadow: inset 4px 0 var(--reference) }
 .pairs tr > :is(th, td) { display: block; width: auto; min-width: 0; height: auto; padding: 0; overflow: visible; border: 0; background: none; box-shadow: none; white-space: normal }
 .pairs tr > th { position: static; font-size: 0.78rem }
 .pairs tr > th:nth-last-child(-n + 3) { position: absolute; clip-path: inset(50%) }

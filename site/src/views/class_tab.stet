@@ -112,6 +112,17 @@ view Tick(pair: Pair, part: Part) {
 }
 
 view PairButtons(pair: Pair) {
+  is_open = pair.name == bench.owner and pair.design(bench.settled) == bench.settled
+
+  <button
+    class="small"
+    aria-label="Open {pair.name}"
+    aria-current={is_open}
+    data-tip="Copy these timbers to the sidebar"
+    on.click={bench.open_pair(pair.id)}
+  >
+    "Open"
+  </button>
   <button
     class="ghost icon small"
     aria-label="Remove {pair.name}"

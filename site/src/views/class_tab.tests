@@ -1,7 +1,7 @@
 import json
 import test_tabs { BrowserTab, css, open_blank_tab, open_tab }
 import ../rules/samples { sample }
-import ../steps { ann, ben, enter, open_class, outcomes, paste_pairs }
+import ../steps { ann, ben, cy, enter, open_class, outcomes, paste_pairs }
 
 with test_tabs
 
@@ -177,4 +177,66 @@ test "a pair that gains a housing has it sized in its own beam, and for itself a
     "Refused | The tenon runs off the beam's end. | Housing 1/4 in deep",
   ]
   expect [tab.value("Housing height"), tab.value("Housing width")] == ["7 1/2", "5 1/2"]
+}
+
+fn name_on_the_sheets(tab: BrowserTab) -> Text {
+  tab.click("Wraps and sheets")
+  name = tab.value("Name on the sheets")
+  tab.click("The class")
+  name
+}
+
+test "she opens a refused pair and trims the joint for everyone, and undoes each in one step" {
+  tab = open_class()
+  paste_pairs(tab, [ann, ben, cy])
+  before = outcomes(tab)
+  expect before == [
+    "Ready | Code ZC4SD8 | 10 sheets | Housing 3/4 in deep",
+    "Ready | Code BPZVPF | 9 sheets | Housing 1/4 in deep",
+    "Refused | The housing's floor isn't inside the post. | No housing",
+  ]
+
+  tab.click("Open Cy")
+  expect tab.attribute("Open Cy", "aria-current") == "true"
+  expect tab.count(css(".pairs [aria-current=true]")) == 1
+  tab.click("Trim the joint to fit")
+  expect tab.value("Floor from reference") == "7" and name_on_the_sheets(tab) == "Cy"
+  expect tab.texts(css(".outcome .badge")) == ["Ready", "Ready", "Ready"]
+  expect tab.texts(css(".outcome > :last-child"))
+    == ["Housing 1 1/4 in deep", "Housing 3/4 in deep", "Housing 3/8 in deep"]
+  expect outcomes(tab)[0].contains("Code RFVQMN")
+
+  tab.click("Undo")
+  expect outcomes(tab) == before and tab.value("Post width") == "7 3/8"
+  tab.click("Undo")
+  expect tab.value("Post width") == "8 1/8" and name_on_the_sheets(tab) == ""
+  for _ in 0..2 { tab.click("Redo") }
+  expect tab.value("Post width") == "7 3/8" and name_on_the_sheets(tab) == "Cy"
+}
+
+test "only the Undo of an Open changes the name on the sheets" {
+  tab = open_class()
+  tab.click("Add a pair")
+  for _ in 0..2 { tab.click("Open Pair 1") }
+  enter(tab, "Tenon length", "5")
+  tab.click("Wraps and sheets")
+  tab.type("Name on the sheets", "Rosa")
+  for (button, name) in [("Undo", "Rosa"), ("Undo", ""), ("Redo", "Rosa"), ("Redo", "Rosa")] {
+    tab.click(button)
+    expect tab.value("Name on the sheets") == name
+  }
+
+  expect tab.value("Tenon length") == "5"
+}
+
+test "a pair that gains a housing is opened with that same housing" {
+  (name, width, code) = each(("Hal", "5 1/4", "2D992S"), ("Ann", "5 1/2", "6BJP4F"))
+  tab = open_class()
+  enter(tab, "Post width", "7 1/2")
+  enter(tab, "Tenon height", "7 3/4")
+  paste_pairs(tab, [hal, ann])
+  tab.click("Open {name}")
+  expect [tab.value("Housing height"), tab.value("Housing width")] == ["7 3/4", width]
+  tab.click("Wraps and sheets")
+  expect tab.texts(css("#joint-code")) == [code]
 }
