@@ -81,6 +81,10 @@ pub fn Roster.is_full(self) -> Bool { @pairs.size == max_pairs }
 
 pub fn Roster.get(self, id: Size) -> Pair? { @pairs.first_where(pair => pair.id == id) }
 
+pub fn Roster.ticked(self) -> List<Pair> {
+  @pairs.filter(pair => pair.prints_mortise or pair.prints_tenon)
+}
+
 fn Roster.named(self, name: Str) -> Pair? {
   @pairs.first_where(pair => unicode.name_key(pair.name) == unicode.name_key(name))
 }
