@@ -12,19 +12,13 @@ import ./views/fields { UnitsSwitch }
 import ./views/printing { PaperChoice, PrintButton, Printout }
 import ./views/shape_tab { ShapeTab }
 import ./views/sidebar { Sidebar }
+import ./views/stage { Stage }
 import ./views/verdict { Verdict }
 import ./views/wraps_tab { WrapsTab }
 
 const config = site.Config { base: "./" }
 
-claim never uses Window.print except [printing.print_if_approved]
-
-table Stage | label: Str {
-  shape     | "Shape the joint"
-  drawbore  | "See the drawbore"
-  wraps     | "Wraps and sheets"
-  class     | "The class"
-}
+claim never uses Window.print except [printing.print_if_approved, printing.print_class_if_approved]
 
 type Shortcut = undo | redo | cancel_drag | print
 
@@ -61,20 +55,18 @@ view Page() {
 }
 
 view Stages() {
-  var stage = Stage.shape
-
   <main>
     <tabs.Tabs
       id="stages"
       aria-label="Stages"
       items={Stage.all}
-      selected={@stage}
-      on.select={@stage = value}
+      selected={stage.current}
+      on.select={stage.show(value)}
     >
       view label(item) { {item.label} }
     </tabs.Tabs>
     <tabs.Panel id="stages">
-      match @stage {
+      match stage.current {
         :shape => <ShapeTab/>
         :drawbore => <DrawboreTab/>
         :wraps => <WrapsTab/>

@@ -3,6 +3,7 @@
 import json { Json }
 import storage
 import extra/undo { History }
+import ./rules/class_job { approve_class, refused_pairs }
 import ./rules/design { Design }
 import ./rules/dragging { Grip, Pull, dragged }
 import ./rules/fit
@@ -62,6 +63,10 @@ pub live is_unreadable = @store.is_unreadable
 pub live units = @store.value.units
 pub live can_undo = @history.can_undo()
 pub live can_redo = @history.can_redo()
+
+// Only the class's tab reads these, so they aren't worked out while she shapes the joint.
+pub live class_job = approve_class(@roster, @settled, @paper)
+pub live refused = refused_pairs(@roster, @settled, @paper)
 
 pub fn change(make_change: fn(edit Design)) {
   var changed = @version

@@ -12,7 +12,7 @@ import ../rules/pasting { Fault, paste }
 import ../rules/roster { Measure, Objection, Pair, longest_name, max_pairs }
 import ../rules/wrap { Part }
 import ./fields { Entry, LengthInput, ask_for_length, describe_limits }
-import ./verdict { Cautions, problems_with }
+import ./verdict { Cautions, class_advice, problems_with }
 
 data Row is record_fields.Fields { id: Int }
 
@@ -31,6 +31,11 @@ pub view ClassTab() {
       </figcaption>
       <PairTable/>
     </figure>
+    if bench.class_job is none and not bench.roster.pairs.is_empty() {
+      <p id="class-advice" class="alert warning" role="status">
+        "The class can't be printed yet. {class_advice()}"
+      </p>
+    }
     <PasteBox/>
   </div>
 }
@@ -180,8 +185,9 @@ view PasteBox() {
         "A line for each pair: its name, post width, post thickness, beam depth and beam thickness, with tabs or semicolons between them."
       </small>
     </label>
-    <button>"Add these pairs"</button>
+    // This appears where she has just pressed, so it can't be out of sight.
     if not @complaint.is_empty() { <p class="alert danger" role="alert">{@complaint}</p> }
+    <button>"Add these pairs"</button>
   </form>
 }
 

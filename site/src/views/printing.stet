@@ -2,11 +2,14 @@ import icons { Icon }
 import widgets/toasts
 import ../bench
 import ../drawing/sheet_drawing { SheetDrawing }
+import ../rules/class_job { approve_class }
 import ../rules/job { Job, approve }
 import ../rules/sheets { Paper }
 import ../rules/wrap { Part }
 import ./fields
-import ./verdict { ProblemList }
+import ./handout { Handout }
+import ./stage
+import ./verdict { ProblemList, class_advice, problems_with }
 
 pub action print_wraps() {
   skip if running
@@ -19,6 +22,8 @@ pub action print_wraps() {
   _ = await Window.next_frame()
   if fields.refuse.running {
     toasts.show("Nothing was printed. Check that {fields.last_refused.name} first.", kind: :error)
+  } else if stage.is_class {
+    print_class_if_approved()
   } else {
     print_if_approved()
   }
@@ -29,6 +34,16 @@ pub fn print_if_approved() {
 
   if approve(bench.design, bench.paper) is none {
     toasts.show("Nothing was printed. Mend the joint first.", kind: :error)
+  } else {
+    Window.print()
+  }
+}
+
+pub fn print_class_if_approved() {
+  claim before Window.print() { last approve_class returned some(_) }
+
+  if approve_class(bench.roster, bench.settled, bench.paper) is none {
+    toasts.show("Nothing was printed. {class_advice()}", kind: :error)
   } else {
     Window.print()
   }
@@ -46,15 +61,27 @@ pub view PaperChoice() {
 // A press leaves the focus for `print_wraps` to move, so it sees how an entry ends however long the
 // button is held.
 pub view PrintButton() {
+  live count = if stage.is_class {
+    bench.class_job?.sheet_count()
+  } else {
+    bench.job?.sheet_count()
+  }
+
   <span id="print" tabindex="-1">
     <button
       class="primary"
-      disabled={bench.job is none}
+      disabled={@count is none}
       on.mousedown.prevent={}
       on.click={print_wraps()}
     >
       <Icon name={icons.printer}/>
-      if bench.job is some(job) { "Print {job.sheet_count()} sheets" } else { "Can't print yet" }
+      if @count is some(count) {
+        "Print {count.with_noun("sheet", "sheets")}"
+      } else if stage.is_class and bench.refused.is_empty() {
+        "Nothing to print"
+      } else {
+        "Can't print yet"
+      }
     </button>
   </span>
 }
@@ -66,18 +93,39 @@ pub view Printout() {
       <p>"Let go of the drawing, and print again."</p>
     } else if fields.typing is some(typed) {
       <p>"Press Enter to finish the {typed.name} that you're typing, and print again."</p>
+    } else if stage.is_class {
+      <ClassPrintout/>
     } else if bench.job is some(job) {
-      for part in Part.all { <WrapSheets job={job} part={part}/> }
+      for part in Part.all { <WrapSheets job={job} part={part} name={bench.owner}/> }
     } else {
       <h2>"These wraps can't be printed yet"</h2>
-      <ProblemList/>
+      <ProblemList problems={verdict.problems}/>
     }
   </div>
 }
 
-view WrapSheets(job: Job, part: Part) {
+view ClassPrintout() {
+  if bench.class_job is some(class_job) {
+    <Handout class_job={class_job}/>
+    for share in class_job.shares key share.pair.id {
+      for part in share.parts() {
+        <WrapSheets job={share.job} part={part} name={share.pair.name}/>
+      }
+    }
+  } else if bench.refused.is_empty() {
+    <p>"There's nothing to print. {class_advice()}"</p>
+  } else {
+    <h2>"The class's wraps can't be printed yet"</h2>
+    for pair in bench.refused {
+      <h3>{pair.name}</h3>
+      <ProblemList problems={problems_with(pair.design(bench.settled))}/>
+    }
+  }
+}
+
+view WrapSheets(job: Job, part: Part, name: Str) {
   sheets = job.sheets(part)
-  owner = if bench.owner.is_blank() { "" } else { " · {bench.owner.trim()}" }
+  owner = if name.is_blank() { "" } else { " · {name.trim()}" }
 
   for i, sheet in sheets key i {
     <div class="leaf">

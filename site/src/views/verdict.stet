@@ -8,23 +8,43 @@ import ../rules/length { Units, round_up }
 import ../rules/margins {
   Breach, deep_housing, margin_at, thin_bottom, wood_beside_mortise, wood_between, wood_left,
 }
+import ./stage
 
-live problems: List<Text> = if bench.job is none { problems_with(bench.design) } else { [] }
+pub live problems: List<Text> = if bench.job is none { problems_with(bench.design) } else { [] }
 
 pub fn problems_with(design: Design) -> List<Text> {
   reasons_to_refuse(design, bench.paper).map(reason => explain(reason, design, bench.units))
 }
 
+// What she has to do, if the class can't be printed.
+pub fn class_advice() -> Text {
+  names = bench.refused.map(pair => "{pair.name}")
+  if names.is_empty() { "No wrap is ticked." } else { "Mend or untick: {names.join(", ")}." }
+}
+
+// On the class's tab this is still about the sidebar's timbers, which don't decide what prints
+// there.
 pub view Verdict() {
   <div class="verdict" class.refused={not @problems.is_empty()} role="status">
     if @problems.is_empty() {
       <Icon name={icons.circle_check}/>
-      <p><strong>"Ready to print."</strong>" Every hole keeps your margins."</p>
+      <p>
+        <strong>
+          if stage.is_class { "The joint suits the sidebar's timbers." } else { "Ready to print." }
+        </strong>
+        " Every hole keeps your margins."
+      </p>
     } else {
       <Icon name={icons.triangle_alert}/>
       <div>
-        <strong>"Printing is off until this is mended."</strong>
-        <ProblemList/>
+        <strong>
+          if stage.is_class {
+            "The joint doesn't suit the sidebar's timbers."
+          } else {
+            "Printing is off until this is mended."
+          }
+        </strong>
+        <ProblemList problems={@problems}/>
       </div>
       if not bench.misfits.is_empty() {
         <button on.click={bench.change(it => trim_to_fit(edit it, bench.units))}>
@@ -55,9 +75,9 @@ pub view Cautions(design: Design) {
   }
 }
 
-pub view ProblemList() {
+pub view ProblemList(problems: [Text]) {
   <ul>
-    for i, problem in @problems key i { <li>{problem}</li> }
+    for i, problem in problems key i { <li>{problem}</li> }
   </ul>
 }
 
