@@ -5,10 +5,11 @@ import assert from "node:assert/strict";
 import { setTimeout as pause } from "node:timers/promises";
 import { withPage } from "./support/browser.mjs";
 
-// This runs in the page. Each time that it's printed, this notes the sizes on the first sheet.
+// This runs in the page. Each time that it's printed, this notes the sizes on the first sheet that
+// isn't hidden.
 function watchPrinter() {
   window.print = window.onbeforeprint = () => {
-    window.onPaper = document.querySelector(".sheet .sizes")?.textContent.split(" · ")[0] ?? "nothing";
+    window.onPaper = document.querySelector(".sheet:not([hidden] *) .sizes")?.textContent.split(" · ")[0] ?? "nothing";
   };
   for (const group of document.querySelectorAll("details")) group.open = true;
 }
@@ -54,10 +55,21 @@ await withPage(async (page) => {
     ["To tenon's end", "3", "nothing"],
   ];
 
+  // The same on the class's tab, where the sidebar's timbers don't count.
+  const classEntries = [
+    ["Ann's post width", "9", "Post 9 × 8 in"],
+    ["Ann's post width", "81/4", "nothing"],
+    ["Ben's post width", "7", "nothing"],
+    ["Ben's name", "ann", "nothing"],
+    ["Post thickness", "3 1/2", "Post 8 1/4 × 8 in"],
+  ];
+
   const wrong = [];
   for (const [way, endsEntry, print] of ways) {
-    for (const [field, text, wanted] of entries) {
+    for (const entry of [...entries, ...classEntries]) {
+      const [field, text, wanted] = entry;
       await page.startAfresh();
+      if (classEntries.includes(entry)) await page.pasteClass(["Ann; 8 1/4; 8; 8; 6", "Ben; 8; 8; 8; 6"]);
       await page.run(watchPrinter);
       await page.run((label) => document.querySelector(`[aria-label="${label}"]`).select(), field);
       await page.send("Input.insertText", { text });

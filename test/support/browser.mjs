@@ -57,6 +57,19 @@ async function fillIn(fields) {
   return document.querySelector("#print").textContent;
 }
 
+// So does this, which goes to the class's tab and pastes these lines.
+async function pasteClass(lines) {
+  const pause = () => new Promise((resolve) => setTimeout(resolve, 50));
+  [...document.querySelectorAll("[role=tab]")].find((it) => it.textContent === "The class").click();
+  await pause();
+  const form = document.querySelector(".paste-box"), box = form.querySelector("textarea");
+  box.value = lines.join("\n");
+  box.dispatchEvent(new Event("input", { bubbles: true }));
+  form.requestSubmit();
+  await pause();
+  return document.querySelector("#print").textContent;
+}
+
 // `run` calls a function in the page, and `send` sends the page's tab a message.
 export async function withPage(use) {
   try {
@@ -65,6 +78,7 @@ export async function withPage(use) {
     const page = {
       send: (method, params) => send(method, params, sessionId),
       fillIn: (fields) => page.run(fillIn, fields),
+      pasteClass: (lines) => page.run(pasteClass, lines),
       async run(code, ...values) {
         const expression = `(${code})(...${JSON.stringify(values)})`;
         return (await page.send("Runtime.evaluate", { expression, awaitPromise: true, returnByValue: true })).result.value;

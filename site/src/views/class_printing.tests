@@ -27,7 +27,7 @@ fn on_paper(tab: BrowserTab, selector: Str) -> List<Text> {
 }
 
 fn handout(tab: BrowserTab) -> List<Text> {
-  on_paper(tab, "> .handout:first-child td").chunks(6).map(line => line.join(" | "))
+  on_paper(tab, ".handout:first-child td").chunks(6).map(line => line.join(" | "))
 }
 
 test "the class prints its handout list and then each pair's wraps, whatever the sidebar has" {
@@ -101,7 +101,7 @@ test "one spoiled wrap is printed again, and the ticks outlast a reload and an U
 
   tab.click("Remove Ben")
   expect tab.is_disabled("Nothing to print")
-  expect on_paper(tab, "> *") == ["There's nothing to print. No wrap is ticked."]
+  expect on_paper(tab, "> div > *") == ["There's nothing to print. No wrap is ticked."]
   tab.press("ctrl+p")
   expect becomes_true(1s, () => tab.is_visible("Nothing was printed. No wrap is ticked."))
 
@@ -129,8 +129,8 @@ test "a size or a name that's being typed in a row holds up the print" {
   tab = open_class()
   paste_pairs(tab, [ann, ben])
   tab.type(field, typed)
-  expect tab.count(css(".sheet")) == 0
+  expect tab.count(css("[hidden] .sheet")) == 19
   tab.click("Print 19 sheets")
   expect becomes_true(1s, () => tab.is_visible("Nothing was printed. Check that {kind} first."))
-  expect tab.count(css(".sheet")) == 19
+  expect printed(tab).size == 19
 }

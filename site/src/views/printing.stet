@@ -93,15 +93,24 @@ pub view Printout() {
       <p>"Let go of the drawing, and print again."</p>
     } else if fields.typing is some(typed) {
       <p>"Press Enter to finish the {typed.name} that you're typing, and print again."</p>
-    } else if stage.is_class {
-      <ClassPrintout/>
-    } else if bench.job is some(job) {
-      for part in Part.all { <WrapSheets job={job} part={part} name={bench.owner}/> }
-    } else {
-      <h2>"These wraps can't be printed yet"</h2>
-      <ProblemList problems={verdict.problems}/>
+    } else if not stage.is_class {
+      <BenchPrintout/>
+    }
+
+    // A class's sheets are too many to draw afresh after every entry, so they're only hidden.
+    if stage.is_class {
+      <div hidden={bench.drag is not none or fields.typing is not none}><ClassPrintout/></div>
     }
   </div>
+}
+
+view BenchPrintout() {
+  if bench.job is some(job) {
+    for part in Part.all { <WrapSheets job={job} part={part} name={bench.owner}/> }
+  } else {
+    <h2>"These wraps can't be printed yet"</h2>
+    <ProblemList problems={verdict.problems}/>
+  }
 }
 
 view ClassPrintout() {
