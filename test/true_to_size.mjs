@@ -2,56 +2,19 @@
 // Page tests can't split a printout into sheets. So this has Chromium print the built site to PDF,
 // and measures the paper and the check rulers on every page.
 import assert from "node:assert/strict";
-import { inflateSync } from "node:zlib";
 import { withPage } from "./support/browser.mjs";
-
-const mmPerPoint = 25.4 / 72;
-
-// Each page's size, and the lengths of its straight lines, in millimeters.
-function readPages(pdf) {
-  return [...pdf.matchAll(/\/MediaBox \[0 0 (\S+) (\S+)\].*?\/Contents (\d+) 0 R/gs)].map(([, width, height, id]) => {
-    const start = pdf.indexOf("stream\n", pdf.indexOf(`\n${id} 0 obj`)) + "stream\n".length;
-    const contents = inflateSync(Buffer.from(pdf.slice(start, pdf.indexOf("\nendstream", start)), "latin1"));
-    return { size: [width * mmPerPoint, height * mmPerPoint], lines: readLines(contents.toString("latin1")) };
-  });
-}
-
-function readLines(contents) {
-  const lines = [], saved = [];
-  let matrix = [1, 0, 0, 1], pen = [0, 0];
-  const apply = (x, y) => [x * matrix[0] + y * matrix[2], x * matrix[1] + y * matrix[3]];
-  for (const row of contents.split("\n")) {
-    const words = row.split(" "), operator = words.pop(), [a, b, c, d] = words.map(Number);
-    if (operator === "q") saved.push(matrix);
-    if (operator === "Q") matrix = saved.pop();
-    if (operator === "cm") matrix = [...apply(a, b), ...apply(c, d)];
-    if (operator === "l") lines.push(apply(a - pen[0], b - pen[1]).map((it) => Math.abs(it) * mmPerPoint));
-    if (operator === "l" || operator === "m") pen = [a, b];
-  }
-  return lines;
-}
-
-const isNear = (found, wanted, error) => found.every((it, i) => Math.abs(it - wanted[i]) <= error);
+import { expectTrueSheets, printPages } from "./support/pdf.mjs";
 
 await withPage(async (page) => {
   async function print(fields) {
     const button = await page.fillIn(fields);
-    const { data } = await page.send("Page.printToPDF", { preferCSSPageSize: true });
-    return { button, pages: readPages(Buffer.from(data, "base64").toString("latin1")) };
+    return { button, pages: await printPages(page) };
   }
 
   async function expectSheets(fields, count, paper) {
     const { button, pages } = await print(fields);
     assert.equal(button, `Print ${count} sheets`);
-    assert.equal(pages.length, count);
-    for (const { size, lines } of pages) {
-      assert.ok(isNear(size, paper, 0.5), `the paper is ${size}, and not ${paper}`);
-      assert.ok(lines.some((line) => isNear(line, [152.4, 0], 0.05)), "no true ruler across");
-      assert.ok(lines.some((line) => isNear(line, [0, 152.4], 0.05)), "no true ruler down");
-
-      // This is an alignment mark, which is in the drawing's own window.
-      assert.ok(lines.some((line) => isNear(line, [9, 0], 0.003)), "the drawing is scaled");
-    }
+    expectTrueSheets(pages, count, paper);
   }
 
   await expectSheets({ Paper: "letter" }, 10, [215.9, 279.4]);

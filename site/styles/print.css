@@ -21,7 +21,8 @@
 
 /* Whatever ran over the paper's edge here would make the browser shrink every sheet. */
 .printout { overflow-wrap: anywhere }
-.handout { break-after: page }
+.handout { break-after: page; overflow-x: clip }
+.handout .data-table { margin-inline: 0; padding-inline: 0 }
 .handout table { width: 100%; min-width: 0; table-layout: fixed; font-size: 9pt }
 .handout tr { break-inside: avoid; background: none }
 .handout tr > :is(th, td) { height: auto; padding: 1.2mm 1.5mm; background: none; white-space: normal }
@@ -34,7 +35,8 @@
 .leaf { break-inside: avoid }
 .leaf + /* Whatever ran over the paper's edge here would make the browser shrink every sheet. */
 .printout { overflow-wrap: anywhere }
-.handout { break-after: page }
+.handout { break-after: page; overflow-x: clip }
+.handout .data-table { margin-inline: 0; padding-inline: 0 }
 .handout table { width: 100%; min-width: 0; table-layout: fixed; font-size: 9pt }
 .handout tr { break-inside: avoid; background: none }
 .handout tr > :is(th, td) { height: auto; padding: 1.2mm 1.5mm; background: none; white-space: normal }
