@@ -27,4 +27,16 @@ await withPage(async (page) => {
   await page.fillIn({ "Peg 1 from top": "1" });
   assert.deepEqual(await page.run(askToPrint, "keys"), []);
   assert.match(await page.run(() => document.querySelector(".toast").textContent), /Nothing was printed/);
+
+  // The sidebar's own post is refused here, which doesn't matter to the class.
+  await page.startAfresh();
+  await page.fillIn({ "Post thickness": "3 1/2" });
+  await page.pasteClass(["Ann; 8 1/4; 8; 8; 6", "Ben; 7 3/4; 7 3/4; 7 5/8; 5 3/4"]);
+  for (const way of ["button", "keys"]) assert.deepEqual(await page.run(askToPrint, way), [19]);
+
+  for (const lines of [[], ["Ann; 8 1/4; 8; 8; 6", "Cy; 7 3/8; 8; 8; 6"]]) {
+    await page.startAfresh();
+    await page.pasteClass(lines);
+    assert.deepEqual(await page.run(askToPrint, "keys"), []);
+  }
 });
