@@ -5,7 +5,7 @@ import ./geometry { Area }
 import ./layout { Face }
 import ./margins { Breach, breaches, keeps_margins }
 import ./sheets { Paper, Sheet, is_on_a_sheet }
-import ./targets { split_round_holes }
+import ./targets { is_laid_out, split_round_holes }
 import ./wrap { Part, Wrap }
 
 // No other file can make or change a Job, so there's never one for a joint that breaks a margin,
@@ -17,8 +17,8 @@ pub type Job {
   beam_sheets: List<Sheet>,
 }
   claim keeps_margins(@design) and fits(@design)
-  claim split_round_holes(Wrap { design: @design, part: :post }, @paper) == some(@post_sheets)
-  claim split_round_holes(Wrap { design: @design, part: :beam }, @paper) == some(@beam_sheets)
+  claim is_laid_out(@post_sheets, Wrap { design: @design, part: :post }, @paper)
+  claim is_laid_out(@beam_sheets, Wrap { design: @design, part: :beam }, @paper)
 
 pub type Reason = misfit(Misfit) | breach(Breach) | no_room_for_targets(Part)
 
@@ -56,7 +56,7 @@ pub fn Job.wrap(self, part: Part) -> Wrap { Wrap { design: @design, part } }
 
 pub fn Job.sheets(self, part: Part) -> [Sheet] {
   claim never panics
-  claim split_round_holes(@wrap(part), @paper) == some(result)
+  claim is_laid_out(result, @wrap(part), @paper)
 
   if part is :post { @post_sheets } else { @beam_sheets }
 }

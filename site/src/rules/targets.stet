@@ -13,15 +13,17 @@ const least_apart = 40 * mm
 // targets. This is none if no shift mends that.
 pub fn split_round_holes(wrap: Wrap, paper: Paper) -> List<Sheet>? {
   claim never panics
-  claim if result is some(found) {
-    is_tiling(found, wrap.bounds(), paper) and has_room_for_targets(found, hole_areas(wrap))
-  }
+  claim if result is some(found) { is_laid_out(found, wrap, paper) }
 
   (centered, holes) = (split(wrap.bounds(), paper), hole_areas(wrap))
   if has_room_for_targets(centered, holes) { return centered }
 
   shifted = shifted_splits(wrap.bounds(), paper)
   shifted.sorted_by(it => it.size).first_where(it => has_room_for_targets(it, holes))
+}
+
+pub spec fn is_laid_out(found: [Sheet], wrap: Wrap, paper: Paper) -> Bool {
+  is_tiling(found, wrap.bounds(), paper) and has_room_for_targets(found, hole_areas(wrap))
 }
 
 fn has_room_for_targets(laid_out: [Sheet], holes: [Area]) -> Bool {
@@ -102,8 +104,14 @@ fn hole_areas(wrap: Wrap) -> List<Area> {
 
 // Sheets that are side by side, or one above the other, have two targets in common on their join,
 // at least 40 mm apart.
-pub proof fn neighbors_share_two_targets(wrap: Wrap, paper: Paper, one: Sheet, other: Sheet) {
-  require split_round_holes(wrap, paper) is some(found) and found.has(one) and found.has(other)
+pub proof fn neighbors_share_two_targets(
+  found: [Sheet],
+  wrap: Wrap,
+  paper: Paper,
+  one: Sheet,
+  other: Sheet,
+) {
+  require is_laid_out(found, wrap, paper) and found.has(one) and found.has(other)
   require (other.row == one.row and other.column == one.column + 1)
     or (other.row == one.row + 1 and other.column == one.column)
 
