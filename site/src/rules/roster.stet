@@ -66,14 +66,28 @@ pub type Objection = full | no_name | long_name | name_taken(Name)
 
 pub type Roster { pub readonly pairs: List<Pair> }
   claim @pairs.size <= max_pairs
-  // allow(slow-guard): the claim above keeps the list short.
   claim every i, one in @pairs {
     every j, other in @pairs {
       i == j or (one.id != other.id and unicode.name_key(one.name) != unicode.name_key(other.name))
     }
   }
 
-pub Roster is Json
+// It's saved as a list of its pairs.
+pub Roster is StandIn {
+  fn stand_in(self) -> List<Pair> { copy @pairs }
+
+  fn from_stand_in(take pairs: List<Pair>) -> Roster? {
+    if pairs.size > max_pairs { return none }
+    keys = pairs.map(pair => unicode.name_key(pair.name))
+    for later in 0..pairs.size {
+      for earlier in 0..later {
+        if pairs[earlier].id == pairs[later].id or keys[earlier] == keys[later] { return none }
+      }
+    }
+
+    Roster { pairs }
+  }
+}
 
 pub fn Roster.new() -> Roster { Roster { pairs: [] } }
 
@@ -130,6 +144,11 @@ pub fn Roster.remove(edit self, id: Size) {
 pub fn Roster.rename(edit self, id: Size, typed: Str) {
   claim if fails { identical(self, old self) }
   claim changes_only(old self, self, id)
+  claim every i, was in old @pairs {
+    if succeeds and was.id == id {
+      @pairs[i] == Pair { ..was, name: @pairs[i].name } and @pairs[i].name == unicode.trim(typed)
+    }
+  }
 
   name = @read_name(id, typed)
   at = @pairs.find_where(pair => pair.id == id) else return
@@ -138,6 +157,14 @@ pub fn Roster.rename(edit self, id: Size, typed: Str) {
 
 pub fn Roster.resize(edit self, id: Size, measure: Measure, size: TimberSize) {
   claim changes_only(old self, self, id)
+  claim every i, was in old @pairs {
+    if was.id == id {
+      @pairs[i] == Pair { ..was, post: @pairs[i].post, beam: @pairs[i].beam }
+        and every it: Measure {
+          @pairs[i].size(it) == if it == measure { size } else { was.size(it) }
+        }
+    }
+  }
 
   at = @pairs.find_where(pair => pair.id == id) else return
   edit pair = @pairs[at]
@@ -151,6 +178,14 @@ pub fn Roster.resize(edit self, id: Size, measure: Measure, size: TimberSize) {
 
 pub fn Roster.tick(edit self, id: Size, part: Part, is_on: Bool) {
   claim changes_only(old self, self, id)
+  claim every i, was in old @pairs {
+    if was.id == id {
+      @pairs[i] == match part {
+        :post => Pair { ..was, prints_mortise: is_on }
+        :beam => Pair { ..was, prints_tenon: is_on }
+      }
+    }
+  }
 
   at = @pairs.find_where(pair => pair.id == id) else return
   if part is :post { @pairs[at].prints_mortise = is_on } else { @pairs[at].prints_tenon = is_on }

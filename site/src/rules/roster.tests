@@ -56,8 +56,9 @@ test "a pair gets the design that typing its beam's sizes and then its post's wo
   expect pair.design(shared) == typed
 }
 
-test "a saved list reads back, unless two of its names are alike" {
+test "a saved list reads back, unless two of its names or ids are alike" {
   roster = roster_of(["Ann", "Ben"])
   expect json.try_decode<Roster>(json.encode(roster)) == roster
   expect json.try_decode<Roster>(json.encode(roster).replace("Ben", "ANN")) is none
+  expect json.try_decode<Roster>(json.encode(roster).replace(`"id":1`, `"id":0`)) is none
 }
