@@ -30,6 +30,8 @@
 .outcome .problem { color: #b01426 }
 .outcome .caution { margin: 0 }
 
+.add-pair { margin: 0.2rem 0.8rem 0.8rem }
+
 .paste-box { display: grid; justify-items: start; gap: 0.5rem; max-width: none; padding: 0.6rem 0.8rem 0.8rem }
 .paste-box > :is(label, .alert) { width: 100%; margin: 0 }
 .paste-box textarea { width: 100%; min-height: 4.5rem }

@@ -25,11 +25,11 @@ pub view ClassTab() {
       <figcaption>
         <strong>"Their timbers " <small>"Each pair gets this joint."</small></strong>
         <span id="pair-count">"{bench.roster.pairs.size} of {max_pairs} pairs"</span>
-        <button class="small" disabled={bench.roster.is_full()} on.click={add_pair()}>
-          <Icon name={icons.plus}/>"Add a pair"
-        </button>
       </figcaption>
       <PairTable/>
+      <button class="add-pair" disabled={bench.roster.is_full()} on.click={add_pair()}>
+        <Icon name={icons.plus}/>"Add a pair"
+      </button>
     </figure>
     if bench.class_job is none and not bench.roster.pairs.is_empty() {
       <p id="class-advice" class="alert warning" role="status">

@@ -247,6 +247,7 @@ test "a 25th pair is refused, and one Undo takes back a paste of 24" {
   lines = List.filled_by(24, i => "Student {i}; 8 1/4; 8; 8; 6")
   paste_pairs(tab, [lines.join("\n")])
   expect tab.is_enabled("Print 240 sheets") and tab.count(css(".outcome")) == 24
+  expect tab.count(css(".handout tbody tr")) == 24
   expect tab.is_visible("24 of 24 pairs") and tab.is_disabled("Add a pair")
   paste_pairs(tab, [ann])
   expect tab.is_visible("Nothing was added. Line 1: The list holds no more than 24 pairs.")

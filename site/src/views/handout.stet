@@ -19,7 +19,7 @@ pub view Handout(class_job: ClassJob) {
   <div class="handout">
     <h2>"Handout list"</h2>
     <p>
-      "{class_job.sheet_count()} sheets of {bench.paper.label} paper follow, in this order. Sizes are width or depth, and then thickness."
+      "For {class_job.sheet_count().with_noun("sheet", "sheets")} of {bench.paper.label} paper, in this order. Sizes are width or depth, and then thickness."
     </p>
     <data_table.Table table={@table} label="Handout list" cards={false}>
       view cell(line, field) {
