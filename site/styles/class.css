@@ -39,7 +39,8 @@
 /* With no room for columns, each pair is a card whose sizes have their own labels. */
 @container (max-width: 49rem) {
   .pairs thead { display: none }
-  .pairs tr { grid-template-columns: repeat(2, minmax(0, 1fr)); gap: 0.45rem 0.55rem; padding-block: 0.8rem }
+  .pairs tbody { display: grid; grid-template-columns: repeat(auto-fit, minmax(min(19rem, 100%), 1fr)) }
+  .pairs tr { grid-template-columns: repeat(2, minmax(0, 1fr)); align-content: start; gap: 0.45rem 0.55rem; padding-block: 0.8rem }
   .pairs :is(.pair-name, .pair-outcome) { grid-column: 1 / -1 }
   .pairs .pair-buttons { grid-area: 4 / 2 }
   .pairs .pair-name input { font-size: 1.05rem; font-weight: 800 }
