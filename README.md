@@ -12,7 +12,7 @@ in the browser.
 3. **See the drawbore.** Students can look down a hole, and drive a peg to pull the joint shut.
 4. **Print the wraps** at 100% on Letter, Tabloid, A4 or A3, which you choose beside the Print
    button. Check the rulers and the codes, tape the sheets together by their targets, and fold the
-   blue line over the timber's reference edge.
+   blue line over the timber's reference edge. Tick "Save paper" to leave out spare sheets.
 5. **Print for a whole class.** On "The class", add or paste up to 24 named pairs of timbers. They
    all get this joint, and one print has every wrap that's ticked, after a handout list.
 
@@ -64,13 +64,32 @@ stet test --thorough --scripts    # needs Node 22.15 or later, and Chromium
   two, at least 40 mm apart. If holes leave no room for that, the sheets are shifted or turned,
   which may take more of them. If no shift leaves room, printing is refused, and the page says why.
 
+## Saving paper
+
+- "Save paper" is off at first and in older saves. Like the paper, it's saved, applies to the class
+  too, and is no step to undo. It changes no code and no refusal.
+- A sheet is spare if it has no hatching and no part of a hole inside its dotted line. A hole ends
+  at its rim, and a mark that only touches the line isn't inside it.
+- With the tick on, as many spare sheets are left out as can be. **Some still print,** because
+  without them a mark couldn't be put in its place on the timber, or cut:
+  - The wrap stays one piece, whose sheets meet along their sides and not just at a corner. So the
+    blank sheets between the front's holes and the back's print, and the blue fold with them.
+  - Some of the line that the wrap is set by prints, on a reference face.
+  - A depth that's written beside its cut prints, with its pointer. That's so for where it would be
+    in either unit, so the units never change a count.
+- Of the ways that save equally many, the one whose sheets are nearest to that line is printed.
+- Other words can be lost with a spare sheet, such as a face's name or the arrow to its edge.
+- The sheets that print are drawn just as before, keep their order and their names, and are counted
+  afresh, as in "1C (1 of 4)". Every count leaves out the same sheets.
+- "Wraps and sheets" grays the sheets that won't print, and says how many are saved.
+
 ## The class
 
 - A pair has a name, four sizes and two ticks. Names have 1 to 32 characters (Unicode code points),
   lose their outer spaces, and must differ in more than case. A new pair has the sidebar's sizes,
   and is the first of "Pair 1", "Pair 2" and so on that's free.
-- The list is saved, and each change to it is a step to undo, as is a whole paste. Older saves open
-  with an empty list.
+- The list is saved, and each change to it is a step to undo, as is a whole paste, "Tick all" or
+  "Untick all". Older saves open with an empty list.
 - A pasted line has a name, the post's width and thickness, and the beam's depth and thickness, with
   a tab or a semicolon between them. Bare numbers are in the page's units. Blank lines are skipped,
   but count in a line's number, and empty cells at a line's end are ignored. If any line can't be
@@ -81,6 +100,9 @@ stet test --thorough --scripts    # needs Node 22.15 or later, and Chromium
 - Open gives the sidebar just what that pair would print, with its name, as one step to undo. So a
   housing that the pair gained is then the joint's, and everyone's. No other step's Undo touches
   "Name on the sheets".
+- If an Open, or its Redo, changes other pairs' codes or verdicts, the page names them, ticked or
+  not, for as long as one Undo would put them back. A pair that stays refused shows no code, so it's
+  named only if its reasons change.
 - On this tab, every way of printing gives a handout list, and then the ticked wraps in the list's
   order, mortise first. A row counts both of its wraps' sheets. The button and the handout list
   count just the ticked ones, and not the list's own pages.
