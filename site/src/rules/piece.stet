@@ -1,0 +1,79 @@
+// Finds the fewest tiles of a grid that have all the needed ones and hang together by their sides.
+//
+// It goes down each column in turn, keeping or dropping a tile at a time, and always carries on
+// with the cheapest draft. Drafts that have the same edge have the same future, so only the first
+// of them is followed. That keeps it quick, where trying every choice would take years.
+
+// The piece must have at least one anchor. Where two pieces are as small, the one whose tiles'
+// distances add up to less is chosen.
+pub data Tile { is_needed: Bool, is_anchor: Bool, distance: Int }
+
+// `edge` has the last tile that was decided in each row. Those that are kept and already hang
+// together have the same number, and a dropped one has none.
+data Draft {
+  kept: List<Bool> = [],
+  edge: List<Int?>,
+  is_anchored: Bool = false,
+  extra_tiles: Int = 0,
+  distance: Int = 0,
+}
+
+// The tiles come a column at a time. Returns the positions of those to keep, or none if there's no
+// anchor.
+pub fn smallest_piece(tiles: [Tile], rows: Int) -> List<Int>? {
+  require rows > 0
+
+  last_needed = tiles.find_last_where(tile => tile.is_needed) else 0
+  var drafts = Heap.of([Draft { edge: List.filled(rows, none) }], is_cheaper)
+  var followed = Set<(Int, List<Int?>, Bool)>()
+  while drafts.pop(is_cheaper) is some(draft) {
+    next = draft.kept.size
+    if not followed.add((next, copy draft.edge, draft.is_anchored)) { continue }
+    if next > last_needed
+        and draft.is_anchored
+        and Set.of(draft.edge.filter_map(it => it)).size == 1 {
+      return List.filled_by(next, at => at).filter(at => draft.kept[at])
+    }
+
+    tile = tiles.get(next) else continue
+    drafts.push(draft.keeping(tile), is_cheaper)
+    if not tile.is_needed and draft.dropping() is some(dropped) { drafts.push(dropped, is_cheaper) }
+  }
+
+  none
+}
+
+fn is_cheaper(one: Draft, other: Draft) -> Bool {
+  (one.extra_tiles, one.distance) < (other.extra_tiles, other.distance)
+}
+
+fn Draft.next_row(self) -> Int { @kept.size % @edge.size }
+
+// The new tile joins the pieces to its left and above it.
+fn Draft.keeping(self, tile: Tile) -> Draft {
+  (row, joined) = (@next_row(), some(@edge.size))
+  (left, above) = (@edge[row], if row > 0 { @edge[row - 1] } else { none })
+  var edge =
+    @edge.map(it => if it is not none and (it == left or it == above) { joined } else { it })
+  edge[row] = joined
+  Draft {
+    kept: @kept + [true],
+    edge: renumbered(edge),
+    is_anchored: @is_anchored or tile.is_anchor,
+    extra_tiles: @extra_tiles + if tile.is_needed { 0 } else { 1 },
+    distance: @distance + if tile.is_needed { 0 } else { tile.distance },
+  }
+}
+
+// This is none if it would cut off the piece to the tile's left, which nothing could then reach.
+fn Draft.dropping(self) -> Draft? {
+  var edge = copy @edge
+  left = edge[@next_row()].take()
+  if left is not none and not edge.has(left) { return none }
+  Draft { ..self, kept: @kept + [false], edge: renumbered(edge) }
+}
+
+// Numbers each piece by its first row, so that edges that are alike are equal.
+fn renumbered(edge: [Int?]) -> List<Int?> {
+  edge.map(piece => if piece is none { none } else { edge.find(piece) })
+}
