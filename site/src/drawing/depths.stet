@@ -30,6 +30,19 @@ pub fn depth_captions(wrap: Wrap, face: Face, units: Units) -> List<Caption> {
   depths
 }
 
+// Where the depths that are beside their cuts are, and their pointers. This has both units' places,
+// so that switching units can't change which sheets print.
+pub fn depths_beside_cuts(wrap: Wrap) -> List<Area> {
+  var areas = List<Area>()
+  for face in Face.all {
+    for depth in Units.all.flat_map(units => depth_captions(wrap, face, units)) {
+      if depth.pointer is some(pointer) { areas.extend([depth.filled(), pointer.bounds()]) }
+    }
+  }
+
+  areas
+}
+
 fn depth_text(cut: Cut, units: Units) -> Text? {
   match cut {
     :pared(depth) => "Cut {units.show(depth)} deep"

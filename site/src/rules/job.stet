@@ -1,10 +1,12 @@
 // A print job, which is all that the printed sheets are drawn from.
+import ../drawing/depths { depths_beside_cuts }
 import ./design { Design }
 import ./fit { Misfit, fits, misfits }
 import ./geometry { Area }
 import ./layout { Face }
 import ./margins { Breach, breaches, keeps_margins }
 import ./sheets { Paper, Sheet, is_on_a_sheet }
+import ./sparing { without_spares }
 import ./targets { is_laid_out, split_round_holes }
 import ./wrap { Part, Wrap }
 
@@ -54,11 +56,20 @@ pub fn reasons_to_refuse(design: Design, paper: Paper) -> List<Reason> {
 
 pub fn Job.wrap(self, part: Part) -> Wrap { Wrap { design: @design, part } }
 
+// These cover the whole wrap, whether or not they all print.
 pub fn Job.sheets(self, part: Part) -> [Sheet] {
   claim never panics
   claim is_laid_out(result, @wrap(part), @paper)
 
   if part is :post { @post_sheets } else { @beam_sheets }
+}
+
+// Every print, and every count of sheets, comes from this.
+pub fn Job.printed(self, part: Part, saves_paper: Bool) -> List<Sheet> {
+  claim saves_paper or result == @sheets(part)
+
+  if not saves_paper { return @sheets(part) }
+  without_spares(@sheets(part), @wrap(part), depths_beside_cuts(@wrap(part)))
 }
 
 pub fn Job.sheet_count(self) -> Int { Part.all.sum(part => @sheets(part).size) }

@@ -1,0 +1,96 @@
+import random
+import ./design { Design, Entry, Hand, Margins, Peg, Timber }
+import ./job { approve }
+import ./length { inch, mm }
+import ./samples { area, point }
+import ./sheets { Paper, split }
+import ./starters { Starter, first_design }
+import ./wrap { Part }
+
+// The sizes are in quarters of an inch, and are the post's and then the beam's.
+fn joint_in(sizes: [Int], starter: Starter, entry: Entry) -> Design {
+  var design = first_design()
+  design.post = Timber { width: sizes[0] * inch / 4, thickness: sizes[1] * inch / 4 }
+  design.beam = Timber { width: sizes[2] * inch / 4, thickness: sizes[3] * inch / 4 }
+  design.joint.entry = entry
+  starter.applied_to(design, :inches)
+}
+
+// The mortise wrap's rows: # has a mark, + is spare but prints, and a dot is left out.
+fn picture(design: Design, paper: Paper) -> List<Text> {
+  job = approve(design, paper) else panic("the joint is sound")
+  printed = job.printed(:post, saves_paper: true)
+  var rows = List<Text>()
+  for sheet in job.sheets(:post) {
+    if sheet.column == 0 { rows.push("") }
+    mark = if is_spare(sheet, job.wrap(:post)) { "+" } else { "#" }
+    rows[sheet.row].add(if printed.has(sheet) { mark } else { "." })
+  }
+
+  rows
+}
+
+test "spare sheets at a wrap's ends are left out" {
+  expect picture(joint_in([40, 40, 40, 32], :tie_beam, :reference_side), :letter)
+    == ["..##.", "..##."]
+}
+
+test "spare sheets that join the back's holes to the fold and the front still print" {
+  expect picture(first_design(), :letter) == ["#++##"]
+  expect picture(joint_in([40, 40, 40, 32], :tie_beam, :far_side), :letter) == ["#++##", "#..##"]
+}
+
+test "with no housing, a spare sheet may print for the line that the wrap is set by" {
+  var design = joint_in([46, 44, 33, 41], :girt, :far_side)
+  design.joint.housing.floor = design.post.width
+  expect picture(design, :letter) == ["...+#", "#++##"]
+}
+
+test "a spare sheet prints if a thin notch's depth is written on it" {
+  var design = joint_in([21, 30, 36, 16], :girt, :far_side)
+  design.joint.housing.floor = design.post.width - inch / 16
+  expect picture(design, :a4) == [".+#", "###"]
+
+  wrap = Wrap { design, part: :post }
+  expect without_spares(split(wrap.bounds(), :a4), wrap, depths: []).size == 4
+}
+
+test "a hole counts as far as its rim, which is round" {
+  cell = area(0, 100, 0, 100)
+  expect reaches(point(109, 50), 20 * mm, cell) and not reaches(point(110, 50), 20 * mm, cell)
+  expect reaches(point(-7, -7), 20 * mm, cell) and not reaches(point(-8, -6), 20 * mm, cell)
+}
+
+fn random_joint(edit dice: random.Rng) -> Design {
+  sizes = List.filled_by(4, _ => 14 + dice.below(83))
+  var design = joint_in(sizes, Starter.all[dice.below(4)], Entry.all[dice.below(2)])
+  design.margins = Margins {
+    tenon_end: 0,
+    tenon_edge: 0,
+    post_edge: 0,
+    between_holes: 0,
+    beside_mortise: 0,
+  }
+
+  edit joint = design.joint
+  joint.hand = Hand.all[dice.below(2)]
+  depth = [0, inch / 16, inch / 2][dice.below(3)]
+  joint.housing.floor = if joint.entry is :far_side { design.post.width - depth } else { depth }
+  joint.pegs = List.filled_by(1 + dice.below(6), _ => Peg {
+    along: dice.below(joint.tenon.length),
+    down: joint.tenon.drop + dice.below(joint.tenon.height),
+  })
+
+  design
+}
+
+// The check would hide a search that went wrong, by printing every sheet.
+test "no spare sheet that still prints could be left out" (seed: u32, paper: Paper, part: Part) {
+  var dice = random.new(seed)
+  wrap = Wrap { design: random_joint(edit dice), part }
+  kept = without_spares(split(wrap.bounds(), paper), wrap, depths: [])
+  expect can_be_set(kept, wrap)
+  for sheet in kept {
+    if is_spare(sheet, wrap) { expect not can_be_set(kept.filter(it => it != sheet), wrap) }
+  }
+}
