@@ -53,6 +53,7 @@
 .masthead .primary { min-width: 10rem }
 .masthead .logo { width: 2.75rem; background: none }
 .print-controls, .print-controls label { display: flex; align-items: center; gap: 0.5rem }
+.print-controls .save-paper { margin-right: 0.4rem; white-space: nowrap }
 
 [role="tab"] { font-weight: 700 }
 [role="tabpanel"] { margin: 0; padding: 0.75rem 0 0 }
@@ -132,7 +133,8 @@
   .masthead p { display: none }
   .masthead .segmented { margin-left: auto }
   .print-controls, #print button { width: 100% }
-  #print { flex: 1 }
+  .print-controls { display: grid; grid-template-columns: auto 1fr }
+  .print-controls .save-paper { grid-column: 1 / -1 }
   [role="tablist"] { gap: 0.6rem; justify-content: space-between }
   [role="tab"] { flex: 0 1 auto; height: auto; min-height: 2.6rem; font-size: 0.78rem; line-height: 1.15; white-space: normal }
 }

@@ -41,6 +41,8 @@ test "the paper is chosen beside the Print button at every stage, on a phone too
     tab.click(stage)
     (paper, print) = (tab.bounding_box("Paper"), tab.bounding_box("Print 10 sheets"))
     expect tab.is_visible("Paper") and not tab.overflows_horizontally(css(".masthead"))
+    tick = tab.bounding_box("Save paper")
+    expect (tick.x - paper.x).abs() < 200.0 and (tick.y - paper.y).abs() < 50.0
     expect (paper.y - print.y).abs() < 5.0 and 0.0 < print.x - paper.x - paper.width < 20.0
   }
 }

@@ -18,6 +18,7 @@ data Saved is Json {
   design: Design,
   units: Units = :inches,
   paper: Paper = :letter,
+  saves_paper: Bool = false,
   owner: Text = "",
   roster: Roster = Roster(),
 }
@@ -58,6 +59,7 @@ pub live breaches = margins.breaches(@design)
 pub live misfits = fit.misfits(@design)
 pub live job = approve(@design, @paper)
 pub live paper = @store.value.paper
+pub live saves_paper = @store.value.saves_paper
 pub live owner = @store.value.owner
 pub live is_unreadable = @store.is_unreadable
 pub live units = @store.value.units
@@ -144,4 +146,5 @@ pub fn cancel_drag() { @drag = none }
 
 pub fn set_units(chosen: Units) { @store.change(saved => saved.units = chosen) }
 pub fn set_paper(chosen: Paper) { @store.change(saved => saved.paper = chosen) }
+pub fn set_saves_paper(is_on: Bool) { @store.change(saved => saved.saves_paper = is_on) }
 pub fn set_owner(name: Str) { @store.change(saved => saved.owner = name) }

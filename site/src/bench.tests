@@ -14,7 +14,7 @@ test "switching units in another tab doesn't take away Undo" {
   expect tab.value("Tenon length") == "127"
 }
 
-type Step = measure | undo | redo | switch_units | pick_paper | sign
+type Step = measure | undo | redo | switch_units | pick_paper | save_paper | sign
 
 // The post's widths that one tab should be able to go back and forward to.
 data Trail { past: List<Int> = [], future: List<Int> = [] }
@@ -52,6 +52,7 @@ test "each tab can undo all that it has done since the other changed the design"
       }
       :switch_units => for units in ["Millimeters", "Inches"] { tab.click(units) }
       :pick_paper => tab.type("Paper", if turn % 2 == 0 { "A3" } else { "Tabloid" })
+      :save_paper => tab.click("Save paper")
       :sign => tab.type("Name on the sheets", "Student {turn}")
     }
 

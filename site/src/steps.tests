@@ -35,6 +35,25 @@ pub fn outcomes(tab: BrowserTab) -> List<Text> {
   )
 }
 
+// Each sheet's heading and code.
+pub fn printed(tab: BrowserTab) -> List<Text> {
+  tab.set_printing(true)
+  (headings, codes) = (tab.texts(css(".sheet .heading")), tab.texts(css(".sheet .code")))
+  tab.set_printing(false)
+  List.filled_by(headings.size, i => "{headings[i]}, {codes[i]}")
+}
+
+pub fn on_paper(tab: BrowserTab, selector: Str) -> List<Text> {
+  tab.set_printing(true)
+  found = tab.texts(css(".printout {selector}"))
+  tab.set_printing(false)
+  found
+}
+
+pub fn handout(tab: BrowserTab) -> List<Text> {
+  on_paper(tab, ".handout:first-child td").chunks(6).map(line => line.join(" | "))
+}
+
 pub fn enter(tab: BrowserTab, field: Str, text: Str) {
   tab.type(field, text)
   tab.press("enter")

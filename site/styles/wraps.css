@@ -35,10 +35,13 @@
 .flat .wrap .waste path { stroke-width: 1.3 }
 .flat .cell { fill: none; stroke: var(--sheets); stroke-opacity: 0.35; vector-effect: non-scaling-stroke }
 .flat .cell-name { fill: var(--sheets); font-weight: 700 }
+.flat .cell.left-out { fill: #9a9da3; fill-opacity: 0.7; stroke: #555 }
+.flat .cell-name.left-out { fill: #444 }
 
 .wraps { --gap: 0.75rem }
 .wrap-fields { align-items: end }
 .wrap-fields p { margin: 0 0 0.3rem }
+#savings { margin: 0; font-size: 0.85rem }
 #joint-code { margin-left: 0.2rem; font-size: 1.1rem; letter-spacing: 0.08em }
 .wrap-fields input[type="range"] { width: 13rem }
 

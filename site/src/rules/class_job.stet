@@ -17,11 +17,15 @@ pub fn Share.parts(self) -> List<Part> {
   Part.all.filter(part => @pair.is_ticked(part))
 }
 
-pub fn Share.sheet_count(self) -> Int { @parts().sum(part => @job.sheets(part).size) }
+pub fn Share.sheet_count(self, saves_paper: Bool) -> Int {
+  @parts().sum(part => @job.printed(part, saves_paper).size)
+}
 
 pub type ClassJob { pub readonly shares: List<Share> }
 
-pub fn ClassJob.sheet_count(self) -> Int { @shares.sum(share => share.sheet_count()) }
+pub fn ClassJob.sheet_count(self, saves_paper: Bool) -> Int {
+  @shares.sum(share => share.sheet_count(saves_paper))
+}
 
 pub fn approve_class(roster: Roster, shared: Design, paper: Paper) -> ClassJob? {
   spec ticked = roster.pairs.filter(pair => pair.prints_mortise or pair.prints_tenon)

@@ -38,6 +38,6 @@ test "a class gets its ticked wraps in order, unless a pair with a tick is refus
   expect (found is none) == (wanted.is_empty() or not refused.is_empty())
   if found is some(job) {
     expect job.shares.flat_map(it => it.parts().map(part => "{it.pair.name} {part.cut}")) == wanted
-    expect job.sheet_count() == sheet_count
+    expect job.sheet_count(saves_paper: false) == sheet_count
   }
 }

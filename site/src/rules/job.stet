@@ -72,7 +72,9 @@ pub fn Job.printed(self, part: Part, saves_paper: Bool) -> List<Sheet> {
   without_spares(@sheets(part), @wrap(part), depths_beside_cuts(@wrap(part)))
 }
 
-pub fn Job.sheet_count(self) -> Int { Part.all.sum(part => @sheets(part).size) }
+pub fn Job.sheet_count(self, saves_paper: Bool) -> Int {
+  Part.all.sum(part => @printed(part, saves_paper).size)
+}
 
 // Even with every margin at nothing, each hole that's printed is wholly on its own face and clear
 // of all the waste, and the beam's holes are wholly in its tenon.

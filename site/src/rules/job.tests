@@ -2,8 +2,8 @@ import ./length { mm }
 import ./samples { sample }
 
 test "a sound joint is approved, and each wrap gets its sheets" {
-  expect approve(sample(), :a4)?.sheet_count() == 10
-  expect approve(sample(), :a3)?.sheet_count() == 5
+  expect approve(sample(), :a4)?.sheet_count(saves_paper: false) == 10
+  expect approve(sample(), :a3)?.sheet_count(saves_paper: false) == 5
 }
 
 test "a broken margin or a misfit is refused" {

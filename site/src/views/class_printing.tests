@@ -1,15 +1,9 @@
 import test_tabs { BrowserTab, becomes_true, css }
-import ../steps { ann, ben, cy, di, enter, open_class, outcomes, paste_pairs }
+import ../steps {
+  ann, ben, cy, di, enter, handout, on_paper, open_class, outcomes, paste_pairs, printed,
+}
 
 with test_tabs
-
-// Each sheet's heading and code.
-fn printed(tab: BrowserTab) -> List<Text> {
-  tab.set_printing(true)
-  (headings, codes) = (tab.texts(css(".sheet .heading")), tab.texts(css(".sheet .code")))
-  tab.set_printing(false)
-  List.filled_by(headings.size, i => "{headings[i]}, {codes[i]}")
-}
 
 // What `printed` gives for a wrap that's one row of sheets.
 fn wrap(cut: Str, count: Int, name: Str, code: Str) -> List<Text> {
@@ -17,17 +11,6 @@ fn wrap(cut: Str, count: Int, name: Str, code: Str) -> List<Text> {
     count,
     i => "{cut} wrap 1{"ABCDEF"[i..i + 1]} ({i + 1} of {count}) · {name}, Code {code}",
   )
-}
-
-fn on_paper(tab: BrowserTab, selector: Str) -> List<Text> {
-  tab.set_printing(true)
-  found = tab.texts(css(".printout {selector}"))
-  tab.set_printing(false)
-  found
-}
-
-fn handout(tab: BrowserTab) -> List<Text> {
-  on_paper(tab, ".handout:first-child td").chunks(6).map(line => line.join(" | "))
 }
 
 test "the class prints its handout list and then each pair's wraps, whatever the sidebar has" {

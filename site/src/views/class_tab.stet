@@ -143,7 +143,7 @@ view Outcome(design: Design) {
     if approve(design, bench.paper) is some(job) {
       <strong class="badge success">"Ready"</strong>
       <span>"Code " <strong>{joint_code(design)}</strong></span>
-      <span>"{job.sheet_count()} sheets"</span>
+      <span>"{job.sheet_count(bench.saves_paper)} sheets"</span>
     } else {
       <strong class="badge danger">"Refused"</strong>
       for i, problem in problems_with(design) key i { <span class="problem">{problem}</span> }

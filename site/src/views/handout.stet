@@ -19,7 +19,7 @@ pub view Handout(class_job: ClassJob) {
   <div class="handout">
     <h2>"Handout list"</h2>
     <p>
-      "For {class_job.sheet_count().with_noun("sheet", "sheets")} of {bench.paper.label} paper, in this order. Sizes are width or depth, and then thickness."
+      "For {class_job.sheet_count(bench.saves_paper).with_noun("sheet", "sheets")} of {bench.paper.label} paper, in this order. Sizes are width or depth, and then thickness."
     </p>
     <data_table.Table table={@table} label="Handout list" cards={false}>
       view cell(line, field) {
@@ -38,8 +38,9 @@ view ShareCell(share: Share, heading: Str) {
     "Beam" => <Sizes timber={share.pair.beam}/>
     "Code" => "{joint_code(share.job.design)}"
     "Sheets" => {
-      counts = share.parts().map(part => "{share.job.sheets(part).size} {part.cut.lower_ascii()}")
-      "{share.sheet_count()} ({counts.join(", ")})"
+      counts = share.parts()
+        .map(part => "{share.job.printed(part, bench.saves_paper).size} {part.cut.lower_ascii()}")
+      "{share.sheet_count(bench.saves_paper)} ({counts.join(", ")})"
     }
     else => <Cautions design={share.job.design}/>
   }

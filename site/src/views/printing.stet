@@ -50,6 +50,10 @@ pub fn print_class_if_approved() {
 }
 
 pub view PaperChoice() {
+  <label class="save-paper">
+    <input type="checkbox" checked={bench.saves_paper} on.change={bench.set_saves_paper(checked)}/>
+    "Save paper"
+  </label>
   <label>
     "Paper"
     <select value={bench.paper} on.change={bench.set_paper(value)}>
@@ -62,9 +66,9 @@ pub view PaperChoice() {
 // button is held.
 pub view PrintButton() {
   live count = if stage.is_class {
-    bench.class_job?.sheet_count()
+    bench.class_job?.sheet_count(bench.saves_paper)
   } else {
-    bench.job?.sheet_count()
+    bench.job?.sheet_count(bench.saves_paper)
   }
 
   <span id="print" tabindex="-1">
@@ -133,7 +137,7 @@ view ClassPrintout() {
 }
 
 view WrapSheets(job: Job, part: Part, name: Str) {
-  sheets = job.sheets(part)
+  sheets = job.printed(part, bench.saves_paper)
   owner = if name.is_blank() { "" } else { " · {name.trim()}" }
 
   for i, sheet in sheets key i {

@@ -9,6 +9,8 @@ import ../rules/geometry { Area, Span }
 import ../rules/job { Job }
 import ../rules/joint_code { joint_code }
 import ../rules/length { mm, to_mm }
+import ../rules/sheets { Sheet }
+import ../rules/sparing { is_spare }
 import ../rules/wrap { Part }
 
 var percent_folded = 75
@@ -17,6 +19,7 @@ pub view WrapsTab() {
   if bench.job is some(job) {
     <div class="stack wraps">
       <WrapFields job={job}/>
+      if bench.saves_paper { <Savings job={job}/> }
       for part in Part.all { <WrapBoard job={job} part={part}/> }
       <Instructions/>
     </div>
@@ -46,17 +49,44 @@ view WrapFields(job: Job) {
   </div>
 }
 
+view Savings(job: Job) {
+  live printed = Part.all.map(part => (part, job.printed(part, saves_paper: true)))
+  live saved = @printed.sum(((part, sheets)) => job.sheets(part).size - sheets.size)
+  live still_spare =
+    @printed.sum(((part, sheets)) => sheets.count(it => is_spare(it, job.wrap(part))))
+
+  <p id="savings" role="status">
+    <strong>
+      if @saved == 0 {
+        "No sheets are saved."
+      } else {
+        "{@saved.with_noun("sheet is", "sheets are")} saved."
+      }
+    </strong>
+    if @saved > 0 {
+      " What's gray won't print. Check an arrowed fold even if its arrow is gray."
+    }
+    if @still_spare > 0 {
+      " {@still_spare.with_noun("spare sheet still prints", "spare sheets still print")}, to hold the wrap together or to carry a line or a depth that you need."
+    }
+  </p>
+}
+
 view WrapBoard(job: Job, part: Part) {
+  live printed = job.printed(part, bench.saves_paper)
+
   <figure class="board">
     <figcaption>
       <strong>"{part.title} " <small>"Double-click to zoom."</small></strong>
       <span class="key sawn">"Saw off"</span>
       <span class="key pared">"Cut to depth"</span>
       if part is :post { <span class="key mortised">"Mortise"</span> }
-      <span class="key of-sheets">{job.sheets(part).size.with_noun("sheet", "sheets")}</span>
+      <span class="key of-sheets">{@printed.size.with_noun("sheet", "sheets")}</span>
     </figcaption>
     <div class="flat-and-folded">
-      <Zoomable label="{part.title}, laid flat"><FlatWrap job={job} part={part}/></Zoomable>
+      <Zoomable label="{part.title}, laid flat">
+        <FlatWrap job={job} part={part} printed={@printed}/>
+      </Zoomable>
       <FoldedWrap
         folding={Folding { wrap: job.wrap(part), percent: @percent_folded }}
         units={bench.units}
@@ -65,7 +95,7 @@ view WrapBoard(job: Job, part: Part) {
   </figure>
 }
 
-view FlatWrap(job: Job, part: Part) {
+view FlatWrap(job: Job, part: Part, printed: [Sheet]) {
   (wrap, sheets) = (job.wrap(part), job.sheets(part))
   (first, last) = (sheets[0].cell, sheets[sheets.size - 1].cell)
   all_cells = Area(Span(first.x.from, last.x.to), Span(first.y.from, last.y.to))
@@ -80,9 +110,11 @@ view FlatWrap(job: Job, part: Part) {
   >
     <WrapDrawing wrap={wrap} units={bench.units} shown={wrap.bounds()}/>
     for i, sheet in sheets key i {
-      <Block class="cell" camera={full_size} area={sheet.cell}/>
+      is_left_out = not printed.has(sheet)
+      <Block class="cell" class.left-out={is_left_out} camera={full_size} area={sheet.cell}/>
       <text
         class="cell-name"
+        class.left-out={is_left_out}
         x={to_mm(sheet.cell.x.from) + 4.0}
         y={to_mm(sheet.cell.y.to) - 4.0}
         font-size={box.width / 70.0}

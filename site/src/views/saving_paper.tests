@@ -1,0 +1,142 @@
+import json
+import test_tabs { BrowserTab, becomes_true, css, open_blank_tab }
+import ../rules/samples { sample }
+import ../steps {
+  ann, ben, di, enter, handout, on_paper, open_bench, outcomes, paste_pairs, printed,
+}
+
+with test_tabs
+
+fn open_on_reference_side() -> BrowserTab {
+  tab = open_bench()
+  tab.type("It enters the post's", "reference side")
+  tab.click("Wraps and sheets")
+  tab
+}
+
+// What `printed` gives for the sheets that have these names.
+fn wrap(cut: Str, names: Str, ending: Str) -> List<Text> {
+  sheets = names.words().list()
+  List.filled_by(sheets.size, i => "{cut} wrap {sheets[i]} ({i + 1} of {sheets.size}){ending}")
+}
+
+fn grayed(tab: BrowserTab) -> Text {
+  expect tab.count(css(".cell.left-out")) == tab.count(css(".cell-name.left-out"))
+  tab.texts(css(".cell-name.left-out")).join(" ")
+}
+
+fn choose_big_timbers(tab: BrowserTab) {
+  for field in ["Post width", "Post thickness", "Beam depth"] { enter(tab, field, "10") }
+  enter(tab, "Beam thickness", "8")
+  tab.click("Tie beam")
+}
+
+test "six of a 10 inch post's sheets are left out, grayed and counted as saved" {
+  set_time_limit(120s)
+  tab = open_on_reference_side()
+  choose_big_timbers(tab)
+  expect tab.is_enabled("Print 16 sheets") and grayed(tab) == "" and tab.count(css("#savings")) == 0
+
+  tab.click("Save paper")
+  expect tab.is_enabled("Print 10 sheets")
+  expect printed(tab)
+    == wrap("Mortise", "1C 1D 2C 2D", ", Code XWG2NT")
+      + wrap("Tenon", "1A 1B 1C 1D 1E 1F", ", Code XWG2NT")
+  expect grayed(tab) == "1A 1B 1E 2A 2B 2E" and tab.is_visible("6 sheets are saved.")
+  expect tab.texts(css(".of-sheets")) == ["4 sheets", "6 sheets"]
+}
+
+test "the tick outlasts a reload, and without it every sheet prints again" {
+  set_time_limit(120s)
+  tab = open_on_reference_side()
+  tab.type("Paper", "Tabloid")
+  tab.click("Save paper")
+  tenon = wrap("Tenon", "1A 1B", ", Code 3PFBJ4")
+  expect printed(tab) == wrap("Mortise", "1B 1C", ", Code 3PFBJ4") + tenon
+  expect tab.is_visible("1 sheet is saved.")
+
+  tab.reload()
+  expect tab.is_checked("Save paper") and tab.is_enabled("Print 4 sheets")
+  tab.click("Save paper")
+  expect printed(tab) == wrap("Mortise", "1A 1B 1C", ", Code 3PFBJ4") + tenon
+}
+
+test "with no spare sheet the print is the same, and the tick is no step to undo" {
+  set_time_limit(120s)
+  tab = open_on_reference_side()
+  tie_beam = tab.texts(css("#joint-code"))
+  tab.click("Through tenon")
+  before = printed(tab)
+  tab.click("Save paper")
+  expect before.size == 13 and printed(tab) == before and tab.is_enabled("Print 13 sheets")
+  expect tab.texts(css("#savings")) == ["No sheets are saved."]
+
+  tab.click("Undo")
+  expect tab.texts(css("#joint-code")) == tie_beam and tab.is_checked("Save paper")
+}
+
+test "spare sheets that hold a wrap together still print, and the page says so" {
+  set_time_limit(120s)
+  tab = open_bench()
+  tab.click("Wraps and sheets")
+  tab.click("Save paper")
+  expect tab.is_enabled("Print 10 sheets") and grayed(tab) == ""
+  expect tab.has_text(css("#savings"), "No sheets are saved. 2 spare sheets still print, to hold")
+
+  choose_big_timbers(tab)
+  expect on_paper(tab, ".heading")[..8] == wrap("Mortise", "1A 1B 1C 1D 1E 2A 2D 2E", "")
+  expect grayed(tab) == "2B 2C" and tab.is_visible("2 sheets are saved.")
+}
+
+test "the tick is off in an older save" {
+  tab = open_blank_tab()
+  tab.store(:local, "bench", "\{\"design\": {json.encode(sample())}, \"paper\": \"a3\"}")
+  tab.visit("/")
+  expect tab.value("Post width") == "8 5/64" and not tab.is_checked("Save paper")
+}
+
+fn open_thrifty_class(lines: [Str]) -> BrowserTab {
+  tab = open_on_reference_side()
+  tab.type("Paper", "Tabloid")
+  tab.click("Save paper")
+  tab.click("The class")
+  paste_pairs(tab, lines)
+  tab
+}
+
+fn both_wraps(ending: Str) -> List<Text> {
+  wrap("Mortise", "1B 1C", ending) + wrap("Tenon", "1A 1B", ending)
+}
+
+test "a class's rows, button and handout list count just the sheets that print" {
+  set_time_limit(120s)
+  tab = open_thrifty_class([ann, ben])
+  expect outcomes(tab) == [
+    "Ready | Code BRH2YG | 4 sheets | Housing 5/8 in deep",
+    "Ready | Code N2F58P | 4 sheets | Housing 5/8 in deep",
+  ]
+  expect tab.is_enabled("Print 8 sheets")
+  expect on_paper(tab, ".handout > p")[0].starts_with("For 8 sheets of Tabloid paper")
+  expect handout(tab) == [
+    "Ann | 8 1/4 × 8 in | 8 × 6 in | BRH2YG | 4 (2 mortise, 2 tenon) | ",
+    "Ben | 7 3/4 × 7 3/4 in | 7 5/8 × 5 3/4 in | N2F58P | 4 (2 mortise, 2 tenon) | ",
+  ]
+  anns = both_wraps(" · Ann, Code BRH2YG")
+  expect printed(tab) == anns + both_wraps(" · Ben, Code N2F58P")
+
+  tab.click("Open Ann")
+  for stage in ["Shape the joint", "See the drawbore", "Wraps and sheets"] {
+    tab.click(stage)
+    expect tab.is_enabled("Print 4 sheets") and printed(tab) == anns
+  }
+}
+
+test "a refused pair still stops the class" {
+  set_time_limit(120s)
+  tab = open_thrifty_class([ann, ben, di])
+  expect tab.is_disabled("Can't print yet") and printed(tab).is_empty()
+  expect on_paper(tab, ":is(h3, li)")
+    == ["Di", "The mortise needs 1/4 in more wood at the post's back."]
+  tab.press("ctrl+p")
+  expect becomes_true(1s, () => tab.is_visible("Nothing was printed. Mend or untick: Di."))
+}
