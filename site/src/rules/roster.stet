@@ -191,6 +191,15 @@ pub fn Roster.tick(edit self, id: Size, part: Part, is_on: Bool) {
   if part is :post { @pairs[at].prints_mortise = is_on } else { @pairs[at].prints_tenon = is_on }
 }
 
+pub fn Roster.tick_all(edit self, is_on: Bool) {
+  claim @pairs.size == old @pairs.size
+  claim every i, was in old @pairs {
+    @pairs[i] == Pair { ..was, prints_mortise: is_on, prints_tenon: is_on }
+  }
+
+  @pairs = @pairs.map(pair => Pair { ..pair, prints_mortise: is_on, prints_tenon: is_on })
+}
+
 // Every other pair is as it was, and in the same place.
 spec fn changes_only(before: Roster, after: Roster, id: Size) -> Bool {
   after.pairs.size == before.pairs.size and every i, pair in before.pairs {

@@ -24,6 +24,8 @@ pub view ClassTab() {
     <figure class="board">
       <figcaption>
         <strong>"Their timbers " <small>"Each pair gets this joint."</small></strong>
+        <TickAll label="Tick all" is_on={true}/>
+        <TickAll label="Untick all" is_on={false}/>
         <span id="pair-count">"{bench.roster.pairs.size} of {max_pairs} pairs"</span>
       </figcaption>
       <PairTable/>
@@ -38,6 +40,16 @@ pub view ClassTab() {
     }
     <PasteBox/>
   </div>
+}
+
+view TickAll(label: Str, is_on: Bool) {
+  <button
+    class="small"
+    disabled={bench.roster.pairs.is_empty()}
+    on.click={bench.change_roster(it => it.tick_all(is_on))}
+  >
+    {label}
+  </button>
 }
 
 fn add_pair() {

@@ -140,3 +140,24 @@ test "a refused pair still stops the class" {
   tab.press("ctrl+p")
   expect becomes_true(1s, () => tab.is_visible("Nothing was printed. Mend or untick: Di."))
 }
+
+test "she unticks all to print one wrap again, and ticks all in one step to undo" {
+  set_time_limit(120s)
+  tab = open_thrifty_class([ann, ben])
+  rows = outcomes(tab)
+  tab.click("Untick all")
+  expect tab.is_disabled("Nothing to print") and printed(tab).is_empty() and outcomes(tab) == rows
+
+  tab.click("Ben's Mortise")
+  expect handout(tab) == ["Ben | 7 3/4 × 7 3/4 in | 7 5/8 × 5 3/4 in | N2F58P | 2 (2 mortise) | "]
+  expect printed(tab) == wrap("Mortise", "1B 1C", " · Ben, Code N2F58P")
+
+  // The second press changes nothing, and so is no step.
+  for _ in 0..2 { tab.click("Tick all") }
+  expect tab.is_enabled("Print 8 sheets")
+  tab.click("Undo")
+  ticks = ["Ann's Mortise", "Ann's Tenon", "Ben's Mortise", "Ben's Tenon"]
+  expect ticks.map(it => tab.is_checked(it)) == [false, false, true, false]
+  for _ in 0..2 { tab.click("Undo") }
+  expect ticks.all(it => tab.is_checked(it))
+}
