@@ -3,14 +3,14 @@
 import json { Json }
 import storage
 import extra/undo { History }
-import ./rules/class_job { approve_class, refused_pairs }
+import ./rules/class_job { approve_class, changed_pairs, refused_pairs }
 import ./rules/design { Design }
 import ./rules/dragging { Grip, Pull, dragged }
 import ./rules/fit
 import ./rules/job { approve }
 import ./rules/length { Units }
 import ./rules/margins
-import ./rules/roster { Roster }
+import ./rules/roster { Pair, Roster }
 import ./rules/sheets { Paper }
 import ./rules/starters
 
@@ -43,6 +43,9 @@ pub var drag: Drag? = none
 // The work as this tab last left it, which is where its history leads.
 var last_own: Work? = none
 
+// The design that Undo would bring back, while the last step is the opening of a pair.
+var before_opening: Design? = none
+
 // A drag is only shown until it's let go, so one that's interrupted leaves nothing behind.
 pub live settled = @store.value.design
 pub live roster = @store.value.roster
@@ -69,6 +72,12 @@ pub live can_redo = @history.can_redo()
 // Only the class's tab reads these, so they aren't worked out while she shapes the joint.
 pub live class_job = approve_class(@roster, @settled, @paper)
 pub live refused = refused_pairs(@roster, @settled, @paper)
+
+pub live changed_by_opening: List<Pair> = if @before_opening is some(before) {
+  changed_pairs(@roster, before, @settled, @paper)
+} else {
+  []
+}
 
 pub fn change(make_change: fn(edit Design)) {
   var changed = @version
@@ -110,11 +119,12 @@ pub fn go_forward() {
 }
 
 fn settle(take chosen: Version) {
-  sets_owner = chosen.openings != @openings
+  (sets_owner, is_opening) = (chosen.openings != @openings, chosen.openings > @openings)
   @drag = none
   @last_own = chosen.work
   @openings = chosen.openings
   if chosen.work == @work and not sets_owner { return }
+  @before_opening = if is_opening { some(@settled) } else { none }
   @store.change(saved => {
     (saved.design, saved.roster) = (chosen.work.design, chosen.work.roster)
     if sets_owner { saved.owner = chosen.owner }
@@ -125,7 +135,9 @@ fn settle(take chosen: Version) {
 // its work.
 fn forget_past() {
   @drag = none
-  if @last_own != @work { @history.clear() }
+  if @last_own == @work { return }
+  @history.clear()
+  @before_opening = none
 }
 
 pub fn take_hold(grip: Grip, pointer: Int, x: F64, y: F64) {

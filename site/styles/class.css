@@ -1,5 +1,5 @@
 .class-tab { --gap: 0.75rem }
-#class-advice { margin: 0; overflow-wrap: anywhere }
+#class-advice, #changed-pairs { margin: 0; overflow-wrap: anywhere }
 
 /* A pair's status comes after all of its controls, so it can grow without moving them. */
 .pairs { --background: white; container-type: inline-size }

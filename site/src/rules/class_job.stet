@@ -1,6 +1,7 @@
 // A print job for the whole class, which is all that its handout list and sheets are drawn from.
 import ./design { Design }
-import ./job { Job, approve, is_printable }
+import ./job { Job, approve, is_printable, reasons_to_refuse }
+import ./joint_code { joint_code }
 import ./roster { Pair, Roster }
 import ./sheets { Paper }
 import ./wrap { Part }
@@ -58,6 +59,26 @@ pub fn refused_pairs(roster: Roster, shared: Design, paper: Paper) -> List<Pair>
   }
 
   roster.ticked().filter(pair => approve(pair.design(shared), paper) is none)
+}
+
+// The pairs, ticked or not, whose code or verdict is changed by a change to the shared design. One
+// that stays refused shows no code, so only its reasons count.
+pub fn changed_pairs(roster: Roster, before: Design, after: Design, paper: Paper) -> List<Pair> {
+  claim every pair in roster.pairs {
+    (was, now) = (pair.design(before), pair.design(after))
+    if is_printable(was, paper) or is_printable(now, paper) {
+      result.has(pair)
+        == (is_printable(was, paper) != is_printable(now, paper)
+          or joint_code(was) != joint_code(now))
+    }
+  }
+
+  roster.pairs.filter(pair => {
+    (was, now) = (pair.design(before), pair.design(after))
+    reasons = reasons_to_refuse(was, paper)
+    reasons != reasons_to_refuse(now, paper)
+      or (reasons.is_empty() and joint_code(was) != joint_code(now))
+  })
 }
 
 // No two students get sheets with one name, or wraps that were held to other margins than hers.

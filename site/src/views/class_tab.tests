@@ -254,3 +254,57 @@ test "a 25th pair is refused, and one Undo takes back a paste of 24" {
   tab.click("Undo")
   expect names(tab).is_empty() and tab.is_disabled("Undo")
 }
+
+const bo = "Bo; 7 3/4; 8; 7 3/8; 5 3/8"
+
+fn open_class_with_no_housing(lines: [Str]) -> BrowserTab {
+  tab = open_class()
+  enter(tab, "Post width", "7 1/2")
+  enter(tab, "Tenon height", "7")
+  paste_pairs(tab, lines)
+  tab
+}
+
+fn named(tab: BrowserTab) -> List<Text> { tab.texts(css("#changed-pairs strong")) }
+
+test "an Open that gets another pair refused names him, until it's undone" {
+  tab = open_class_with_no_housing([ann, ben, bo])
+  before = outcomes(tab)
+  expect before.all(it => it.starts_with("Ready")) and before[2].contains("Code R975W3")
+
+  tab.click("Open Ann")
+  expect outcomes(tab)[..2] == before[..2]
+  expect outcomes(tab)[2].starts_with("Refused | The beam is too small to fill the housing.")
+  expect tab.texts(css("#changed-pairs")) == [
+    "Opening that pair changed the shared housing, and so the code or verdict of: Bo. Undo puts them back.",
+  ]
+
+  tab.click("Undo")
+  expect outcomes(tab) == before and named(tab) == []
+  tab.click("Redo")
+  expect named(tab) == ["Bo"]
+  for button in ["Undo", "Remove Bo", "Open Ann"] { tab.click(button) }
+  expect named(tab) == []
+}
+
+test "pairs whose codes change are named, ticked or not, and one that stays refused isn't" {
+  tab = open_class_with_no_housing([ann, cy, bo, ben])
+  tab.click("Untick all")
+  before = outcomes(tab)
+  tab.click("Open Bo")
+  expect [0, 1, 2, 3].map(i => outcomes(tab)[i] == before[i]) == [false, true, true, false]
+  expect tab.texts(css(".outcome .badge")) == ["Ready", "Refused", "Ready", "Ready"]
+  expect named(tab) == ["Ann, Ben"]
+}
+
+test "pairs are named just while one Undo would put them back" {
+  tab = open_class_with_no_housing([ann, bo])
+  other = open_tab("/")
+  tab.click("Open Ann")
+  for label in ["Open Ann", "Save paper", "Tick all"] { tab.click(label) }
+  other.click("Millimeters")
+  expect named(tab) == ["Bo"]
+
+  if each(true, false) { tab.click("Ann's Tenon") } else { other.click("Wall girt") }
+  expect named(tab) == []
+}

@@ -53,7 +53,21 @@ pub view Verdict() {
       }
     }
     <Cautions design={bench.design}/>
+    <ChangedPairs/>
   </div>
+}
+
+// In the verdict, this stays in sight however long the list is, and moves none of its rows.
+view ChangedPairs() {
+  names = bench.changed_by_opening.map(pair => "{pair.name}")
+
+  if not names.is_empty() {
+    <p id="changed-pairs" class="caution">
+      "Opening that pair changed the shared housing, and so the code or verdict of: "
+      <strong>{names.join(", ")}</strong>
+      ". Undo puts them back."
+    </p>
+  }
 }
 
 // The wood that's left is rounded down and the housing's depth up, so neither looks better than it
