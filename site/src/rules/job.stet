@@ -6,7 +6,10 @@ import ./geometry { Area }
 import ./layout { Face }
 import ./margins { Breach, breaches, keeps_margins }
 import ./sheets { Paper, Sheet, is_on_a_sheet }
-import ./sparing { without_spares }
+import ./sparing {
+  hole_reaches_its_points, is_in_hole, is_marked, is_spare, is_usable, no_spare_sheet_has_a_mark,
+  without_spares,
+}
 import ./targets { is_laid_out, split_round_holes }
 import ./wrap { Part, Wrap }
 
@@ -67,6 +70,9 @@ pub fn Job.sheets(self, part: Part) -> [Sheet] {
 // Every print, and every count of sheets, comes from this.
 pub fn Job.printed(self, part: Part, saves_paper: Bool) -> List<Sheet> {
   claim saves_paper or result == @sheets(part)
+  claim result == @sheets(part).filter(sheet => result.has(sheet))
+  claim every sheet in @sheets(part) { result.has(sheet) or is_spare(sheet, @wrap(part)) }
+  claim result == @sheets(part) or is_usable(result, @wrap(part))
 
   if not saves_paper { return @sheets(part) }
   without_spares(@sheets(part), @wrap(part), depths_beside_cuts(@wrap(part)))
@@ -116,6 +122,30 @@ pub proof fn every_mark_is_on_a_sheet(job: Job, part: Part, face: Face, x: Int, 
   }
 
   no_mark_is_off_the_wrap(job, part, face)
+}
+
+// Every point inside any hatching, or inside a hole's rim, is on a sheet that prints.
+pub proof fn saving_paper_drops_no_mark(job: Job, part: Part, face: Face, x: Int, y: Int) {
+  require is_marked(job.wrap(part), face, x, y)
+  claim if job.printed(part, saves_paper: true) returns printed { is_on_a_sheet(printed, x, y) }
+
+  no_printed_hole_breaks_out(job, part, face)
+  every_mark_is_on_a_sheet(job, part, face, x, y)
+  spec diameter = job.design.joint.peg_diameter
+  spec panel = job.wrap(part).panel(face)
+  prove every hole in job.wrap(part).marks(face).holes {
+    if is_in_hole(hole, diameter, x, y) { holds(panel, x, y) }
+  } by {
+    hole_reaches_its_points(hole, diameter, panel, x, y)
+  }
+
+  no_mark_is_off_the_wrap(job, part, face)
+  prove holds(panel, x, y)
+  prove every sheet in job.sheets(part) {
+    not (holds(sheet.cell, x, y) and is_spare(sheet, job.wrap(part)))
+  } by {
+    no_spare_sheet_has_a_mark(sheet, job.wrap(part), face, x, y)
+  }
 }
 
 spec fn holds(area: Area, x: Int, y: Int) -> Bool {

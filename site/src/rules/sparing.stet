@@ -12,8 +12,11 @@ import ./wrap { Wrap }
 // sheets wouldn't do, none is left out.
 pub fn without_spares(laid_out: [Sheet], wrap: Wrap, depths: [Area]) -> List<Sheet> {
   claim result == laid_out.filter(sheet => result.has(sheet))
-  claim every sheet in laid_out { result.has(sheet) or not is_needed(sheet, wrap, depths) }
-  claim result == laid_out or can_be_set(result, wrap)
+  claim every sheet in laid_out {
+    result.has(sheet) or (is_spare(sheet, wrap) and not depths.any(it => it.overlaps(sheet.cell)))
+  }
+
+  claim result == laid_out or is_usable(result, wrap)
 
   chosen = fewest_sheets(laid_out, wrap, depths)
   kept = laid_out.filter(sheet => chosen.has(sheet) or is_needed(sheet, wrap, depths))
@@ -53,7 +56,37 @@ fn reaches(hole: Point, diameter: Int, cell: Area) -> Bool {
 fn nearest_gap(span: Span, at: Int) -> Int { max(0, max(span.from - at, at - span.to)) }
 
 // The sheets tape into one piece, which can be folded on the reference edge and slid to her mark.
+pub spec fn is_usable(kept: [Sheet], wrap: Wrap) -> Bool {
+  (every pile: List<Sheet> { holds_on_to(pile, kept) })
+    and (any sheet in kept {
+      sheet.cell.x.has(0) and sheet.cell.y.within(wrap.along()).size() > 0
+    })
+    and any sheet in kept {
+      sheet.cell.y.has(0)
+        and (sheet.cell.x.within(wrap.panel(:front).x).size() > 0
+          or sheet.cell.x.within(wrap.panel(:side).x).size() > 0)
+    }
+}
+
+// If only some of the sheets are in the pile, one of those is next to one that isn't.
+spec fn holds_on_to(pile: [Sheet], kept: [Sheet]) -> Bool {
+  (every sheet in kept { pile.has(sheet) })
+    or (every sheet in kept { not pile.has(sheet) })
+    or any one in kept {
+      any other in kept {
+        pile.has(one) and not pile.has(other) and are_neighbors(one, other)
+      }
+    }
+}
+
+spec fn are_neighbors(one: Sheet, other: Sheet) -> Bool {
+  (one.row == other.row and (one.column == other.column + 1 or other.column == one.column + 1))
+    or (one.column == other.column and (one.row == other.row + 1 or other.row == one.row + 1))
+}
+
 fn can_be_set(kept: [Sheet], wrap: Wrap) -> Bool {
+  claim if result { is_usable(kept, wrap) }
+
   kept.any(sheet => has_fold(sheet, wrap))
     and kept.any(sheet => has_setting_line(sheet, wrap))
     and is_one_piece(kept)
@@ -71,9 +104,16 @@ fn has_setting_line(sheet: Sheet, wrap: Wrap) -> Bool {
 
 // Tapes on one sheet after another, starting from the first.
 fn is_one_piece(kept: [Sheet]) -> Bool {
+  claim if result {
+    every pile: List<Sheet> { holds_on_to(pile, kept) }
+  }
+
   var taped: List<Sheet> = kept[..min(kept.size, 1)]
   var loose: List<Sheet> = kept[taped.size..]
   while loose.find_where(sheet => taped.any(other => share_a_join(sheet, other))) is some(at) {
+    invariant every pile: List<Sheet> { holds_on_to(pile, taped) }
+    invariant every sheet: Sheet { kept.has(sheet) == (taped.has(sheet) or loose.has(sheet)) }
+
     taped.push(loose.remove(at))
   }
 
@@ -83,4 +123,53 @@ fn is_one_piece(kept: [Sheet]) -> Bool {
 // Sheets that meet at a corner have just one target in common, and could turn about it.
 fn share_a_join(one: Sheet, other: Sheet) -> Bool {
   (one.row - other.row).abs() + (one.column - other.column).abs() == 1
+}
+
+// The point is inside some hatching, or inside a hole's rim.
+pub spec fn is_marked(wrap: Wrap, face: Face, x: Int, y: Int) -> Bool {
+  (any waste in wrap.marks(face).waste {
+    waste.area.x.from < x < waste.area.x.to and waste.area.y.from < y < waste.area.y.to
+  })
+    or any hole in wrap.marks(face).holes { is_in_hole(hole, wrap.design.joint.peg_diameter, x, y) }
+}
+
+pub spec fn is_in_hole(hole: Point, diameter: Int, x: Int, y: Int) -> Bool {
+  4 * ((x - hole.x) * (x - hole.x) + (y - hole.y) * (y - hole.y)) < diameter * diameter
+}
+
+pub proof fn no_spare_sheet_has_a_mark(sheet: Sheet, wrap: Wrap, face: Face, x: Int, y: Int) {
+  spec cell = sheet.cell
+  spec diameter = wrap.design.joint.peg_diameter
+  claim if not cell.is_empty() and cell.x.has(x) and cell.y.has(y) {
+    not (is_spare(sheet, wrap) and is_marked(wrap, face, x, y))
+  }
+
+  prove every hole in wrap.marks(face).holes {
+    if cell.x.has(x) and cell.y.has(y) and is_in_hole(hole, diameter, x, y) {
+      reaches(hole, diameter, cell)
+    }
+  } by {
+    hole_reaches_its_points(hole, diameter, cell, x, y)
+  }
+}
+
+pub proof fn hole_reaches_its_points(hole: Point, diameter: Size, cell: Area, x: Int, y: Int) {
+  claim if is_in_hole(hole, diameter, x, y) {
+    (x - hole.x).abs() <= diameter / 2 and (y - hole.y).abs() <= diameter / 2
+  }
+
+  claim if cell.x.has(x) and cell.y.has(y) and is_in_hole(hole, diameter, x, y) {
+    reaches(hole, diameter, cell)
+  }
+
+  (across, down) = (nearest_gap(cell.x, hole.x), nearest_gap(cell.y, hole.y))
+  squares_keep_their_order(x - hole.x, diameter)
+  squares_keep_their_order(y - hole.y, diameter)
+  prove if cell.x.has(x) { across * across <= (x - hole.x) * (x - hole.x) }
+  prove if cell.y.has(y) { down * down <= (y - hole.y) * (y - hole.y) }
+}
+
+proof fn squares_keep_their_order(offset: Int, diameter: Size) {
+  claim offset * offset >= 0
+  claim if 4 * offset * offset < diameter * diameter { -diameter < 2 * offset < diameter }
 }

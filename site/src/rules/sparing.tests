@@ -62,7 +62,7 @@ test "a hole counts as far as its rim, which is round" {
 }
 
 fn random_joint(edit dice: random.Rng) -> Design {
-  sizes = List.filled_by(4, _ => 14 + dice.below(83))
+  sizes = List.filled_by(4, _ => 4 + dice.below(93))
   var design = joint_in(sizes, Starter.all[dice.below(4)], Entry.all[dice.below(2)])
   design.margins = Margins {
     tenon_end: 0,
@@ -92,5 +92,13 @@ test "no spare sheet that still prints could be left out" (seed: u32, paper: Pap
   expect can_be_set(kept, wrap)
   for sheet in kept {
     if is_spare(sheet, wrap) { expect not can_be_set(kept.filter(it => it != sheet), wrap) }
+  }
+}
+
+test "any job that saves paper gives wraps that can be set" (seed: u32, paper: Paper) {
+  var dice = random.new(seed)
+  job = approve(random_joint(edit dice), paper) else return
+  for part in Part.all {
+    expect can_be_set(job.printed(part, saves_paper: true), job.wrap(part))
   }
 }
