@@ -139,8 +139,6 @@ pub proof fn saving_paper_drops_no_mark(job: Job, part: Part, face: Face, x: Int
     hole_reaches_its_points(hole, diameter, panel, x, y)
   }
 
-  no_mark_is_off_the_wrap(job, part, face)
-  prove holds(panel, x, y)
   prove every sheet in job.sheets(part) {
     not (holds(sheet.cell, x, y) and is_spare(sheet, job.wrap(part)))
   } by {

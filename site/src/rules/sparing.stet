@@ -162,6 +162,7 @@ pub proof fn hole_reaches_its_points(hole: Point, diameter: Size, cell: Area, x:
     reaches(hole, diameter, cell)
   }
 
+  // Each way, the cell is no further from the center than the point is.
   (across, down) = (nearest_gap(cell.x, hole.x), nearest_gap(cell.y, hole.y))
   squares_keep_their_order(x - hole.x, diameter)
   squares_keep_their_order(y - hole.y, diameter)
