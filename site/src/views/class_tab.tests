@@ -1,7 +1,7 @@
 import json
 import test_tabs { BrowserTab, css, open_blank_tab, open_tab }
 import ../rules/samples { sample }
-import ../steps { ann, ben, cy, enter, open_class, outcomes, paste_pairs }
+import ../steps { ann, ben, cy, di, enter, open_class, outcomes, paste_pairs }
 
 with test_tabs
 
@@ -307,4 +307,11 @@ test "pairs are named just while one Undo would put them back" {
 
   if each(true, false) { tab.click("Ann's Tenon") } else { other.click("Wall girt") }
   expect named(tab) == []
+}
+
+test "a pair that stays refused is named if its reasons change" {
+  tab = open_class_with_no_housing([ann, "Vi; 7 3/4; 3 1/2; 7 3/8; 5 3/8", di])
+  tab.click("Open Ann")
+  expect tab.texts(css(".outcome .badge")) == ["Ready", "Refused", "Refused"]
+  expect named(tab) == ["Vi"]
 }
