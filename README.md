@@ -78,10 +78,12 @@ stet test --thorough --scripts    # needs Node 22.15 or later, and Chromium
   - A depth that's written beside its cut prints, with its pointer. That's so for where it would be
     in either unit, so the units never change a count.
 - Of the ways that save equally many, the one whose sheets are nearest to that line is printed.
-- Other words can be lost with a spare sheet, such as a face's name or the arrow to its edge.
+- Other words and lines can be lost with a spare sheet, such as a face's name, the arrow to its
+  edge, or some of a very wide tenon's shoulder line.
 - The sheets that print are drawn just as before, keep their order and their names, and are counted
   afresh, as in "1C (1 of 4)". Every count leaves out the same sheets.
-- "Wraps and sheets" grays the sheets that won't print, and says how many are saved.
+- "Wraps and sheets" grays the sheets that won't print, and says how many are saved, and how many
+  spare ones still print.
 
 ## The class
 
@@ -121,17 +123,20 @@ measured, and paper to have no thickness. Drawing those lines, on screen or on p
 | Both wraps describe the same joint. | Fold any printable pair round its timbers, and cut all that's hatched to its depth. The post loses exactly its housing and mortise, and the beam is left with exactly its pared end and tenon, so neither wrap is a mirror image. The two then go together, with no slack round the tenon's sides. The housing and the mortise are marked on every face that they open on (cutting.stet). | The words and depths that are written on a wrap, their sizes, places and pointers, and the size at which a hole is drawn. |
 | A fatter timber never shifts the mortise. | Entering a timber's size leaves the joint alone, apart from sizing a housing that it didn't have. A housing that appears by an entry or a drag changes size as little as it can. A joint that prints still does in a fatter timber. No size of timber moves the mortise, the tenon or a hole from the reference face that it's measured from. | That each field sets the length that it names. |
 | Pegs pull the joint tight. | Each hole in the tenon is level with its hole in the post, and nearer the shoulder by the drawbore, which is never zero. That's still so once the wraps are folded, on the front and on the back. | The cross on each hole. The overlay's and the lesson's figures. |
-| Prints are true to size, and whole. | Unrolling stretches nothing. All of a wrap's faces, waste and holes are on its sheets. Each sheet's part is exactly as large as its window, and the parts in neighboring rows and columns meet edge to edge. No target is placed on a hole, and each corner that's clear of them has one. Neighboring sheets share two targets on their join, at least 40 mm apart. | What's drawn on each sheet, with its name, paper, targets and rulers (see below). That some shift of the sheets leaves room for the targets. No joint is known for which none does, so of that refusal, only the words have a test. |
+| Prints are true to size, and whole. | Unrolling stretches nothing. All of a wrap's faces, waste and holes are on its sheets, before any spare ones are left out. Each sheet's part is exactly as large as its window, and the parts in neighboring rows and columns meet edge to edge. No target is placed on a hole, and each corner that's clear of them has one. Neighboring sheets share two targets on their join, at least 40 mm apart. | What's drawn on each sheet, with its name, paper, targets and rulers (see below). That some shift of the sheets leaves room for the targets. No joint is known for which none does, so of that refusal, only the words have a test. |
+| Saving paper drops or moves no hole and no hatching. | With the tick off, no sheet is left out. With it on, those that print are the same sheets in the same order, only spare ones are left out, and every point inside any hatching or hole is on one that prints. If any is left out, the rest hang together by their sides, and have some of the fold and of the setting line on a reference face. That last rule is checked on every call, and every sheet prints if it fails. | That as many as can be are left out: the search is compared with trying every choice on small grids. That a depth beside its cut prints. That each print, count and preview uses those sheets, and that codes and refusals ignore the tick. test/saved_paper.mjs compares the two prints mark for mark. |
 | A changed joint gets a new code. | If just one of the numbers that go into a code changes, so does the number that the code spells. | That those numbers are all of the timbers' and the joint's, and no others. Spelling the code, and that every sheet has the page's. |
 | Nothing prints while a hole or a mortise's cheek breaks its margin. | A print job can be made exactly when every margin is kept, the joint fits, and the search finds both wraps a layout with room for its targets. Otherwise there's a reason to give. The page opens the print dialog only after making a job, for the sidebar or for the class. Even with no margins, no hole in a job is off its face or in the waste. No drag, starting joint, trim or entry of another length changes a margin. The wood under a mortise is found to be thin exactly when there's some, but less than the margin. A housing is found to be deep exactly when it's over 1 1/2 inches. | The words and figures of a refusal or a caution. That the dialog does open for a sound joint. That the browser's own Print command gets just the reasons for any other. That an old size isn't printed while a new one is being typed. |
 | Only a joint that fits is printed. | A joint is found to fit exactly when its floor is in the post, its mortise has wood on both sides, the beam can fill any housing, the tenon is inside the beam and any housing, and the drawbore is at most a quarter of the peg. Every starting joint and every trimmed joint fits, and no drag makes a joint stop fitting. Trimming moves the mortise sideways only if it isn't inside both timbers, and cuts its height only to the beam or to a housing that it already had. | Which reason is given for one that doesn't. |
 | A class's print has exactly its ticked wraps, and none for a pair that's refused. | A class's job can be made exactly when some pair has a tick, and each that has could be printed alone. It then has those pairs once each, in order, with just their ticked wraps, mortise first. Each has the job that it would get alone: its own timbers, and the shared joint, margins and paper. Only a housing that it gains is resized, and as little as it can be. The pairs that are blamed are exactly the refused ones with a tick. | That the page draws that job, and that Open gives the sidebar the same design. test/class_sheets.mjs compares their sheets mark for mark. The handout list, the rows and the count of sheets. |
-| Changing one pair changes nothing else. | Adding, pasting, editing, ticking or removing leaves every other pair as it was, and in order. A pair's wraps don't depend on the rest of the list. A list never has over 24 pairs, or two names that are alike. A paste adds a pair for each line that isn't blank, or adds none. | That the page leaves the joint and the margins alone when it changes the list. Which names and lines are accepted, what a line is read as, and the reason for refusing one. |
+| Changing one pair changes nothing else. | Adding, pasting, editing, ticking or removing leaves every other pair as it was, and in order. Tick all and Untick all set every tick, and nothing else. A pair's wraps don't depend on the rest of the list. A list never has over 24 pairs, or two names that are alike. A paste adds a pair for each line that isn't blank, or adds none. | That the page leaves the joint and the margins alone when it changes the list. Which names and lines are accepted, what a line is read as, and the reason for refusing one. |
+| An Open names the pairs that it changes. | Of the pairs that are ready before or after a change to the joint, just those are found whose code changes or which become refused or ready. | Those that stay refused. That the page compares the joints from just before and after the Open, and for how long it names them. |
 
 It's also proved that nothing can panic in working out a dragged, starting or trimmed joint, in
-approving it or a class, or in working out its cuts, holes, sheets and targets. Following the
-pointer, reading lengths, undo and saving are only tested. The limits on each length and name are
-checked at run time, as it's typed or loaded.
+approving it or a class, or in working out its cuts, holes, sheets and targets. That choosing
+which spare sheets to leave out can't panic is only tested, as are following the pointer, reading
+lengths, undo and saving. The limits on each length and name are checked at run time, as it's typed
+or loaded.
 
 The printed sheets are tested in five ways, on a few chosen joints or on some that are drawn at
 random.
@@ -142,14 +147,14 @@ random.
 - test/legible.mjs checks that no solid shape is painted over a word.
 - test/depths.mjs measures each depth's type, and checks that it's clear of other words.
 - test/true_to_size.mjs prints to PDF on all four papers, and measures each page and its rulers.
-  test/class_to_size.mjs does the same for a class.
+  test/class_to_size.mjs does the same for a class, and test/saved_paper.mjs with Save paper on.
 
 Printing has been tried only to PDF in Chromium, and not on a printer, so do check the rulers.
 
 ## The code
 
 - site/src/rules has the joint, its checks, the wraps, the sheets and the class's list, with no
-  state or views. Start at design.stet.
+  state or views. Start at design.stet. sparing.stet chooses the sheets that Save paper prints.
 - site/src/bench.stet has the state.
 - site/src/drawing has the SVG pieces and the layout of a wrap's words.
 - site/src/views has the rest of the page.
