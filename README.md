@@ -79,7 +79,7 @@ stet test --thorough --scripts    # needs Node 22.15 or later, and Chromium
     in either unit, so the units never change a count.
 - Of the ways that save equally many, the one whose sheets are nearest to that line is printed.
 - Other words and lines can be lost with a spare sheet, such as a face's name, the arrow to its
-  edge, or some of a very wide tenon's shoulder line.
+  edge, the bore size, or most of the shoulder line on the front of a beam over about 10 inches deep.
 - The sheets that print are drawn just as before, keep their order and their names, and are counted
   afresh, as in "1C (1 of 4)". Every count leaves out the same sheets.
 - "Wraps and sheets" grays the sheets that won't print, and says how many are saved, and how many
@@ -115,28 +115,122 @@ stet test --thorough --scripts    # needs Node 22.15 or later, and Chromium
 ## The rules, and what's proved
 
 The proofs are in site/src/rules, and are about the lines, depths and hole centers that the page
-works out. They cover calls that return, and take each timber to be square and just as it was
-measured, and paper to have no thickness. Drawing those lines, on screen or on paper, is only tested.
+works out. They take each timber to be square and just as it was measured, and paper to have no
+thickness. They say nothing of a calculation that panics.
 
-| Rule | Proved | Only tested |
-|-|-|-|
-| Both wraps describe the same joint. | Fold any printable pair round its timbers, and cut all that's hatched to its depth. The post loses exactly its housing and mortise, and the beam is left with exactly its pared end and tenon, so neither wrap is a mirror image. The two then go together, with no slack round the tenon's sides. The housing and the mortise are marked on every face that they open on (cutting.stet). | The words and depths that are written on a wrap, their sizes, places and pointers, and the size at which a hole is drawn. |
-| A fatter timber never shifts the mortise. | Entering a timber's size leaves the joint alone, apart from sizing a housing that it didn't have. A housing that appears by an entry or a drag changes size as little as it can. A joint that prints still does in a fatter timber. No size of timber moves the mortise, the tenon or a hole from the reference face that it's measured from. | That each field sets the length that it names. |
-| Pegs pull the joint tight. | Each hole in the tenon is level with its hole in the post, and nearer the shoulder by the drawbore, which is never zero. That's still so once the wraps are folded, on the front and on the back. | The cross on each hole. The overlay's and the lesson's figures. |
-| Prints are true to size, and whole. | Unrolling stretches nothing. All of a wrap's faces, waste and holes are on its sheets, before any spare ones are left out. Each sheet's part is exactly as large as its window, and the parts in neighboring rows and columns meet edge to edge. No target is placed on a hole, and each corner that's clear of them has one. Neighboring sheets share two targets on their join, at least 40 mm apart. | What's drawn on each sheet, with its name, paper, targets and rulers (see below). That some shift of the sheets leaves room for the targets. No joint is known for which none does, so of that refusal, only the words have a test. |
-| Saving paper drops or moves no hole and no hatching. | With the tick off, no sheet is left out. With it on, those that print are the same sheets in the same order, only spare ones are left out, and every point inside any hatching or hole is on one that prints. If any is left out, the rest hang together by their sides, and have some of the fold and of the setting line on a reference face. That last rule is checked on every call, and every sheet prints if it fails. | That as many as can be are left out: the search is compared with trying every choice on small grids. That a depth beside its cut prints. That each print, count and preview uses those sheets, and that codes and refusals ignore the tick. test/saved_paper.mjs compares the two prints mark for mark. |
-| A changed joint gets a new code. | If just one of the numbers that go into a code changes, so does the number that the code spells. | That those numbers are all of the timbers' and the joint's, and no others. Spelling the code, and that every sheet has the page's. |
-| Nothing prints while a hole or a mortise's cheek breaks its margin. | A print job can be made exactly when every margin is kept, the joint fits, and the search finds both wraps a layout with room for its targets. Otherwise there's a reason to give. The page opens the print dialog only after making a job, for the sidebar or for the class. Even with no margins, no hole in a job is off its face or in the waste. No drag, starting joint, trim or entry of another length changes a margin. The wood under a mortise is found to be thin exactly when there's some, but less than the margin. A housing is found to be deep exactly when it's over 1 1/2 inches. | The words and figures of a refusal or a caution. That the dialog does open for a sound joint. That the browser's own Print command gets just the reasons for any other. That an old size isn't printed while a new one is being typed. |
-| Only a joint that fits is printed. | A joint is found to fit exactly when its floor is in the post, its mortise has wood on both sides, the beam can fill any housing, the tenon is inside the beam and any housing, and the drawbore is at most a quarter of the peg. Every starting joint and every trimmed joint fits, and no drag makes a joint stop fitting. Trimming moves the mortise sideways only if it isn't inside both timbers, and cuts its height only to the beam or to a housing that it already had. | Which reason is given for one that doesn't. |
-| A class's print has exactly its ticked wraps, and none for a pair that's refused. | A class's job can be made exactly when some pair has a tick, and each that has could be printed alone. It then has those pairs once each, in order, with just their ticked wraps, mortise first. Each has the job that it would get alone: its own timbers, and the shared joint, margins and paper. Only a housing that it gains is resized, and as little as it can be. The pairs that are blamed are exactly the refused ones with a tick. | That the page draws that job, and that Open gives the sidebar the same design. test/class_sheets.mjs compares their sheets mark for mark. The handout list, the rows and the count of sheets. |
-| Changing one pair changes nothing else. | Adding, pasting, editing, ticking or removing leaves every other pair as it was, and in order. Tick all and Untick all set every tick, and nothing else. A pair's wraps don't depend on the rest of the list. A list never has over 24 pairs, or two names that are alike. A paste adds a pair for each line that isn't blank, or adds none. | That the page leaves the joint and the margins alone when it changes the list. Which names and lines are accepted, what a line is read as, and the reason for refusing one. |
-| An Open names the pairs that it changes. | Of the pairs that are ready before or after a change to the joint, just those are found whose code changes or which become refused or ready. | Those that stay refused. That the page compares the joints from just before and after the Open, and for how long it names them. |
+**All that's drawn or written, on screen or on paper, is only tested.** That includes the size of a
+hole and its cross, the words and depths on a wrap, the rulers, the overlay's and the lesson's
+figures, every count of sheets, and the words of a refusal or a caution. So are reading a typed size
+into the right length, following the pointer, undo and saving. The limits on each length and name are
+checked as it's typed or loaded. REVIEWS.md lists the known bugs.
+
+**Both wraps describe the same joint.** Fold any printable pair round its timbers, and cut all that's
+hatched to its depth. It's proved, in cutting.stet, that:
+
+- The post loses exactly its housing and mortise, and the beam is left with exactly its pared end and
+  tenon. So neither wrap is a mirror image.
+- The two go together, with no slack round the tenon's sides.
+- The housing and the mortise are marked on every face that they open on.
+
+**A fatter timber never shifts the mortise.** It's proved that:
+
+- No size of timber moves the mortise, the tenon or a hole from the reference face that it's measured
+  from.
+- Entering a timber's size leaves the joint alone, unless the joint gains a housing. A housing that's
+  gained, by an entry or a drag, changes size as little as it can.
+- A joint that fits and keeps its margins still does in a fatter timber.
+
+**Pegs pull the joint tight.** It's proved that each hole in the tenon is level with its hole in the
+post, and nearer the shoulder by the drawbore, which is never zero. That's still so once the wraps
+are folded, on the front and on the back.
+
+**Prints are true to size, and whole.** It's proved that:
+
+- Neither unrolling a wrap nor splitting it into sheets stretches it, and the sheets meet edge to
+  edge.
+- All of a wrap's faces, waste and holes are on its sheets, before any spare ones are left out.
+- No target is on a hole, and each corner that's clear of the holes has one. Neighboring sheets share
+  two targets on their join, at least 40 mm apart.
+
+That the sheets can always be shifted to leave room for those targets is only tested. No joint is
+known for which they can't, and it would be refused.
+
+**Saving paper drops or moves no hole and no hatching.** It's proved that:
+
+- With the tick off, no sheet is left out.
+- With it on, only spare sheets are left out, and the rest keep their places and their order. Every
+  point inside any hatching or hole is on a sheet that prints.
+
+It's checked on every call that the sheets that are left hang together by their sides, and have some
+of the fold and some of the setting line on a reference face. If not, every sheet prints. "Some" may
+be a sliver. Nothing protects the rest of a plain line, such as the shoulder, or any words but a
+depth.
+
+It's only tested that as many sheets as possible are left out, that a depth beside its cut prints,
+and that the tick changes no code or refusal.
+
+**A changed joint gets a new code.** A code spells a number, which is worked out from a list of the
+timbers' and the joint's sizes. It's proved that changing just one of those changes the number. That
+the list is right, the spelling, and that every sheet has the page's code are only tested. If several
+sizes change, the code may rarely stay the same.
+
+**Nothing prints while a hole or a mortise's cheek breaks its margin.** It's proved that:
+
+- A joint is approved exactly when it keeps every margin, it fits, and room is found for its targets.
+  Otherwise there's a reason to give.
+- The page opens the print dialog only after approving the sidebar's joint or the class.
+- Even with no margins, no hole in an approved joint is off its face or in the waste.
+- No drag, starting joint, trim or entry of another length changes a margin.
+- The wood under a mortise is found to be thin exactly when there's some, but less than the margin. A
+  housing is found to be deep exactly when it's over 1 1/2 inches.
+
+It's only tested that the dialog does open for a sound joint, that the browser's own Print command
+gets just the reasons for any other, and that an old size isn't printed while a new one is being
+typed.
+
+**Only a joint that fits is printed.** It's proved that:
+
+- A joint is found to fit exactly when its floor is in the post, its mortise has wood on both sides,
+  the beam can fill any housing, the tenon is inside the beam and any housing, and the drawbore is at
+  most a quarter of the peg. If the housing runs right across the post, the beam has to fill only its
+  height, so a thin beam leaves part of it open.
+- Every starting joint and every trimmed joint fits, and no drag makes a joint stop fitting.
+- Trimming moves the mortise toward the front or back only if it isn't inside both timbers. It cuts
+  the mortise's height only if that overruns the beam, or a housing that the joint already had.
+
+Which reason is given for a joint that doesn't fit is only tested.
+
+**A class's print has exactly its ticked wraps, and none for a pair that's refused.** It's proved
+that:
+
+- A class is approved exactly when some pair has a tick, and every pair with a tick could be printed
+  alone. The pairs that are blamed are exactly the refused ones with a tick.
+- It then has those pairs once each, in order, with just their ticked wraps, mortise first.
+- Each pair gets its own timbers, and the shared joint, margins and paper. If it has a housing and
+  the sidebar's post has none, that housing is resized as little as it can be. So changing the
+  sidebar's post can change a pair's code or verdict.
+
+That the page draws those wraps, and that Open gives the sidebar the same design, are only tested.
+
+**Changing one pair changes nothing else.** It's proved that:
+
+- Adding, pasting, editing, ticking or removing leaves every other pair as it was, and in order. Tick
+  all and Untick all set every tick, and nothing else.
+- A pair's wraps don't depend on the rest of the list.
+- A list never has over 24 pairs, or two names that differ only in case.
+- A paste adds a pair for each line that isn't blank, or adds none.
+
+It's only tested that a change to the list leaves the joint and the margins alone, which names and
+lines are accepted, and what a line is read as.
+
+**An Open names the pairs that it changes.** It's proved that comparing two joints finds each pair
+that becomes refused or ready, or stays ready with a new code, and no pair that stays ready with the
+same code. Pairs that stay refused are only tested. So are which two joints the page compares, and
+for how long it names the pairs.
 
 It's also proved that nothing can panic in working out a dragged, starting or trimmed joint, in
-approving it or a class, or in working out its cuts, holes, sheets and targets. That choosing
-which spare sheets to leave out can't panic is only tested, as are following the pointer, reading
-lengths, undo and saving. The limits on each length and name are checked at run time, as it's typed
-or loaded.
+approving it or a class, or in working out its cuts, holes, sheets and targets. That choosing which
+spare sheets to leave out can't panic is only tested.
 
 The printed sheets are tested in five ways, on a few chosen joints or on some that are drawn at
 random.
@@ -148,6 +242,9 @@ random.
 - test/depths.mjs measures each depth's type, and checks that it's clear of other words.
 - test/true_to_size.mjs prints to PDF on all four papers, and measures each page and its rulers.
   test/class_to_size.mjs does the same for a class, and test/saved_paper.mjs with Save paper on.
+
+test/class_sheets.mjs also compares a class's sheets with each pair's own, mark for mark, and
+test/saved_paper.mjs compares a print that saves paper with the whole one.
 
 Printing has been tried only to PDF in Chromium, and not on a printer, so do check the rulers.
 
