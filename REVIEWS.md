@@ -74,3 +74,67 @@ These follow the ticket or README.md, but could hurt a user. The first four have
   housing will stand open.
 - **A housing can be "0 in deep".** With a Post width of 7.505, the mortise wrap says "Cut 0 in deep",
   and the tenon wrap has 3/8 and 5/8 in pared off the beam to go into it.
+
+## 2027-01-08, second review, at bbdac61
+
+I looked where the review above didn't, again in the built page in Chromium: Ctrl+Z and redo inside
+fields, the overlay, touch on a phone-sized screen, Back to a page whose save had changed, storage
+that's full, printing in dark mode or with a toast showing, and Save paper with a 36 in tenon or a
+class of 24 (0.3 s at worst). I also made up joints at random, not from the starting ones, in both
+hands, entries and units and on all four papers. Every verdict agreed with a separate model, and so
+did every hole of the 4,710 that printed, whose depths were all legible and whose words didn't
+overlap. I saw no panic. Nothing was tried on a printer, a real phone or another browser. The code
+hasn't changed, so the bugs above still stand.
+
+Each case begins from the page as it first opens.
+
+### Bugs, worst first
+
+1. **After Ctrl+Z in a field, the page can show one size or margin and print another.**
+   - Open "Your edge margins". Enter `3` in "To tenon's end", which refuses printing. Click Beam
+     depth, go back, and enter `2`. Close the group, click Beam depth, press Ctrl+Z, and open the
+     group again. The margin shows **3**, and the overlay shows 2 23/32 at both holes. SPEC.md has
+     that refused. But the page says "Every hole keeps your margins", and the Print button prints.
+     It stays so after another size is entered.
+   - Likewise open "Pegs", enter a Peg diameter of `5/8`, close the group, click Beam depth, press
+     Ctrl+Z, and open it again. The field shows **3/4**, and the Print button gives wraps that say
+     **"Bore 5/8 in"** (code NXSN4B).
+   - No group has to be closed for the browser's own Print command. Type `9` in Post width, and press
+     Tab and then Ctrl+Z. The field shows 8 1/8, but the PDF has 11 sheets for a 9 in post (code
+     NGQHC8), and a reload brings back 9. It should have the 10 sheets of code 5823ZV, or the line
+     that asks for Enter. A size in the class's list does the same, and so does a redo by
+     Ctrl+Shift+Z. Here the Print button and Ctrl+P do print what's shown.
+
+   README.md says that Ctrl+Z undoes a change, and that an old size isn't printed while a new one is
+   being typed. The fields and the print should agree, or nothing should print.
+
+2. **Ctrl+Z in a field can keep the last change, and take back an earlier measurement.** Enter `9` in
+   Post width, and `8.25` in Beam depth. Press Ctrl+Z, which should put Beam depth back to 7 7/8. It
+   stays 8 1/4. Press it again: Post width goes back to 8 1/8, and Beam depth is still 8 1/4. The
+   Print button then prints that pair of timbers, which she never had (code Q4B728). Or enter `9` in
+   Post width, press Wall girt, click Beam depth, press Ctrl+Z and click away. The girt stays, the
+   post goes back to 8 1/8, and the joint is refused.
+
+3. **The overlay hides a hole's figures, and shows a false one, when two pegs are level.** Press
+   Through tenon, and put Peg 2 at 4 from the shoulder and 2 from the top (code DN7XZW, which
+   prints). SPEC.md has the overlay show the wood beyond each hole. Neither of Peg 1's figures, 5 23/32
+   and 1 1/8, can be seen. The strip beyond it reads just **"3"**, where there's 1 3/4 in of wood
+   before the next hole. That's the start of Peg 2's "3 5/8", with the rest under Peg 1.
+
+### For the owner to decide
+
+- **The wood beyond a hole is measured straight through another hole.** In bug 3's joint, "See the
+  drawbore" gives Peg 1 5 23/32 in to the tenon's end, so it keeps the 2 in margin. Peg 2's hole is
+  1 3/4 in along the same grain, and only "Between holes" applies to that.
+- **A beam that's mistyped too large gets no caution, though a post does.** Paste `Cy; 8; 8; 18; 6`.
+  Cy is ready, and the tenon wrap says "Cut 10 1/2 in deep" on the underside. A real 12 in beam loses
+  4 1/2 in there, also with no caution.
+- **No caution is on a wrap's own sheets.** Choose reference side, press Through tenon, and set Post
+  width to 8 7/16. The page cautions that 1/16 in is left under the mortise. The student who chops it
+  gets only "Mortise, 8 3/8 in deep from this face".
+- **Switching the side and back, while the sidebar's post is too narrow, changes the class's joint.**
+  Paste `Ann; 8 1/4; 8; 8; 6`, and set Post width to 7. Choose reference side: Ann is ready, with no
+  housing. Choose far side again: the floor is 7 and not 7 1/2, her housing is 1 1/4 in deep and not
+  3/4, and her code is RFVQMN and not ZC4SD8. Nobody is named.
+- **Two names can print alike.** `Ann Lee` is accepted beside the same name with two spaces in it,
+  and the handout list shows both as "Ann Lee". A name that's just a zero-width space prints blank.
