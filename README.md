@@ -36,6 +36,11 @@ stet test --thorough --scripts    # needs Node 22.15 or later, and Chromium
   Printing is also refused for a drawbore of over a quarter of the peg.
 - The Print button and Ctrl+P first enter a size that's being typed. The browser's own Print
   command can't, so it gets a line that asks for Enter.
+- In a field whose typing isn't entered yet, Ctrl+Z takes back only that typing, and Ctrl+Shift+Z
+  does nothing. Otherwise they do just what Undo and Redo do, wherever the focus is. The browser's
+  own Undo command never changes a size or a pair's name.
+- "Name on the sheets" counts as entered at Enter, or once she leaves it. In "Paste a list", Ctrl+Z
+  takes back one paste or run of keys at a time, and Ctrl+Shift+Z puts it back.
 - A hole's margins are measured from its rim, and in the tenon from the offset hole. A hole may be
   exactly on its margin. The wood that's left is shown rounded down.
 - A fifth margin, "Beside the mortise", is the least wood between the mortise and the post's front,

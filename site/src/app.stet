@@ -42,7 +42,13 @@ fn run(shortcut: Shortcut) {
 view Page() {
   var listener = shortcuts.Listener()
 
-  <div class="page light" on.keydown={if @listener.press(event, commands) is some(id) { run(id) }}>
+  // The listener would leave a field's Ctrl+Z to the browser, whose history isn't the joint's. A
+  // field that has typing to take back stops the key before it gets here.
+  fn hear(key: KeyEvent) {
+    if @listener.press(KeyEvent { ..key, in_text_field: false }, commands) is some(id) { run(id) }
+  }
+
+  <div class="page light" on.keydown={hear(event)}>
     <div class="workbench">
       <Masthead/>
       <Sidebar/>

@@ -5,6 +5,7 @@ import storage
 import extra/undo { History }
 import ./rules/class_job { approve_class, changed_pairs, refused_pairs }
 import ./rules/design { Design }
+import ./rules/dimensions { Dimension }
 import ./rules/dragging { Grip, Pull, dragged }
 import ./rules/fit
 import ./rules/job { approve }
@@ -83,6 +84,14 @@ pub fn change(make_change: fn(edit Design)) {
   var changed = @version
   make_change(edit changed.work.design)
   step_to(changed)
+}
+
+// A press on a handle takes hold just before it ends an entry. So this keeps the drag, unless its
+// handle has gone with the housing.
+pub fn set_length(dimension: Dimension, length: Int) {
+  held = copy @drag
+  change(it => dimension.write(edit it, length))
+  if @settled.is_housed() or held?.grip is not some(:housing_seat | :housing_back) { @drag = held }
 }
 
 // If the change fails, nothing is changed.

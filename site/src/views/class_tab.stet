@@ -2,6 +2,7 @@
 import fields as record_fields
 import icons { Icon }
 import extra/data_table
+import extra/undo { History }
 import widgets/toasts
 import ../bench
 import ../rules/design { Design }
@@ -11,13 +12,17 @@ import ../rules/length { Units }
 import ../rules/pasting { Fault, paste }
 import ../rules/roster { Measure, Objection, Pair, longest_name, max_pairs }
 import ../rules/wrap { Part }
-import ./fields { Entry, LengthInput, ask_for_length, describe_limits }
+import ./fields {
+  Entry, LengthInput, ask_for_length, describe_limits, is_redo, is_undo, keep_in_field,
+}
 import ./verdict { Cautions, class_advice, problems_with }
 
 data Row is record_fields.Fields { id: Int }
 
-// This outlasts a visit to another tab.
+// These outlast a visit to another tab. A list is a lot to lose, so Ctrl+Z takes back just one
+// paste or one run of keys, and that can be put back.
 var pasted = ""
+var edits = History<Text>.new()
 
 pub view ClassTab() {
   <div class="stack class-tab">
@@ -173,6 +178,21 @@ view Outcome(design: Design) {
 
 view PasteBox() {
   var complaint = ""
+  var is_mid_run = false
+
+  fn follow(edited: Str, is_paste: Bool) {
+    if is_paste or not @is_mid_run { @edits.record(@pasted) }
+    (@pasted, @is_mid_run) = (edited, not is_paste)
+  }
+
+  fn hear(key: KeyEvent) {
+    if not is_undo(key) and not is_redo(key) { return }
+    @is_mid_run = false
+    has_moved = if is_undo(key) { @edits.undo(edit @pasted) } else { @edits.redo(edit @pasted) }
+
+    // Once the box is empty, the keys are the page's again.
+    if has_moved or not @pasted.is_empty() { keep_in_field(key) } else { @edits.clear() }
+  }
 
   fn add_pairs() {
     @complaint = ""
@@ -182,6 +202,7 @@ view PasteBox() {
     }
 
     @pasted = ""
+    @edits.clear()
   }
 
   <form class="board paste-box" on.submit={add_pairs()}>
@@ -191,7 +212,11 @@ view PasteBox() {
         aria-label="Paste a list"
         placeholder="A name; 8 1/4; 8; 8; 6"
         spellcheck="false"
-        value={edit @pasted}
+        value={@pasted}
+        on.input={follow(value, event.input_type == "insertFromPaste")}
+        on.keydown={hear(event)}
+        on.pointerdown={@is_mid_run = false}
+        on.blur={@is_mid_run = false}
       ></textarea>
       <small>
         "A line for each pair: its name, post width, post thickness, beam depth and beam thickness, with tabs or semicolons between them."

@@ -1,3 +1,4 @@
+import widgets/shortcuts
 import widgets/toasts
 import ../bench
 import ../rules/dimensions { Dimension }
@@ -19,7 +20,7 @@ pub view LengthField(dimension: Dimension) {
       title={dimension.title()}
       length={dimension.read(bench.design)}
       limits={dimension.limits}
-      on.enter={bench.change(it => dimension.write(edit it, value))}
+      on.enter={bench.set_length(dimension, value)}
     />
   </label>
 }
@@ -41,19 +42,46 @@ pub view LengthInput(title: Str, length: Int, limits: Span, on.enter: Int) {
 
 // An entry that's refused is put back as it was, so a field always shows what would be printed.
 pub view Entry(kind: Typed, title: Str, text: Str, on.enter: Text) {
-  // With `on.input`, Stet would no longer treat this as a field that waits for `on.change`.
+  var typed: Text? = none
+
+  fn drop_typing() {
+    @typed = none
+    stop_typing()
+  }
+
+  // The browser's own Undo and Redo can reach this field from any other, even while it's hidden.
+  fn follow(edited: Str, edit_kind: Str) {
+    if edit_kind.starts_with("history") { return drop_typing() }
+    (@typed, @typing) = (edited, kind)
+  }
+
   <input
     aria-label={title}
     autocomplete="off"
-    value={text}
-    on.beforeinput={@typing = kind}
+    value={@typed else text}
+    on.input={follow(value, event.input_type)}
+    on.keydown={if @typed is not none and takes_typing_back(event) { drop_typing() }}
     on.change={
-      stop_typing()
-      on.enter(value)
+      drop_typing()
+      if value != text { on.enter(value) }
     }
-    on.keyup.enter={stop_typing()}
-    on.blur={stop_typing()}
+    on.keyup.enter={drop_typing()}
+    on.blur={drop_typing()}
   />
+}
+
+// For a field whose typing isn't entered yet. Neither Undo nor Redo gets past it to the joint.
+pub fn takes_typing_back(key: KeyEvent) -> Bool {
+  if is_undo(key) or is_redo(key) { keep_in_field(key) }
+  is_undo(key)
+}
+
+pub fn is_undo(key: KeyEvent) -> Bool { shortcuts.keys_of(key) is some("mod+z") }
+pub fn is_redo(key: KeyEvent) -> Bool { shortcuts.keys_of(key) is some("mod+shift+z" | "mod+y") }
+
+pub fn keep_in_field(key: KeyEvent) {
+  key.prevent_default()
+  key.stop_propagation()
 }
 
 // This runs on for a moment, so that a press of Print that ended the entry can tell that it failed.

@@ -37,6 +37,22 @@ test "the tenon, the housing and the pegs follow the pointer" {
   expect ["Peg 2 from shoulder", "Peg 2 from top"].map(it => tab.value(it)) == ["2", "4 7/8"]
 }
 
+test "a drag that ends an entry keeps both" {
+  tab = open_bench()
+  typed = each("8", "7 7/8")
+  tab.type("Post thickness", typed)
+  drag(tab, "#front-view", "Tenon's end", -1.0, 0.0)
+  expect [tab.value("Post thickness"), tab.value("Tenon length")] == [typed, "5 1/2"]
+  expect tab.count(css(".sheet")) > 0
+}
+
+test "an entry that takes away the handle leaves no drag behind" {
+  tab = open_bench()
+  tab.type("Post width", "7 1/2")
+  drag(tab, "#front-view", "Housing's seat", 0.0, -0.5)
+  expect tab.value("Housing height") == "7 1/2" and tab.count(css(".sheet")) > 0
+}
+
 test "from above, up the screen is toward the back" {
   tab = open_bench()
   drag(tab, "#top-view", "Tenon, front to back", 0.0, -0.5)
