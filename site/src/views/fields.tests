@@ -1,4 +1,4 @@
-import test_tabs { BrowserTab, css, open_tab }
+import test_tabs { BrowserTab, becomes_true, css, open_tab, wait }
 import ../steps { ann, enter, on_paper, open_bench, open_class, outcomes, paste_pairs }
 
 with test_tabs
@@ -109,4 +109,44 @@ test "in the paste box it takes back one edit at a time, which can be put back" 
     tab.press(key)
     expect [tab.value("Paste a list"), tab.value("Post width")] == [listed, width]
   }
+}
+
+test "a size is taken as typed even if the field already shows it, and is a step to undo" {
+  tab = open_wraps()
+  enter(tab, "In from front", "19 mm")
+  expect tab.value("In from front") == "3/4" and tab.is_disabled("Can't print yet")
+  tab.type("In from front", "3/4")
+  tab.press(each("enter", "tab", "ctrl+p"))
+  expect becomes_true(1s, () => code(tab) == "VFQPFB")
+
+  // The same length again is no step.
+  enter(tab, "In from front", "3/4")
+  tab.click("Undo")
+  expect tab.value("In from front") == "3/4" and tab.is_disabled("Can't print yet")
+}
+
+test "a rounded size isn't entered unless it's typed" {
+  set_time_limit(120s)
+  tab = open_wraps()
+  tab.click("Millimeters")
+  tab.press_in("Post width", "enter")
+  for _ in 0..4 { tab.press("tab") }
+  tab.type("Post width", "206.4")
+  for key in ["ctrl+z", "enter", "ctrl+p"] { tab.press(key) }
+  wait(1s)
+  expect code(tab) == "5823ZV" and tab.is_disabled("Undo")
+
+  expect tab.value("Drawbore offset") == "2.4"
+  enter(tab, "Drawbore offset", "2.4")
+  expect code(tab) == "VYD3QN"
+}
+
+test "two sizes that look equal are equal once she types them" {
+  tab = open_wraps()
+  tab.click("Millimeters")
+  enter(tab, "Housing height", "7 7/8in")
+  enter(tab, "Beam depth", "200.0")
+  expect tab.value("Housing height") == "200" and tab.is_visible("Trim the joint to fit")
+  enter(tab, "Housing height", "200")
+  expect code(tab) == "MRJ474"
 }
