@@ -4,14 +4,15 @@
 import assert from "node:assert/strict";
 import { withPage } from "./support/browser.mjs";
 
-// What can be typed in each field, with the length in ticks and how it's then shown.
-const inch = 8128;
+// What can be typed in each field, with the length in ticks and how it's then shown. Each field has
+// two lengths that look alike.
+const [inch, mm] = [8128, 320];
 const choices = {
-  "Post width": [["8 1/8", 8.125 * inch], ["9", 9 * inch], ["8.25", 8.25 * inch, "8 1/4"]],
-  "Beam depth": [["7 7/8", 7.875 * inch], ["8", 8 * inch], ["8.5", 8.5 * inch, "8 1/2"]],
-  "Peg diameter": [["3/4", 0.75 * inch], ["5/8", 0.625 * inch]],
-  "To tenon's end": [["2", 2 * inch], ["3", 3 * inch]],
-  "Ann's post width": [["8 1/4", 8.25 * inch], ["9", 9 * inch], ["8", 8 * inch]],
+  "Post width": [["8 1/8", 8.125 * inch], ["206.4 mm", 2064 * mm / 10, "8 1/8"], ["8.25", 8.25 * inch, "8 1/4"]],
+  "Beam depth": [["7 7/8", 7.875 * inch], ["200 mm", 200 * mm, "7 7/8"], ["8", 8 * inch]],
+  "Peg diameter": [["3/4", 0.75 * inch], ["19 mm", 19 * mm, "3/4"], ["5/8", 0.625 * inch]],
+  "To tenon's end": [["2", 2 * inch], ["50.7 mm", 507 * mm / 10, "2"], ["3", 3 * inch]],
+  "Ann's post width": [["8 1/4", 8.25 * inch], ["209.5 mm", 2095 * mm / 10, "8 1/4"], ["9", 9 * inch]],
 };
 const fields = Object.keys(choices);
 const shown = (field, length) => choices[field].filter((it) => it[1] === length).map((it) => it[2] ?? it[0])[0];
@@ -50,7 +51,7 @@ await withPage(async (page) => {
     for (const group of document.querySelectorAll("details")) group.open = group.contains(field);
   }, label);
 
-  for (let session = 0; session < 4; session++) {
+  for (let session = 0; session < 6; session++) {
     await page.startAfresh();
     await page.pasteClass(["Ann; 8 1/4; 8; 8; 6"]);
 
@@ -72,11 +73,17 @@ await withPage(async (page) => {
     }
 
     const steps = {
-      async type() {
+      async type(choice) {
         if (!choices[focus]) return;
-        typing = oneOf(...choices[focus], ["81/4"]);
+        typing = choice ?? oneOf(...choices[focus], ["81/4"]);
         await goTo(focus);
         await page.send("Input.insertText", { text: typing[0] });
+      },
+
+      // She enters a size, and then types the figure that it's shown as.
+      async retype() {
+        await steps.type(choices[focus]?.[1]).then(steps.enter);
+        await steps.type(choices[focus]?.[0]);
       },
       async enter() {
         if (choices[focus]) await press("Enter", 13, { text: "\r" }).then(finish);
@@ -105,9 +112,9 @@ await withPage(async (page) => {
     };
 
     for (let turn = 0; turn < 80; turn++) {
-      const step = oneOf("type", "type", "type", "enter", "enter", "move", "move", "undo", "undo", "redo", "menu");
+      const step = oneOf("type", "type", "retype", "enter", "enter", "move", "move", "undo", "undo", "redo", "menu");
       await steps[step]();
-      const prints = !typing && lengths[3] === 2 * inch;
+      const prints = !typing && lengths[3] < 3 * inch;
       const when = `turn ${turn} of session ${session}: ${step} in ${focus}`;
       assert.deepEqual({ when, ...(await page.run(readPage, fields)) }, {
         when,
