@@ -34,6 +34,9 @@ stet test --thorough --scripts    # needs Node 22.15 or later, and Chromium
 - A timber that's too *small* doesn't change the joint. Printing is refused, and the page offers to
   trim the joint. Trim gives a housing that's too large for the beam a starting joint's size.
   Printing is also refused for a drawbore of over a quarter of the peg.
+- Fields show sizes rounded, to 1/64 inch or 0.1 mm, so two that look equal may differ. A size that's
+  typed and entered is taken as typed, even if the field already showed it, and is a step to undo if
+  the length changed. Enter, Tab or printing changes nothing in a field where nothing was typed.
 - The Print button and Ctrl+P first enter a size that's being typed. The browser's own Print
   command can't, so it gets a line that asks for Enter.
 - In a field whose typing isn't entered yet, Ctrl+Z takes back only that typing, and Ctrl+Shift+Z

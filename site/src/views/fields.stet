@@ -49,6 +49,12 @@ pub view Entry(kind: Typed, title: Str, text: Str, on.enter: Text) {
     stop_typing()
   }
 
+  // `text` may be rounded, so what counts is whether she typed, and not whether the text differs.
+  fn finish() {
+    if @typed.take() is some(entered) { on.enter(entered) }
+    stop_typing()
+  }
+
   // The browser's own Undo and Redo can reach this field from any other, even while it's hidden.
   fn follow(edited: Str, edit_kind: Str) {
     if edit_kind.starts_with("history") { return drop_typing() }
@@ -61,12 +67,13 @@ pub view Entry(kind: Typed, title: Str, text: Str, on.enter: Text) {
     value={@typed else text}
     on.input={follow(value, event.input_type)}
     on.keydown={if @typed is not none and takes_typing_back(event) { drop_typing() }}
+    on.keydown.enter.prevent={finish()}
+    on.blur={finish()}
     on.change={
-      drop_typing()
-      if value != text { on.enter(value) }
+      // An extension can fill in a field with no keys.
+      if value != text { @typed = value }
+      finish()
     }
-    on.keyup.enter={drop_typing()}
-    on.blur={drop_typing()}
   />
 }
 
