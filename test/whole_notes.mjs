@@ -39,11 +39,28 @@ const timbers = (...sizes) =>
   Object.fromEntries(["Post width", "Post thickness", "Beam depth", "Beam thickness"].map((field, i) => [field, `${sizes[i]}`]));
 const nearSide = { "It enters the post's": "reference_side" };
 
+// The same joints are drawn on every run. With no margins, every starting joint in these prints.
+let seed = 1;
+const below = (count) => (seed = (seed * 48271) % 2147483647) % count;
+const oneOf = (...choices) => choices[below(choices.length)];
+const margins = ["To tenon's end", "To its other edges", "To post's edges", "Between holes", "Beside the mortise"];
+function drawJoint() {
+  const fields = {
+    Paper: oneOf("letter", "a4", "letter", "a4", "tabloid", "a3"),
+    "The beam is on": oneOf("beam_on_left", "beam_on_right"),
+    "It enters": oneOf("far_side", "reference_side"),
+    ...timbers(...Array.from({ length: 4 }, () => 8 + below(25) / 4)),
+    ...Object.fromEntries(margins.map((field) => [field, "0"])),
+  };
+  return [fields, oneOf("Tie beam", "Wall girt", "Through tenon", "Anchor beam")];
+}
+
 const joints = [
   [{ ...nearSide, ...timbers(7.25, 8, 10.5, 6.25) }, "Wall girt", "X84ZTT"],
   [timbers(10.25, 8.75, 8.75, 4.25), "Anchor beam", "TR2XWJ"],
   [timbers(11.75, 6, 11.75, 6), "Anchor beam", "8R6BM4"],
   [{ ...nearSide, ...timbers(10, 10, 10, 8) }, "Tie beam", "XWG2NT"],
+  ...Array.from({ length: 12 }, drawJoint),
 ];
 
 await withPage(async (page) => {
@@ -54,7 +71,7 @@ await withPage(async (page) => {
     await page.fillIn(fields);
     for (const label of [starter, "Save paper"]) await page.run(press, label);
     const found = await page.run(() => document.querySelector("#joint-code").textContent);
-    assert.equal(found, code);
+    if (code) assert.equal(found, code);
 
     const counts = {};
     for (const [units, symbol] of [["Inches", "in"], ["Millimeters", "mm"]]) {

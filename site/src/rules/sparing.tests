@@ -1,7 +1,8 @@
 import random
+import ../drawing/captions { face_captions }
 import ./design { Design, Entry, Hand, Margins, Peg, Timber }
 import ./job { approve }
-import ./length { inch, mm }
+import ./length { Units, inch, mm }
 import ./samples { area, point }
 import ./sheets { Paper, split }
 import ./starters { Starter, first_design }
@@ -100,5 +101,35 @@ test "any job that saves paper gives wraps that can be set" (seed: u32, paper: P
   job = approve(random_joint(edit dice), paper) else return
   for part in Part.all {
     expect can_be_set(job.printed(part, saves_paper: true), job.wrap(part))
+  }
+}
+
+// A starting joint in timbers of 4 to 16 inches, which is likelier to print than one that's random.
+fn random_starter(edit dice: random.Rng) -> Design {
+  sizes = List.filled_by(4, _ => 16 + dice.below(49))
+  var design = joint_in(sizes, Starter.all[dice.below(4)], Entry.all[dice.below(2)])
+  design.joint.hand = Hand.all[dice.below(2)]
+  design
+}
+
+fn area_inside(kept: [Sheet], place: Area) -> Int {
+  parts = kept.map(sheet => sheet.cell.within(place)).filter(part => not part.is_empty())
+  parts.sum(part => part.x.size() * part.y.size())
+}
+
+fn gives_bore_size(kept: [Sheet], wrap: Wrap, units: Units) -> Bool {
+  notes = Face.all.flat_map(face => face_captions(wrap, face, units))
+  places = notes.filter(it => it.text.starts_with("Bore")).map(it => it.filled())
+  places.any(it => area_inside(kept, it) == it.x.size() * it.y.size())
+}
+
+test "a wrap that saves paper gives its bore size whole" (seed: u32, paper: Paper) {
+  var dice = random.new(seed)
+  for _ in 0..5 {
+    job = approve(random_starter(edit dice), paper) else continue
+    for part in Part.all {
+      printed = job.printed(part, saves_paper: true)
+      for units in Units.all { expect gives_bore_size(printed, job.wrap(part), units) }
+    }
   }
 }
