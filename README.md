@@ -85,12 +85,16 @@ stet test --thorough --scripts    # needs Node 22.15 or later, and Chromium
   - Some of the line that the wrap is set by prints, on a reference face.
   - A depth that's written beside its cut prints, with its pointer. That's so for where it would be
     in either unit, so the units never change a count.
+  - Each wrap gives its bore size whole, on the front or the back, in either unit.
 - Of the ways that save equally many, the one whose sheets are nearest to that line is printed.
-- Other words and lines can be lost with a spare sheet, such as a face's name, the arrow to its
-  edge, the bore size, or most of the shoulder line on the front of a beam over about 10 inches deep.
-- The sheets that print are drawn just as before, keep their order and their names, and are counted
+- Every note is whole or absent, even once the sheets are trimmed on their dotted lines. One that
+  would run onto a sheet that's left out is left off, and so may one that comes close, since
+  typefaces differ. The three lines at a face's edge and their arrow are one note.
+- Other lines can be lost with a spare sheet, such as most of the shoulder line on the front of a
+  beam over about 10 inches deep.
+- The sheets that print are otherwise drawn just as before, keep their order and their names, and are counted
   afresh, as in "1C (1 of 4)". Every count leaves out the same sheets.
-- "Wraps and sheets" grays the sheets that won't print, and says how many are saved, and how many
+- "Wraps and sheets" grays the sheets and notes that won't print, and says how many are saved, and how many
   spare ones still print.
 
 ## The class

@@ -18,9 +18,11 @@ function readSheets() {
     return { left, top, right: left + width.baseVal.value, bottom: top + height.baseVal.value };
   };
   const describe = (it) => [it.tagName, ...[...it.attributes].map(({ name, value }) => `${name}=${value}`).sort()].join(" ");
+  const isNote = (it) => it.closest(".wrap text:not(.depth), [data-from=edge_note]");
 
   return [...document.querySelectorAll(".sheet")].map((sheet) => {
     const all = (selector) => [...sheet.querySelectorAll(selector)], cell = boxOf(sheet.querySelector(".join"));
+    const marks = (selector) => all(selector).filter((it) => !isNote(it));
     const isHatched = all(".waste rect").map(boxOf).some((it) =>
       it.left < cell.right - 0.001 && it.right > cell.left + 0.001 && it.top < cell.bottom - 0.001 && it.bottom > cell.top + 0.001);
     const isBored = all(".hole circle").some(({ cx, cy, r }) => {
@@ -34,7 +36,12 @@ function readSheets() {
       hasFold: cell.left <= 0 && 0 <= cell.right,
       hasSettingLine: cell.top <= 0 && 0 <= cell.bottom,
       targets: all(".target").map((it) => it.getAttribute("transform")),
-      drawing: [...all("*").map(describe), ...all("text:not(.heading)").map((it) => it.textContent)].join("\n"),
+      drawing: [...marks("*").map(describe), ...marks("text:not(.heading)").map((it) => it.textContent)].join("\n"),
+      cell,
+      notes: all("*").filter(isNote).map((it) => ({
+        drawing: `${describe(it)} ${it.textContent}`,
+        face: it.closest("[data-face]") && boxOf(it.closest("[data-face]").querySelector(".panel")),
+      })),
     };
   });
 }
@@ -48,6 +55,8 @@ function tapeTogether([first, ...rest]) {
   return taped;
 }
 
+const overlap = (a, b) => a.left < b.right && b.left < a.right && a.top < b.bottom && b.top < a.bottom;
+
 const papers = { letter: [215.9, 279.4], tabloid: [279.4, 431.8], a4: [210, 297], a3: [297, 420] };
 const sizes = (post, beam) => ({ "Post width": post, "Post thickness": post, "Beam depth": beam, "Beam thickness": beam });
 const nearSide = { "It enters the post's": "reference_side" };
@@ -58,7 +67,7 @@ const joints = [
   [{ Paper: "letter", ...nearSide, ...sizes("10", "10"), "Housing height": "9 1/2" }, 16, 10],
   [{ Paper: "tabloid", ...nearSide }, 5, 4],
   [{ Paper: "a3", ...sizes("20", "16"), "Floor from reference": "19 1/2", "Housing height": "16", "The beam is on": "beam_on_left" }, 17, 11],
-  [{ Paper: "a4", ...largest }, 115, 68],
+  [{ Paper: "a4", ...largest }, 115, 69],
 ];
 
 await withPage(async (page) => {
@@ -70,9 +79,18 @@ await withPage(async (page) => {
     const printed = await page.run(readSheets);
     expectTrueSheets(await printPages(page), savedCount, papers[fields.Paper]);
 
-    const uncounted = (sheets) => sheets.map(({ count, ...sheet }) => sheet);
+    const uncounted = (sheets) => sheets.map(({ count, notes, ...sheet }) => sheet);
     const wanted = whole.filter((sheet) => !sheet.isSpare || printed.some((it) => it.name === sheet.name));
     assert.deepEqual(uncounted(printed), uncounted(wanted));
+
+    // The notes are as they were too, but that a face which has lost paper may lose some.
+    for (const [i, { name, notes }] of wanted.entries()) {
+      const gaps = whole.filter((it) => it.name.split("-")[0] === name.split("-")[0] && !wanted.includes(it));
+      const mayGo = ({ face }) => gaps.some(({ cell }) => !face || overlap(cell, face));
+      const isDrawn = (note) => printed[i].notes.some((it) => it.drawing === note.drawing);
+      assert.deepEqual(notes.filter((it) => !isDrawn(it) && !mayGo(it)), []);
+      assert.deepEqual(printed[i].notes.filter((it) => !notes.some((note) => note.drawing === it.drawing)), []);
+    }
     for (const part of ["post", "beam"]) {
       const wrap = printed.filter((it) => it.name.startsWith(part));
       assert.deepEqual(wrap.map((it) => it.count), wrap.map((_, i) => `${i + 1} of ${wrap.length}`));

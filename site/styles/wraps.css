@@ -37,6 +37,7 @@
 .flat .cell-name { fill: var(--sheets); font-weight: 700 }
 .flat .cell.left-out { fill: #9a9da3; fill-opacity: 0.7; stroke: #555 }
 .flat .cell-name.left-out { fill: #444 }
+.flat .left-off { filter: grayscale(1); opacity: 0.35 }
 
 .wraps { --gap: 0.75rem }
 .wrap-fields { align-items: end }

@@ -22,6 +22,7 @@ pub table Role    | classes: Literal {
   fold            | "of-reference"
   datum           | "datum-name"
   note            | "note"
+  bore            | "note"
   edge_note       | "edge-note"
   depth           | "depth"
 }
@@ -87,13 +88,9 @@ pub fn face_captions(wrap: Wrap, face: Face, units: Units) -> List<Caption> {
     },
   ]
   if not marks.waste.any(it => it.is_mortise()) {
-    for i, text in outline_notes(wrap, face, units) {
+    for i, (role, text) in outline_notes(wrap, face, units) {
       bottom = outline.y.to - mm - i * line_height
-      found.push(Caption {
-        role: :note,
-        text,
-        room: Area(outline.x, Span(bottom - line_height, bottom)),
-      })
+      found.push(Caption { role, text, room: Area(outline.x, Span(bottom - line_height, bottom)) })
     }
   }
 
@@ -125,16 +122,16 @@ fn edge_note(wrap: Wrap, face: Face) -> List<Caption> {
 }
 
 // These go in the mortise's or the tenon's outline, from the bottom up.
-fn outline_notes(wrap: Wrap, face: Face, units: Units) -> List<Text> {
+fn outline_notes(wrap: Wrap, face: Face, units: Units) -> List<(Role, Text)> {
   joint = wrap.design.joint
   bore = "Bore {units.show(joint.peg_diameter)}"
   match wrap.part {
-    :post if face.is_bored() => ["Mortise inside. Don't cut.", bore]
-    :post => ["Don't cut."]
+    :post if face.is_bored() => [(:note, "Mortise inside. Don't cut."), (:bore, bore)]
+    :post => [(:note, "Don't cut.")]
     :beam if face.is_bored() => [
-      "Tenon. Bore it before you saw the cheeks.",
-      "{bore}. The {units.show(joint.drawbore)} drawbore is already in.",
+      (:note, "Tenon. Bore it before you saw the cheeks."),
+      (:bore, "{bore}. The {units.show(joint.drawbore)} drawbore is already in."),
     ]
-    :beam => ["Tenon"]
+    :beam => [(:note, "Tenon")]
   }
 }

@@ -9,7 +9,7 @@ import ./camera { full_size }
 import ./shapes { Block }
 import ./wrap_drawing { WrapDrawing }
 
-pub view SheetDrawing(wrap: Wrap, sheet: Sheet, units: Units, heading: Str) {
+pub view SheetDrawing(wrap: Wrap, sheet: Sheet, gaps: [Area], units: Units, heading: Str) {
   (across, down) = (to_mm(sheet.format.width()), to_mm(sheet.format.height()))
   (width, height) = if sheet.format.is_turned { (down, across) } else { (across, down) }
   turn = if sheet.format.is_turned { "translate({width} 0) rotate(90)" } else { "rotate(0)" }
@@ -32,7 +32,7 @@ pub view SheetDrawing(wrap: Wrap, sheet: Sheet, units: Units, heading: Str) {
         height={window.height}
         viewBox="{shown.x} {shown.y} {shown.width} {shown.height}"
       >
-        <WrapDrawing wrap={wrap} units={units} shown={sheet.shown()}/>
+        <WrapDrawing wrap={wrap} units={units} shown={sheet.shown()} gaps={gaps}/>
         <Block class="join" camera={full_size} area={sheet.cell}/>
         for i, mark in targets_on(sheet, wrap) key i {
           <AlignmentMark center={mark}/>

@@ -6,25 +6,39 @@ import ../rules/wrap { Wrap }
 import ./camera { full_size }
 import ./captions { Caption, Pointer, face_captions, fold_caption }
 import ./depths { depth_captions }
+import ./notes { whole_notes }
 import ./shapes { Block, Disc, Hatched, LevelLine, PlumbLine }
 
-// Faces that are wholly outside `shown` are left out.
-pub view WrapDrawing(wrap: Wrap, units: Units, shown: Area) {
+// Faces that are wholly outside `shown` are left out. `gaps` are the cells of the sheets that won't
+// print.
+pub view WrapDrawing(wrap: Wrap, units: Units, shown: Area, gaps: [Area]) {
   bounds = wrap.bounds()
 
   <g class="wrap">
     for face in Face.all {
       if wrap.panel(face).within(shown).is_empty() { continue }
-      <FaceDrawing wrap={wrap} face={face} units={units}/>
+      <FaceDrawing wrap={wrap} face={face} units={units} gaps={gaps}/>
     }
     <PlumbLine class="reference-edge" camera={full_size} x={0} y={bounds.y}/>
-    <Words caption={fold_caption(wrap)}/>
+    <Captions words={whole_notes([fold_caption(wrap)], gaps)}/>
   </g>
 }
 
-pub view FaceDrawing(wrap: Wrap, face: Face, units: Units) {
+// The notes that the drawing above leaves off, for a preview to gray.
+pub view LeftOffNotes(wrap: Wrap, units: Units, gaps: [Area]) {
+  groups = Face.all.map(face => face_captions(wrap, face, units)) + [[fold_caption(wrap)]]
+
+  <g class="wrap left-off">
+    for i, notes in groups key i {
+      whole = whole_notes(notes, gaps)
+      <Captions words={notes.filter(note => not whole.has(note))}/>
+    }
+  </g>
+}
+
+pub view FaceDrawing(wrap: Wrap, face: Face, units: Units, gaps: [Area] = []) {
   (panel, marks) = (wrap.panel(face), wrap.marks(face))
-  words = face_captions(wrap, face, units) + depth_captions(wrap, face, units)
+  words = whole_notes(face_captions(wrap, face, units), gaps) + depth_captions(wrap, face, units)
 
   <g data-face={face.name}>
     <Block class="panel" camera={full_size} area={panel}/>
@@ -46,16 +60,20 @@ pub view FaceDrawing(wrap: Wrap, face: Face, units: Units) {
       area={marks.outline.within(panel)}
     />
     <LevelLine class="datum" camera={full_size} x={panel.x} y={0}/>
-    for i, caption in words key i {
-      if caption.pointer is some(pointer) {
-        <Arrow class="pointer" data-from={caption.role.name} pointer={pointer}/>
-      }
-    }
-    for i, caption in words key i { <Words caption={caption}/> }
+    <Captions words={words}/>
     for i, hole in marks.holes key i {
       <Hole center={hole} diameter={wrap.design.joint.peg_diameter}/>
     }
   </g>
+}
+
+view Captions(words: [Caption]) {
+  for i, caption in words key i {
+    if caption.pointer is some(pointer) {
+      <Arrow class="pointer" data-from={caption.role.name} pointer={pointer}/>
+    }
+  }
+  for i, caption in words key i { <Words caption={caption}/> }
 }
 
 view Hole(center: Point, diameter: Int) {

@@ -1,5 +1,6 @@
 // A print job, which is all that the printed sheets are drawn from.
 import ../drawing/depths { depths_beside_cuts }
+import ../drawing/notes { bore_notes }
 import ./design { Design }
 import ./fit { Misfit, fits, misfits }
 import ./geometry { Area }
@@ -8,7 +9,7 @@ import ./margins { Breach, breaches, keeps_margins }
 import ./sheets { Paper, Sheet, is_on_a_sheet }
 import ./sparing {
   hole_reaches_its_points, is_in_hole, is_marked, is_spare, is_usable, no_spare_sheet_has_a_mark,
-  without_spares,
+  sheets_to_print,
 }
 import ./targets { is_laid_out, split_round_holes }
 import ./wrap { Part, Wrap }
@@ -75,7 +76,8 @@ pub fn Job.printed(self, part: Part, saves_paper: Bool) -> List<Sheet> {
   claim result == @sheets(part) or is_usable(result, @wrap(part))
 
   if not saves_paper { return @sheets(part) }
-  without_spares(@sheets(part), @wrap(part), depths_beside_cuts(@wrap(part)))
+  wrap = @wrap(part)
+  sheets_to_print(@sheets(part), wrap, depths_beside_cuts(wrap), bore_notes(wrap))
 }
 
 pub fn Job.sheet_count(self, saves_paper: Bool) -> Int {

@@ -2,41 +2,73 @@
 //
 // A mark is in its place on the timber only while paper joins it to the fold and to the line that
 // the wrap is set by. So a spare sheet that holds others together can't be left out.
+import ../drawing/notes { is_cut }
 import ./geometry { Area, Point, Span }
 import ./layout { Face }
 import ./piece { Tile, smallest_piece }
 import ./sheets { Sheet }
 import ./wrap { Wrap }
 
-// `depths` are those that are written beside their cuts. The search only proposes, and if its
-// sheets wouldn't do, none is left out.
-pub fn without_spares(laid_out: [Sheet], wrap: Wrap, depths: [Area]) -> List<Sheet> {
+// `depths` are those that are written beside their cuts. Any one of `bore_notes` will do, so a
+// spare sheet prints for one only if that can't be helped.
+pub fn sheets_to_print(
+  laid_out: [Sheet],
+  wrap: Wrap,
+  depths: [Area],
+  bore_notes: [List<Area>],
+) -> List<Sheet> {
+  require not bore_notes.is_empty()
   claim result == laid_out.filter(sheet => result.has(sheet))
   claim every sheet in laid_out {
     result.has(sheet) or (is_spare(sheet, wrap) and not depths.any(it => it.overlaps(sheet.cell)))
   }
 
   claim result == laid_out or is_usable(result, wrap)
+  claim any note in bore_notes { not is_cut(note, cells_left_out(laid_out, result)) }
 
-  chosen = fewest_sheets(laid_out, wrap, depths)
-  kept = laid_out.filter(sheet => chosen.has(sheet) or is_needed(sheet, wrap, depths))
+  fewest = without_spares(laid_out, wrap, depths)
+  gaps = cells_left_out(laid_out, fewest)
+  if bore_notes.any(note => not is_cut(note, gaps)) { return fewest }
+
+  ways = bore_notes.map(note => without_spares(laid_out, wrap, depths + note))
+  ways.min_by(kept => (kept.size, kept.sum(distance_from_line))) else panic("there's a bore note")
+}
+
+pub fn cells_left_out(laid_out: [Sheet], kept: [Sheet]) -> List<Area> {
+  laid_out.filter(sheet => not kept.has(sheet)).map(sheet => sheet.cell)
+}
+
+// `words` have to print whole. The search only proposes, and if its sheets wouldn't do, none is
+// left out.
+fn without_spares(laid_out: [Sheet], wrap: Wrap, words: [Area]) -> List<Sheet> {
+  claim result == laid_out.filter(sheet => result.has(sheet))
+  claim every sheet in laid_out {
+    result.has(sheet) or (is_spare(sheet, wrap) and not words.any(it => it.overlaps(sheet.cell)))
+  }
+
+  claim result == laid_out or is_usable(result, wrap)
+
+  chosen = fewest_sheets(laid_out, wrap, words)
+  kept = laid_out.filter(sheet => chosen.has(sheet) or is_needed(sheet, wrap, words))
   if can_be_set(kept, wrap) { kept } else { laid_out }
 }
 
-fn fewest_sheets(laid_out: [Sheet], wrap: Wrap, depths: [Area]) -> List<Sheet> {
+fn fewest_sheets(laid_out: [Sheet], wrap: Wrap, words: [Area]) -> List<Sheet> {
   by_column = laid_out.sorted_by(sheet => (sheet.column, sheet.row))
   tiles = by_column.map(sheet => Tile {
-    is_needed: is_needed(sheet, wrap, depths),
+    is_needed: is_needed(sheet, wrap, words),
     is_anchor: has_setting_line(sheet, wrap),
-    distance: nearest_gap(sheet.cell.y, 0),
+    distance: distance_from_line(sheet),
   })
 
   piece = smallest_piece(tiles, rows: laid_out.count(sheet => sheet.column == 0))
   (piece else panic("some sheet has the setting line")).map(at => by_column[at])
 }
 
-fn is_needed(sheet: Sheet, wrap: Wrap, depths: [Area]) -> Bool {
-  not is_spare(sheet, wrap) or depths.any(depth => depth.overlaps(sheet.cell))
+fn distance_from_line(sheet: Sheet) -> Int { nearest_gap(sheet.cell.y, 0) }
+
+fn is_needed(sheet: Sheet, wrap: Wrap, words: [Area]) -> Bool {
+  not is_spare(sheet, wrap) or words.any(it => it.overlaps(sheet.cell))
 }
 
 pub fn is_spare(sheet: Sheet, wrap: Wrap) -> Bool {

@@ -1,5 +1,6 @@
 import random
 import ../drawing/captions { face_captions }
+import ../drawing/notes { inked }
 import ./design { Design, Entry, Hand, Margins, Peg, Timber }
 import ./job { approve }
 import ./length { Units, inch, mm }
@@ -53,7 +54,20 @@ test "a spare sheet prints if a thin notch's depth is written on it" {
   expect picture(design, :a4) == [".+#", "###"]
 
   wrap = Wrap { design, part: :post }
-  expect without_spares(split(wrap.bounds(), :a4), wrap, depths: []).size == 4
+  expect without_spares(split(wrap.bounds(), :a4), wrap, words: []).size == 4
+}
+
+test "a spare sheet prints if no other has the whole bore size" {
+  var design = first_design()
+  design.post = Timber { width: 24 * inch, thickness: 24 * inch }
+  design.beam = design.post
+  edit joint = design.joint
+  (joint.housing.floor, joint.housing.height) = (47 * inch / 2, 24 * inch)
+  (joint.tenon.height, joint.tenon.length) = (24 * inch, 36 * inch)
+  expect picture(design, :a4) == ["#++++++#..###..", ".......#...##..", ".......#+++##.."]
+
+  wrap = Wrap { design, part: :post }
+  expect not gives_bore_size(without_spares(split(wrap.bounds(), :a4), wrap, []), wrap, :inches)
 }
 
 test "a hole counts as far as its rim, which is round" {
@@ -89,7 +103,7 @@ fn random_joint(edit dice: random.Rng) -> Design {
 test "no spare sheet that still prints could be left out" (seed: u32, paper: Paper, part: Part) {
   var dice = random.new(seed)
   wrap = Wrap { design: random_joint(edit dice), part }
-  kept = without_spares(split(wrap.bounds(), paper), wrap, depths: [])
+  kept = without_spares(split(wrap.bounds(), paper), wrap, words: [])
   expect can_be_set(kept, wrap)
   for sheet in kept {
     if is_spare(sheet, wrap) { expect not can_be_set(kept.filter(it => it != sheet), wrap) }
@@ -119,7 +133,7 @@ fn area_inside(kept: [Sheet], place: Area) -> Int {
 
 fn gives_bore_size(kept: [Sheet], wrap: Wrap, units: Units) -> Bool {
   notes = Face.all.flat_map(face => face_captions(wrap, face, units))
-  places = notes.filter(it => it.text.starts_with("Bore")).map(it => it.filled())
+  places = notes.filter(it => it.text.starts_with("Bore")).flat_map(inked)
   places.any(it => area_inside(kept, it) == it.x.size() * it.y.size())
 }
 

@@ -5,6 +5,7 @@ import ../drawing/sheet_drawing { SheetDrawing }
 import ../rules/class_job { approve_class }
 import ../rules/job { Job, approve }
 import ../rules/sheets { Paper }
+import ../rules/sparing { cells_left_out }
 import ../rules/wrap { Part }
 import ./fields
 import ./handout { Handout }
@@ -138,6 +139,7 @@ view ClassPrintout() {
 
 view WrapSheets(job: Job, part: Part, name: Str) {
   sheets = job.printed(part, bench.saves_paper)
+  gaps = cells_left_out(job.sheets(part), sheets)
   owner = if name.is_blank() { "" } else { " · {name.trim()}" }
 
   for i, sheet in sheets key i {
@@ -145,6 +147,7 @@ view WrapSheets(job: Job, part: Part, name: Str) {
       <SheetDrawing
         wrap={job.wrap(part)}
         sheet={sheet}
+        gaps={gaps}
         units={bench.units}
         heading="{part.title} {sheet.name()} ({i + 1} of {sheets.size}){owner}"
       />

@@ -44,6 +44,15 @@ test "six of a 10 inch post's sheets are left out, grayed and counted as saved" 
       + wrap("Tenon", "1A 1B 1C 1D 1E 1F", ", Code XWG2NT")
   expect grayed(tab) == "1A 1B 1E 2A 2B 2E" and tab.is_visible("6 sheets are saved.")
   expect tab.texts(css(".of-sheets")) == ["4 sheets", "6 sheets"]
+
+  // The back's warning would run off 2D, so it's grayed and left off.
+  expect on_paper(tab, "[data-sheet=post-2D] [data-face=back] .note") == ["Bore 1 in"]
+  expect on_paper(tab, "[data-sheet=post-2C] [data-face=front] .note")
+    == ["Mortise inside. Don't cut.", "Bore 1 in"]
+  expect tab.texts(css("#wrap-post .left-off .note")).has("Mortise inside. Don't cut.")
+  tab.click("Millimeters")
+  expect on_paper(tab, ".heading")[..4] == wrap("Mortise", "1C 1D 2C 2D", "")
+  expect tab.is_enabled("Print 10 sheets")
 }
 
 test "the tick outlasts a reload, and without it every sheet prints again" {

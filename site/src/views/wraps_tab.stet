@@ -4,13 +4,13 @@ import ../bench
 import ../drawing/camera { full_size }
 import ../drawing/folding { FoldedWrap, Folding }
 import ../drawing/shapes { Block }
-import ../drawing/wrap_drawing { WrapDrawing }
+import ../drawing/wrap_drawing { LeftOffNotes, WrapDrawing }
 import ../rules/geometry { Area, Span }
 import ../rules/job { Job }
 import ../rules/joint_code { joint_code }
 import ../rules/length { mm, to_mm }
 import ../rules/sheets { Sheet }
-import ../rules/sparing { is_spare }
+import ../rules/sparing { cells_left_out, is_spare }
 import ../rules/wrap { Part }
 import ./fields { takes_typing_back }
 
@@ -86,7 +86,7 @@ view Savings(job: Job) {
       " What's gray won't print. Check an arrowed fold even if its arrow is gray."
     }
     if @still_spare > 0 {
-      " {@still_spare.with_noun("spare sheet still prints", "spare sheets still print")}, to hold the wrap together or to carry a line or a depth that you need."
+      " {@still_spare.with_noun("spare sheet still prints", "spare sheets still print")}, to hold the wrap together or to carry a line, a depth or the bore size."
     }
   </p>
 }
@@ -118,6 +118,7 @@ view FlatWrap(job: Job, part: Part, printed: [Sheet]) {
   (wrap, sheets) = (job.wrap(part), job.sheets(part))
   (first, last) = (sheets[0].cell, sheets[sheets.size - 1].cell)
   all_cells = Area(Span(first.x.from, last.x.to), Span(first.y.from, last.y.to))
+  gaps = cells_left_out(sheets, printed)
   box = full_size.rect(all_cells.grown(6 * mm))
 
   <svg
@@ -127,7 +128,10 @@ view FlatWrap(job: Job, part: Part, printed: [Sheet]) {
     role="img"
     aria-label={part.title}
   >
-    <WrapDrawing wrap={wrap} units={bench.units} shown={wrap.bounds()}/>
+    <WrapDrawing wrap={wrap} units={bench.units} shown={wrap.bounds()} gaps={gaps}/>
+    if not gaps.is_empty() {
+      <LeftOffNotes wrap={wrap} units={bench.units} gaps={gaps}/>
+    }
     for i, sheet in sheets key i {
       is_left_out = not printed.has(sheet)
       <Block class="cell" class.left-out={is_left_out} camera={full_size} area={sheet.cell}/>
