@@ -148,6 +148,15 @@ pub proof fn saving_paper_drops_no_mark(job: Job, part: Part, face: Face, x: Int
   }
 }
 
+// So is every point of the shoulder line, all round the beam.
+pub proof fn saving_paper_keeps_the_shoulder(job: Job, face: Face, x: Int) {
+  require job.wrap(:beam).panel(face).x.has(x)
+  claim if job.printed(:beam, saves_paper: true) returns printed { is_on_a_sheet(printed, x, 0) }
+
+  no_mark_is_off_the_wrap(job, :beam, face)
+  every_mark_is_on_a_sheet(job, :beam, face, x, 0)
+}
+
 spec fn holds(area: Area, x: Int, y: Int) -> Bool {
   area.x.from <= x <= area.x.to and area.y.from <= y <= area.y.to
 }

@@ -1,5 +1,6 @@
 import random
 import ../drawing/captions { face_captions }
+import ../drawing/depths { depths_beside_cuts }
 import ../drawing/notes { inked }
 import ./design { Design, Entry, Hand, Margins, Peg, Timber }
 import ./job { approve }
@@ -144,6 +145,39 @@ test "a wrap that saves paper gives its bore size whole" (seed: u32, paper: Pape
     for part in Part.all {
       printed = job.printed(part, saves_paper: true)
       for units in Units.all { expect gives_bore_size(printed, job.wrap(part), units) }
+    }
+  }
+}
+
+// This measures a line as a strip that's one tick high.
+fn has_its_lines(kept: [Sheet], wrap: Wrap) -> Bool {
+  Face.all.all(face => {
+    (across, marks) = (wrap.panel(face).x, wrap.marks(face))
+    length = area_inside(kept, Area(across, Span(0, 1)))
+    is_blank = marks.holes.is_empty() and marks.waste.all(it => it.area.is_empty())
+    length == across.size() or (wrap.part is :post and (is_blank or length >= 40 * mm))
+  })
+}
+
+test "a wrap that saves paper has its lines, and no fewer sheets would do" (
+  seed: u32,
+  paper: Paper,
+) {
+  var dice = random.new(seed)
+  job = approve(random_starter(edit dice), paper) else return
+  for part in Part.all {
+    (wrap, printed) = (job.wrap(part), job.printed(part, saves_paper: true))
+    expect has_its_lines(printed, wrap)
+
+    depths = depths_beside_cuts(wrap)
+    free = job.sheets(part)
+      .filter(sheet => is_spare(sheet, wrap) and not depths.any(it => it.overlaps(sheet.cell)))
+    for bits in 0..(1 << free.size) {
+      kept = job.sheets(part)
+        .filter(sheet => free.find(sheet) is not some(at) or ((bits >> at) & 1) == 1)
+      if kept.size < printed.size and is_one_piece(kept) and has_its_lines(kept, wrap) {
+        expect not Units.all.all(units => gives_bore_size(kept, wrap, units))
+      }
     }
   }
 }
