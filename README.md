@@ -82,16 +82,18 @@ stet test --thorough --scripts    # needs Node 22.15 or later, and Chromium
   without them a mark couldn't be put in its place on the timber, or cut:
   - The wrap stays one piece, whose sheets meet along their sides and not just at a corner. So the
     blank sheets between the front's holes and the back's print, and the blue fold with them.
-  - Some of the line that the wrap is set by prints, on a reference face.
+  - The whole shoulder line prints.
+  - On the post, each face with hatching or a hole keeps at least 40 mm of its top-of-beam line
+    inside the dotted lines, or all of it if the face is narrower. That may be on more than one sheet.
   - A depth that's written beside its cut prints, with its pointer. That's so for where it would be
     in either unit, so the units never change a count.
   - Each wrap gives its bore size whole, on the front or the back, in either unit.
-- Of the ways that save equally many, the one whose sheets are nearest to that line is printed.
+- Of the ways that save equally many, the one whose sheets are nearest to the shoulder or the
+  top-of-beam line is printed. But where the post's lines take more sheets, the ones that would have
+  printed without them are kept first.
 - Every note is whole or absent, even once the sheets are trimmed on their dotted lines. One that
   would run onto a sheet that's left out is left off, and so may one that comes close, since
   typefaces differ. The three lines at a face's edge and their arrow are one note.
-- Other lines can be lost with a spare sheet, such as most of the shoulder line on the front of a
-  beam over about 10 inches deep.
 - The sheets that print are otherwise drawn just as before, keep their order and their names, and are counted
   afresh, as in "1C (1 of 4)". Every count leaves out the same sheets.
 - "Wraps and sheets" grays the sheets and notes that won't print, and says how many are saved, and how many

@@ -67,7 +67,7 @@ const joints = [
   [{ Paper: "letter", ...nearSide, ...sizes("10", "10"), "Housing height": "9 1/2" }, 16, 10],
   [{ Paper: "tabloid", ...nearSide }, 5, 4],
   [{ Paper: "a3", ...sizes("20", "16"), "Floor from reference": "19 1/2", "Housing height": "16", "The beam is on": "beam_on_left" }, 17, 11],
-  [{ Paper: "a4", ...largest }, 115, 69],
+  [{ Paper: "a4", ...largest }, 115, 70],
 ];
 
 await withPage(async (page) => {
@@ -97,6 +97,9 @@ await withPage(async (page) => {
       assert.equal(tapeTogether(wrap).size, wrap.length);
       assert.ok(wrap.some((it) => it.hasFold) && wrap.some((it) => it.hasSettingLine));
     }
+
+    const shoulder = (sheets) => sheets.filter((it) => it.name.startsWith("beam") && it.hasSettingLine).map((it) => it.name);
+    assert.deepEqual(shoulder(printed), shoulder(whole));
 
     await page.run(toggle);
     assert.deepEqual(await page.run(readSheets), whole);

@@ -1,16 +1,20 @@
 import random
 
-// In a picture, # is needed, ~ is an anchor and @ is both. Lower rows are further away.
+// In a picture, # is needed, ~ gives 1 toward the quota and @ is both. Lower rows are further away.
 fn tiles_of(picture: [Str]) -> List<Tile> {
   List.filled_by(picture.size * picture[0].size, at => {
     mark = picture[at % picture.size][at / picture.size]
-    Tile { is_needed: mark is '#' | '@', is_anchor: mark is '~' | '@', distance: at % picture.size }
+    Tile {
+      is_needed: mark is '#' | '@',
+      gives: [if mark is '~' | '@' { 1 } else { 0 }],
+      distance: at % picture.size,
+    }
   })
 }
 
 // Draws each tile that's kept as an x.
-fn piece_in(picture: [Str]) -> List<Text> {
-  kept = smallest_piece(tiles_of(picture), picture.size) else return []
+fn piece_in(picture: [Str], quota: Int = 1) -> List<Text> {
+  kept = smallest_piece(tiles_of(picture), picture.size, [quota]) else return []
   List.filled_by(
     picture.size,
     row => List
@@ -41,8 +45,9 @@ test "bridges are shared, even where no shortest path between two tiles goes tha
     == ["..x..", "..x..", "xxxxx", "..x..", "..x.."]
 }
 
-test "the piece reaches out to an anchor, and there's none without one" {
+test "the piece reaches out to fill its quota, and there's none if it can't" {
   expect piece_in(["..~~", ".##."]) == ["..x.", ".xx."]
+  expect piece_in(["..~~", ".##."], quota: 2) == ["..xx", ".xx."]
   expect piece_in(["##"]) == []
 }
 
@@ -60,10 +65,14 @@ fn hangs_together(kept: [Int], rows: Int) -> Bool {
 }
 
 // This is none for a choice that isn't allowed.
-fn cost(kept: [Int], tiles: [Tile], rows: Int) -> (Int, Int)? {
+fn cost(kept: [Int], tiles: [Tile], rows: Int, quotas: [Int]) -> (Int, Int, Int)? {
   if kept.count(at => tiles[at].is_needed) < tiles.count(tile => tile.is_needed) { return none }
-  if not kept.any(at => tiles[at].is_anchor) or not hangs_together(kept, rows) { return none }
-  (kept.size, kept.sum(at => tiles[at].distance))
+  for i, quota in quotas {
+    if kept.sum(at => tiles[at].gives[i]) < quota { return none }
+  }
+
+  if not hangs_together(kept, rows) { return none }
+  (kept.size, kept.count(at => not tiles[at].is_favored), kept.sum(at => tiles[at].distance))
 }
 
 test "no other choice of tiles is better" (seed: u32) {
@@ -71,14 +80,16 @@ test "no other choice of tiles is better" (seed: u32) {
   rows = 1 + dice.below(4)
   tiles = List.filled_by(rows * (1 + dice.below(12 / rows)), _ => Tile {
     is_needed: dice.below(3) == 0,
-    is_anchor: dice.below(3) == 0,
+    is_favored: dice.below(3) == 0,
+    gives: List.filled_by(2, _ => [0, 0, 1, 3][dice.below(4)]),
     distance: dice.below(3),
   })
 
+  quotas = [1 + dice.below(4), dice.below(5)]
   positions = List.filled_by(tiles.size, at => at)
   choices = List.filled_by(1 << tiles.size, bits => positions.filter(at => ((bits >> at) & 1) == 1))
-  best = choices.filter_map(kept => cost(kept, tiles, rows)).min()
-  found = smallest_piece(tiles, rows)
+  best = choices.filter_map(kept => cost(kept, tiles, rows, quotas)).min()
+  found = smallest_piece(tiles, rows, quotas)
   expect (found is none) == (best is none)
-  if found is some(kept) { expect cost(kept, tiles, rows) == best }
+  if found is some(kept) { expect cost(kept, tiles, rows, quotas) == best }
 }

@@ -5,6 +5,7 @@
 import ../drawing/notes { is_cut }
 import ./geometry { Area, Point, Span }
 import ./layout { Face }
+import ./length { mm }
 import ./piece { Tile, smallest_piece }
 import ./sheets { Sheet }
 import ./wrap { Wrap }
@@ -23,6 +24,7 @@ pub fn sheets_to_print(
     result.has(sheet) or (is_spare(sheet, wrap) and not depths.any(it => it.overlaps(sheet.cell)))
   }
 
+  claim every sheet in laid_out { result.has(sheet) or not has_shoulder(sheet, wrap) }
   claim result == laid_out or is_usable(result, wrap)
   claim any note in bore_notes { not is_cut(note, cells_left_out(laid_out, result)) }
 
@@ -46,6 +48,7 @@ fn without_spares(laid_out: [Sheet], wrap: Wrap, words: [Area]) -> List<Sheet> {
     result.has(sheet) or (is_spare(sheet, wrap) and not words.any(it => it.overlaps(sheet.cell)))
   }
 
+  claim every sheet in laid_out { result.has(sheet) or not has_shoulder(sheet, wrap) }
   claim result == laid_out or is_usable(result, wrap)
 
   chosen = fewest_sheets(laid_out, wrap, words)
@@ -53,22 +56,64 @@ fn without_spares(laid_out: [Sheet], wrap: Wrap, words: [Area]) -> List<Sheet> {
   if can_be_set(kept, wrap) { kept } else { laid_out }
 }
 
+// The post's lines add to the sheets that its marks would take alone, and reroute them only where
+// that saves paper.
 fn fewest_sheets(laid_out: [Sheet], wrap: Wrap, words: [Area]) -> List<Sheet> {
+  for_marks = search(laid_out, wrap, words, lines: [], favored: [])
+  if can_be_leveled(for_marks, wrap) { return for_marks }
+  search(laid_out, wrap, words, lines: level_lines(wrap), favored: for_marks)
+}
+
+fn search(
+  laid_out: [Sheet],
+  wrap: Wrap,
+  words: [Area],
+  lines: [Span],
+  favored: [Sheet],
+) -> List<Sheet> {
   by_column = laid_out.sorted_by(sheet => (sheet.column, sheet.row))
   tiles = by_column.map(sheet => Tile {
     is_needed: is_needed(sheet, wrap, words),
-    is_anchor: has_setting_line(sheet, wrap),
+    is_favored: favored.has(sheet),
+    gives: lines.map(line => length_inside(sheet, line)),
     distance: distance_from_line(sheet),
   })
 
-  piece = smallest_piece(tiles, rows: laid_out.count(sheet => sheet.column == 0))
-  (piece else panic("some sheet has the setting line")).map(at => by_column[at])
+  rows = laid_out.count(sheet => sheet.column == 0)
+  piece = smallest_piece(tiles, rows, quotas: lines.map(least_length))
+  (piece else panic("the sheets have all of every line")).map(at => by_column[at])
 }
 
 fn distance_from_line(sheet: Sheet) -> Int { nearest_gap(sheet.cell.y, 0) }
 
 fn is_needed(sheet: Sheet, wrap: Wrap, words: [Area]) -> Bool {
-  not is_spare(sheet, wrap) or words.any(it => it.overlaps(sheet.cell))
+  not is_spare(sheet, wrap) or has_shoulder(sheet, wrap) or words.any(it => it.overlaps(sheet.cell))
+}
+
+// A shoulder that's right on a join has half of its ink on each side.
+fn has_shoulder(sheet: Sheet, wrap: Wrap) -> Bool { wrap.part is :beam and sheet.cell.y.has(0) }
+
+// The top-of-beam line, across each face of the post that has hatching or a hole.
+fn level_lines(wrap: Wrap) -> List<Span> {
+  marked = Face.all.filter(face => {
+    marks = wrap.marks(face)
+    wrap.part is :post
+      and (not marks.holes.is_empty() or marks.waste.any(waste => not waste.area.is_empty()))
+  })
+
+  marked.map(face => wrap.panel(face).x)
+}
+
+fn least_length(line: Span) -> Int { min(40 * mm, line.size()) }
+
+// A line that's right on a join is counted just once, for the sheet below.
+fn length_inside(sheet: Sheet, line: Span) -> Int {
+  Area { x, y } = sheet.cell
+  if y.from <= 0 < y.to { max(0, x.within(line).size()) } else { 0 }
+}
+
+fn can_be_leveled(kept: [Sheet], wrap: Wrap) -> Bool {
+  level_lines(wrap).all(line => kept.sum(sheet => length_inside(sheet, line)) >= least_length(line))
 }
 
 pub fn is_spare(sheet: Sheet, wrap: Wrap) -> Bool {
@@ -87,9 +132,11 @@ fn reaches(hole: Point, diameter: Int, cell: Area) -> Bool {
 
 fn nearest_gap(span: Span, at: Int) -> Int { max(0, max(span.from - at, at - span.to)) }
 
-// The sheets tape into one piece, which can be folded on the reference edge and slid to her mark.
+// The sheets tape into one piece, which can be folded on the reference edge, slid to her mark and
+// kept level.
 pub spec fn is_usable(kept: [Sheet], wrap: Wrap) -> Bool {
   (every pile: List<Sheet> { holds_on_to(pile, kept) })
+    and can_be_leveled(kept, wrap)
     and (any sheet in kept {
       sheet.cell.x.has(0) and sheet.cell.y.within(wrap.along()).size() > 0
     })
@@ -121,6 +168,7 @@ fn can_be_set(kept: [Sheet], wrap: Wrap) -> Bool {
 
   kept.any(sheet => has_fold(sheet, wrap))
     and kept.any(sheet => has_setting_line(sheet, wrap))
+    and can_be_leveled(kept, wrap)
     and is_one_piece(kept)
 }
 

@@ -1,10 +1,10 @@
 import random
 import ../drawing/captions { face_captions }
 import ../drawing/depths { depths_beside_cuts }
-import ../drawing/notes { inked }
+import ../drawing/notes { bore_notes, inked }
 import ./design { Design, Entry, Hand, Margins, Peg, Timber }
 import ./job { approve }
-import ./length { Units, inch, mm }
+import ./length { Units, inch }
 import ./samples { area, point }
 import ./sheets { Paper, split }
 import ./starters { Starter, first_design }
@@ -43,19 +43,24 @@ test "spare sheets that join the back's holes to the fold and the front still pr
   expect picture(joint_in([40, 40, 40, 32], :tie_beam, :far_side), :letter) == ["#++##", "#..##"]
 }
 
-test "with no housing, a spare sheet may print for the line that the wrap is set by" {
+test "with no housing, spare sheets may print for the line that the front and back are set by" {
   var design = joint_in([46, 44, 33, 41], :girt, :far_side)
   design.joint.housing.floor = design.post.width
-  expect picture(design, :letter) == ["...+#", "#++##"]
+  expect picture(design, :letter) == [".+.+#", "#++##"]
 }
 
 test "a spare sheet prints if a thin notch's depth is written on it" {
   var design = joint_in([21, 30, 36, 16], :girt, :far_side)
   design.joint.housing.floor = design.post.width - inch / 16
-  expect picture(design, :a4) == [".+#", "###"]
+  expect picture(design, :a4) == ["++#", "###"]
+
+  // The post's lines keep that one too, but nothing else keeps 2C here.
+  design = joint_in([41, 38, 62, 21], :through, :far_side)
+  design.joint.housing.floor = design.post.width - inch / 16
+  expect picture(design, :a4) == ["####", ".#+#", "####"]
 
   wrap = Wrap { design, part: :post }
-  expect without_spares(split(wrap.bounds(), :a4), wrap, words: []).size == 4
+  expect sheets_to_print(split(wrap.bounds(), :a4), wrap, [], bore_notes(wrap)).size == 10
 }
 
 test "a spare sheet prints if no other has the whole bore size" {
@@ -105,9 +110,12 @@ test "no spare sheet that still prints could be left out" (seed: u32, paper: Pap
   var dice = random.new(seed)
   wrap = Wrap { design: random_joint(edit dice), part }
   kept = without_spares(split(wrap.bounds(), paper), wrap, words: [])
-  expect can_be_set(kept, wrap)
+  expect can_be_set(kept, wrap) and has_its_lines(kept, wrap)
   for sheet in kept {
-    if is_spare(sheet, wrap) { expect not can_be_set(kept.filter(it => it != sheet), wrap) }
+    others = kept.filter(it => it != sheet)
+    if is_spare(sheet, wrap) {
+      expect not (is_one_piece(others) and has_its_lines(others, wrap))
+    }
   }
 }
 

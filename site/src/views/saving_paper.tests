@@ -172,9 +172,9 @@ test "she unticks all to print one wrap again, and ticks all in one step to undo
 }
 
 // The sizes are the post's and then the beam's.
-fn save_paper_on_a4(sizes: [Str], starter: Str) -> BrowserTab {
+fn save_paper_on(paper: Str, sizes: [Str], starter: Str) -> BrowserTab {
   tab = open_bench()
-  tab.type("Paper", "A4")
+  tab.type("Paper", paper)
   for i, field in ["Post width", "Post thickness", "Beam depth", "Beam thickness"] {
     enter(tab, field, sizes[i])
   }
@@ -185,14 +185,14 @@ fn save_paper_on_a4(sizes: [Str], starter: Str) -> BrowserTab {
 
 test "a sheet prints if all that it has is some of the shoulder line" {
   set_time_limit(120s)
-  tab = save_paper_on_a4(["10", "11 1/2", "12", "7 1/2"], "Through tenon")
+  tab = save_paper_on("A4", ["10", "11 1/2", "12", "7 1/2"], "Through tenon")
   expect printed(tab).filter(it => it.starts_with("Tenon"))
     == wrap("Tenon", "1A 1B 1C 1D 2A 2B 2C 2D 3A 3B 3C 3D", ", Code F68JHN")
 }
 
 test "a sheet prints so that the back has a line to keep level" {
   set_time_limit(120s)
-  tab = save_paper_on_a4(["6", "8", "10", "6"], "Wall girt")
+  tab = save_paper_on("Letter", ["6", "8", "10", "6"], "Wall girt")
   expect tab.texts(css("#joint-code")) == ["MXFFSZ"]
   expect grayed(tab) == "1B" and tab.is_enabled("Print 12 sheets")
 }
