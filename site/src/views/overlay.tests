@@ -25,3 +25,24 @@ test "the tenon's hole is drawn toward the beam, whichever side that's on" {
     expect tab.texts(css(".offset")) == [label]
   }
 }
+
+test "the figures of two pegs that are level are listed with their numbers, and nothing is over them" {
+  set_time_limit(120s)
+  tab = open_bench()
+  tab.click("Through tenon")
+  enter(tab, "Peg 2 from shoulder", "4")
+  enter(tab, "Peg 2 from top", "2")
+  expect tab.texts(css("#front-view .listed")) == [
+    "Peg 1: 5 23/32 to the tenon's end, 1 1/8 to the floor, offset 3/32 →",
+    "Peg 2: 3 7/32 to the tenon's end, 3 5/8 to the floor, offset 3/32 →",
+  ]
+  expect tab.count(css(".band text")) == 0
+
+  others = tab.bounding_boxes(css("#front-view :is(text, .peg, .face)"))
+  for line in tab.bounding_boxes(css(".listed")) {
+    expect others.count(it => it.overlaps(line)) == 1
+  }
+
+  tab.click("Wraps and sheets")
+  expect tab.texts(css("#joint-code")) == ["DN7XZW"] and tab.is_visible("Ready to print.")
+}
