@@ -46,6 +46,9 @@ stet test --thorough --scripts    # needs Node 22.15 or later, and Chromium
   takes back one paste or run of keys at a time, and Ctrl+Shift+Z puts it back.
 - A hole's margins are measured from its rim, and in the tenon from the offset hole. A hole may be
   exactly on its margin. The wood that's left is shown rounded down.
+- On the overlay, a hole's figures are by that hole if they're clear there of other words, handles,
+  pegs and strips. Otherwise, as when two pegs are level, they're listed at the drawing's foot with
+  the peg's number. They're measured to the timber's edge, as in the "Wood left" table.
 - A fifth margin, "Beside the mortise", is the least wood between the mortise and the post's front,
   and likewise its back. It starts at 3/4 inch, also in a joint that was saved without it. Exactly
   that much passes, and less refuses printing. Starting joints and Trim don't try to suit it.

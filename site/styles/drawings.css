@@ -44,6 +44,11 @@
 .band text { fill: #14602a; stroke: #d3f5cf }
 .band.short rect { fill: #ffe0de }
 .band.short text { fill: var(--unsafe); stroke: #ffe0de }
+.figure-list rect { fill: white }
+.overlay .listed { fill: var(--ink); font-weight: 400; text-anchor: start }
+.listed .whose { fill: #5d1f7e; font-weight: 700 }
+.listed .wood { fill: #14602a; font-weight: 700 }
+.listed .wood.short { fill: var(--unsafe) }
 .tenon-hole { fill: none; stroke: var(--ink); stroke-width: 1.5; stroke-dasharray: 3 2 }
 .post-hole { fill: none; stroke: var(--peg); stroke-width: 4 }
 .bore { fill: white }

@@ -1,13 +1,15 @@
 // The joint from the front, with the tenon showing through the post.
 import ../bench
 import ../drawing/camera { Camera, Frame, on_joint }
+import ../drawing/figures { Places, place_figures }
 import ../drawing/shapes {
   Block, Disc, Grain, Hatched, LevelLine, LevelMeasure, PlumbLine, PlumbMeasure,
 }
 import ../rules/design { Design }
+import ../rules/dragging { Grip }
 import ../rules/geometry { Area, Point, Span }
 import ./handles { Board, Handle, Knob }
-import ./overlay { TenonHoles, WoodLeft }
+import ./overlay { FigureList, TenonHoles, WoodLeft, with_room_for_list }
 
 const frame = Frame { width: 560.0, height: 540.0 }
 
@@ -17,15 +19,36 @@ pub view FrontView(shows_overlay: Bool) {
     max(bench.design.joint.housing.height, bench.design.joint.tenon.down().to),
   )
   live lens = on_joint(bench.design, bench.settled, Span(0, @tall), frame)
+  live places: List<Places?> = if shows_overlay { overlay_places(bench.design, @lens) } else { [] }
 
-  <Board id="front-view" frame={frame} camera={@lens} aria-label="The joint from the front">
+  <Board
+    id="front-view"
+    frame={with_room_for_list(frame, @places)}
+    camera={@lens}
+    aria-label="The joint from the front"
+  >
     <Timbers design={bench.design} camera={@lens}/>
     <Measures design={bench.design} camera={@lens}/>
-    if shows_overlay { <WoodLeft design={bench.design} camera={@lens}/> }
+    if shows_overlay {
+      <WoodLeft design={bench.design} camera={@lens} places={@places}/>
+    }
     <Handles design={bench.design} camera={@lens}/>
-    if shows_overlay { <TenonHoles design={bench.design} camera={@lens}/> }
+    if shows_overlay {
+      <TenonHoles design={bench.design} camera={@lens} places={@places}/>
+      <FigureList design={bench.design} frame={frame} places={@places}/>
+    }
   </Board>
 }
+
+// The figures stay inside the measures, which are above the beam, below it and beyond its neck.
+fn overlay_places(design: Design, camera: Camera) -> List<Places?> {
+  seen = camera.seen(frame)
+  down = Span(0, lowest_edge(design)).grown(camera.length(14.0))
+  room = Area(Span(-design.neck_length(), seen.x.to), down).within(seen)
+  place_figures(design, bench.units, camera, room, knobs(design).map(((_, at)) => at))
+}
+
+fn lowest_edge(design: Design) -> Int { max(design.beam.width, design.joint.tenon.down().to) }
 
 view Timbers(design: Design, camera: Camera) {
   (joint, tenon, seen) =
@@ -63,7 +86,7 @@ view Timbers(design: Design, camera: Camera) {
 view Measures(design: Design, camera: Camera) {
   (units, tenon, housing) = (bench.units, design.joint.tenon, design.joint.housing)
   beside = -design.neck_length()
-  below = camera.y(max(design.beam.width, tenon.down().to)) + 36.0
+  below = camera.y(lowest_edge(design)) + 36.0
 
   <LevelMeasure
     class="measure of-tenon"
@@ -97,20 +120,27 @@ view Measures(design: Design, camera: Camera) {
   }
 }
 
-view Handles(design: Design, camera: Camera) {
-  (joint, tenon) = (design.joint, design.joint.tenon)
-
-  <Knob grip={:tenon_end} camera={camera} x={tenon.length} y={tenon.drop + tenon.height * 5 / 12}/>
-  <Knob grip={:tenon_top} camera={camera} x={tenon.length / 2} y={tenon.down().from}/>
-  <Knob grip={:tenon_bottom} camera={camera} x={tenon.length / 2} y={tenon.down().to}/>
-  <Knob grip={:housing_floor} camera={camera} x={0} y={design.neck_height() * 5 / 12}/>
+fn knobs(design: Design) -> List<(Grip, Point)> {
+  tenon = design.joint.tenon
+  var found: List<(Grip, Point)> = [
+    (:tenon_end, Point { x: tenon.length, y: tenon.drop + tenon.height * 5 / 12 }),
+    (:tenon_top, Point { x: tenon.length / 2, y: tenon.down().from }),
+    (:tenon_bottom, Point { x: tenon.length / 2, y: tenon.down().to }),
+    (:housing_floor, Point { x: 0, y: design.neck_height() * 5 / 12 }),
+  ]
   if design.is_housed() {
-    <Knob
-      grip={:housing_seat}
-      camera={camera}
-      x={-design.housing_depth() / 2}
-      y={joint.housing.height}
-    />
+    seat = Point { x: -design.housing_depth() / 2, y: design.joint.housing.height }
+    found.push((:housing_seat, seat))
+  }
+
+  found
+}
+
+view Handles(design: Design, camera: Camera) {
+  joint = design.joint
+
+  for i, (grip, at) in knobs(design) key i {
+    <Knob grip={grip} camera={camera} x={at.x} y={at.y}/>
   }
   for i, peg in joint.pegs key i {
     (x, y) = (camera.x(peg.along), camera.y(peg.down))

@@ -1,48 +1,48 @@
 // The teaching overlay on the front view: the margins, the drawbore, and the wood that takes its
 // pull.
 import ../bench
-import ../drawing/camera { Camera }
+import ../drawing/camera { Camera, Frame }
+import ../drawing/figures { Places, offset_text, strip, wood_text }
 import ../drawing/shapes { Block, Disc }
 import ../rules/design { Design, Peg }
-import ../rules/geometry { Area, Point, Span }
+import ../rules/geometry { Point }
 import ../rules/margins { Edge, margin_at, room_for_pegs, wood_left }
 
 // This goes under the pegs.
-pub view WoodLeft(design: Design, camera: Camera) {
+pub view WoodLeft(design: Design, camera: Camera, places: [Places?]) {
   <g class="overlay">
     <Block class="room" camera={camera} area={room_for_pegs(design)}/>
     for i, peg in design.joint.pegs key i {
-      <Band design={design} camera={camera} peg={peg} edge={:tenon_end}/>
-      <Band design={design} camera={camera} peg={peg} edge={:housing_floor}/>
+      <Band design={design} camera={camera} peg={peg} edge={:tenon_end} at={places[i]?.to_end}/>
+      <Band
+        design={design}
+        camera={camera}
+        peg={peg}
+        edge={:housing_floor}
+        at={places[i]?.to_floor}
+      />
     }
   </g>
 }
 
-// The plug of wood that a peg would have to shear out, to get to an edge.
-view Band(design: Design, camera: Camera, peg: Peg, edge: Edge) {
-  wood = wood_left(design, peg, edge)
-  end = design.joint.tenon.length
-  along = if edge is :tenon_end { Span(peg.along, end) } else { Span(0, peg.along) }
-  middle = if edge is :tenon_end { end - wood / 2 } else { wood / 2 }
-  down = Span(peg.down, peg.down).grown(design.joint.peg_diameter / 2)
-  text = bench.units.number(bench.units.at_most(wood))
-  fits_inside = camera.size(wood) > 7.0 * F64(text.size)
-
-  <g class="band" class.short={wood < margin_at(design, edge)} data-edge={edge.name}>
-    <Block camera={camera} area={Area(along, down)}/>
-    <text
-      x={camera.x(middle)}
-      y={if fits_inside { camera.y(peg.down) } else { camera.y(down.from) - 9.0 }}
-    >
-      {text}
-    </text>
+view Band(design: Design, camera: Camera, peg: Peg, edge: Edge, at: Point?) {
+  <g class="band" class.short={is_short(design, peg, edge)} data-edge={edge.name}>
+    <Block camera={camera} area={strip(design, peg, edge)}/>
+    if at is some(place) {
+      <text x={camera.x(place.x)} y={camera.y(place.y)}>
+        {wood_text(design, peg, edge, bench.units)}
+      </text>
+    }
   </g>
 }
 
+fn is_short(design: Design, peg: Peg, edge: Edge) -> Bool {
+  wood_left(design, peg, edge) < margin_at(design, edge)
+}
+
 // This goes over them.
-pub view TenonHoles(design: Design, camera: Camera) {
+pub view TenonHoles(design: Design, camera: Camera, places: [Places?]) {
   joint = design.joint
-  offset = "offset {bench.units.number(joint.drawbore)}"
 
   <g class="overlay">
     for i, peg in joint.pegs key i {
@@ -52,13 +52,51 @@ pub view TenonHoles(design: Design, camera: Camera) {
         center={Point { x: joint.tenon_hole(peg), y: peg.down }}
         diameter={joint.peg_diameter}
       />
-      <text
-        class="offset"
-        x={camera.x(peg.along)}
-        y={camera.y(peg.down + joint.peg_diameter / 2) + 12.0}
-      >
-        if joint.hand is :beam_on_right { "{offset} →" } else { "← {offset}" }
+      if places[i]?.offset is some(place) {
+        <text class="offset" x={camera.x(place.x)} y={camera.y(place.y)}>
+          {offset_text(design, bench.units)}
+        </text>
+      }
+    }
+  </g>
+}
+
+// The list is at the drawing's foot, which has room for two lines. For more, the drawing grows
+// downward, so that nothing moves under the pointer.
+const line_height = 16.0
+
+fn list_top(frame: Frame) -> F64 { frame.height - 2.0 * line_height - 4.0 }
+
+pub fn with_room_for_list(frame: Frame, places: [Places?]) -> Frame {
+  extra_lines = max(0, places.count(it => it is none) - 2)
+  Frame { ..frame, height: frame.height + F64(extra_lines) * line_height }
+}
+
+// The figures that have no place by their holes.
+pub view FigureList(design: Design, frame: Frame, places: [Places?]) {
+  listed = List.filled_by(places.size, i => i).filter(i => places[i] is none)
+
+  if listed.is_empty() { return }
+
+  top = list_top(frame)
+
+  <g class="overlay figure-list">
+    <rect y={top} width={frame.width} height={with_room_for_list(frame, places).height - top}/>
+    for line, i in listed key line {
+      peg = design.joint.pegs[i]
+      <text class="listed" x="12" y={top + 2.0 + (F64(line) + 0.5) * line_height}>
+        <tspan class="whose">"Peg {i + 1}: "</tspan>
+        <Listed design={design} peg={peg} edge={:tenon_end}/>
+        " to the tenon's end, "
+        <Listed design={design} peg={peg} edge={:housing_floor}/>
+        " to the floor, {offset_text(design, bench.units)}"
       </text>
     }
   </g>
+}
+
+view Listed(design: Design, peg: Peg, edge: Edge) {
+  <tspan class="wood" class.short={is_short(design, peg, edge)}>
+    {wood_text(design, peg, edge, bench.units)}
+  </tspan>
 }

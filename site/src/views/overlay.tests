@@ -46,3 +46,22 @@ test "the figures of two pegs that are level are listed with their numbers, and 
   tab.click("Wraps and sheets")
   expect tab.texts(css("#joint-code")) == ["DN7XZW"] and tab.is_visible("Ready to print.")
 }
+
+test "each starting joint has room for its figures by its holes" {
+  tab = open_bench()
+  tab.click(each("Inches", "Millimeters"))
+  for starter in ["Wall girt", "Through tenon", "Anchor beam", "Tie beam"] {
+    tab.click(starter)
+    expect tab.count(css(".listed")) == 0
+    expect tab.count(css(".band text")) == 2 * tab.count(css("#front-view .peg"))
+  }
+}
+
+test "a listed figure is marked if it's too little, and goes with the overlay" {
+  tab = open_bench()
+  enter(tab, "Peg 1 from shoulder", "3 3/4")
+  enter(tab, "Peg 2 from top", "2")
+  expect tab.texts(css(".listed .short")) == ["15/32"]
+  tab.click("Drawbore overlay")
+  expect tab.count(css(".listed")) == 0
+}
