@@ -27,13 +27,23 @@ pub fn offset_text(design: Design, units: Units) -> Text {
 // The plug of wood that a peg would have to shear out, to get to the tenon's end or the floor.
 pub fn strip(design: Design, peg: Peg, edge: Edge) -> Area {
   Area(
-    if edge is :tenon_end { Span(peg.along, design.joint.tenon.length) } else { Span(0, peg.along) },
+    if edge is :tenon_end {
+      Span(peg.along, design.joint.tenon.length)
+    } else {
+      Span(0, peg.along)
+    },
     Span(peg.down, peg.down).grown(design.joint.peg_diameter / 2),
   )
 }
 
 // `room` is the part of the drawing that has no other words, and `knobs` are the handles' centers.
-pub fn place_figures(design: Design, units: Units, camera: Camera, room: Area, knobs: [Point]) -> List<Places?> {
+pub fn place_figures(
+  design: Design,
+  units: Units,
+  camera: Camera,
+  room: Area,
+  knobs: [Point],
+) -> List<Places?> {
   joint = design.joint
   reach = max(joint.peg_diameter / 2, camera.length(number_reach))
   var taken = knobs.map(knob => Area.round(knob, camera.length(knob_reach)))
@@ -64,7 +74,8 @@ fn both_strips(design: Design, peg: Peg) -> Area {
   Area(Span(0, max(peg.along, design.joint.tenon.length)), strip(design, peg, :tenon_end).y)
 }
 
-// Finds places for one peg's figures. `reach` is how far its disc or its number goes from its center.
+// Finds places for one peg's figures. `reach` is how far its disc or its number goes from its
+// center.
 data Writer { camera: Camera, room: Area, reach: Int, taken: List<Area>, written: List<Area> = [] }
 
 fn Writer.write_all(edit self, design: Design, peg: Peg, units: Units) -> Places? {
@@ -81,7 +92,14 @@ fn Writer.write_all(edit self, design: Design, peg: Peg, units: Units) -> Places
 }
 
 // A figure is halfway along its wood, and on the strip itself if that's long enough.
-fn Writer.write_wood(edit self, design: Design, peg: Peg, edge: Edge, units: Units, beside: [Int]) -> Point? {
+fn Writer.write_wood(
+  edit self,
+  design: Design,
+  peg: Peg,
+  edge: Edge,
+  units: Units,
+  beside: [Int],
+) -> Point? {
   (wood, text) = (wood_left(design, peg, edge), wood_text(design, peg, edge, units))
   middle = if edge is :tenon_end { design.joint.tenon.length - wood / 2 } else { wood / 2 }
   @write(text, middle, if @length_of(text) <= wood { [peg.down] + beside } else { beside })

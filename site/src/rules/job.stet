@@ -73,7 +73,10 @@ pub fn Job.printed(self, part: Part, saves_paper: Bool) -> List<Sheet> {
   claim saves_paper or result == @sheets(part)
   claim result == @sheets(part).filter(sheet => result.has(sheet))
   claim every sheet in @sheets(part) { result.has(sheet) or is_spare(sheet, @wrap(part)) }
-  claim every sheet in @sheets(part) { result.has(sheet) or part is :post or not sheet.cell.y.has(0) }
+  claim every sheet in @sheets(part) {
+    result.has(sheet) or part is :post or not sheet.cell.y.has(0)
+  }
+
   claim result == @sheets(part) or is_usable(result, @wrap(part))
 
   if not saves_paper { return @sheets(part) }

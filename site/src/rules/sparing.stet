@@ -32,9 +32,15 @@ pub fn sheets_to_print(
   gaps = cells_left_out(laid_out, fewest)
   if bore_notes.any(note => not is_cut(note, gaps)) { return fewest }
 
-  ways = bore_notes.map(note => without_spares(laid_out, wrap, depths + note))
-  ways.min_by(kept => (kept.size, kept.sum(distance_from_line))) else panic("there's a bore note")
+  note = bore_notes.min_by(note => cost(without_spares(laid_out, wrap, depths + note)))
+    else panic("there's a bore note")
+  kept = without_spares(laid_out, wrap, depths + note)
+  prove every place in note { (depths + note).has(place) }
+  prove not is_cut(note, cells_left_out(laid_out, kept))
+  kept
 }
+
+fn cost(kept: [Sheet]) -> (Int, Int) { (kept.size, kept.sum(distance_from_line)) }
 
 pub fn cells_left_out(laid_out: [Sheet], kept: [Sheet]) -> List<Area> {
   laid_out.filter(sheet => not kept.has(sheet)).map(sheet => sheet.cell)
