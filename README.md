@@ -62,7 +62,8 @@ stet test --thorough --scripts    # needs Node 22.15 or later, and Chromium
   sets that edge on the corner, keeping the line across the faces level.
 - Every sheet's foot names its paper and has the joint's code, which is also shown with the wraps.
   The code has six characters, and depends only on the timbers and the joint. Changing any one of
-  their lengths changes it. Two joints may rarely share a code.
+  their lengths changes it. Two joints may rarely share a code. A housing size that isn't used counts
+  too, so two joints that are cut alike can have different codes.
 - On the tenon's wrap, each face shows the tenon's outline and hatches what's outside it. So the
   cheeks are hatched on the top and the underside, and the front stays clear for boring.
 - In timbers of 3 1/2 inches and up, every depth is in type of at least 2.5 mm, clear of other words.
@@ -97,10 +98,10 @@ stet test --thorough --scripts    # needs Node 22.15 or later, and Chromium
 - Every note is whole or absent, even once the sheets are trimmed on their dotted lines. One that
   would run onto a sheet that's left out is left off, and so may one that comes close, since
   typefaces differ. The three lines at a face's edge and their arrow are one note.
-- The sheets that print are otherwise drawn just as before, keep their order and their names, and are counted
-  afresh, as in "1C (1 of 4)". Every count leaves out the same sheets.
-- "Wraps and sheets" grays the sheets and notes that won't print, and says how many are saved, and how many
-  spare ones still print.
+- The sheets that print are otherwise drawn just as before, keep their order and their names, and
+  are counted afresh, as in "1C (1 of 4)". Every count leaves out the same sheets.
+- "Wraps and sheets" grays the sheets and notes that won't print, and says how many are saved, and
+  how many spare ones still print.
 
 ## The class
 
@@ -120,8 +121,8 @@ stet test --thorough --scripts    # needs Node 22.15 or later, and Chromium
   housing that the pair gained is then the joint's, and everyone's. No other step's Undo touches
   "Name on the sheets".
 - If an Open, or its Redo, changes other pairs' codes or verdicts, the page names them, ticked or
-  not, for as long as one Undo would put them back. A pair that stays refused shows no code, so it's
-  named only if its reasons change.
+  not, until the next step, Undo or Redo. A pair that stays refused shows no code, so it's named only
+  if its reasons change.
 - On this tab, every way of printing gives a handout list, and then the ticked wraps in the list's
   order, mortise first. A row counts both of its wraps' sheets. The button and the handout list
   count just the ticked ones, and not the list's own pages.
@@ -129,17 +130,35 @@ stet test --thorough --scripts    # needs Node 22.15 or later, and Chromium
   Unticked pairs and the sidebar's timbers block nothing. With no ticks, there's nothing to print.
 - A name that's being typed holds up printing just as a size does.
 
+## Known limits
+
+REVIEWS.md has a case of each.
+
+- A click is lost if it ends an entry that changes the height of a row in the class's list.
+- The pairs that an Open changed aren't named again when a later step is undone.
+- The sidebar's post can change the class's codes and verdicts, and nobody is named.
+- Switching the entry side and back, while the sidebar's post is too narrow, changes the class's
+  joint.
+- Two names can print alike, if they differ only in their spaces, and an invisible one prints blank.
+- A housing that runs right across isn't checked against the beam's thickness, so part may stand open.
+- A very shallow housing can be marked "Cut 0 in deep", and the beam is still pared to go into it.
+- A beam that's mistyped too large is pared to the housing's size, with no caution.
+- No caution is on a wrap's own sheets. They're only on the page and the handout list.
+- The wood beyond a hole is measured to the timber's edge, straight through any other hole.
+- With Save paper on, a wrap can lose every copy of a note such as "Top of beam", but not the bore
+  size.
+
 ## The rules, and what's proved
 
-The proofs are in site/src/rules, and are about the lines, depths and hole centers that the page
-works out. They take each timber to be square and just as it was measured, and paper to have no
-thickness. They say nothing of a calculation that panics.
+The proofs are in site/src/rules and drawing/notes.stet, and are about the lines, depths and hole
+centers that the page works out. They take each timber to be square and just as it was measured, and
+paper to have no thickness. They say nothing of a calculation that panics.
 
 **All that's drawn or written, on screen or on paper, is only tested.** That includes the size of a
 hole and its cross, the words and depths on a wrap, the rulers, the overlay's and the lesson's
 figures, every count of sheets, and the words of a refusal or a caution. So are reading a typed size
 into the right length, following the pointer, undo and saving. The limits on each length and name are
-checked as it's typed or loaded. REVIEWS.md lists the known bugs.
+checked as it's typed or loaded.
 
 **Both wraps describe the same joint.** Fold any printable pair round its timbers, and cut all that's
 hatched to its depth. It's proved, in cutting.stet, that:
@@ -172,19 +191,23 @@ are folded, on the front and on the back.
 That the sheets can always be shifted to leave room for those targets is only tested. No joint is
 known for which they can't, and it would be refused.
 
-**Saving paper drops or moves no hole and no hatching.** It's proved that:
+**Saving paper drops or moves no hole, no hatching and none of the shoulder.** It's proved that:
 
 - With the tick off, no sheet is left out.
 - With it on, only spare sheets are left out, and the rest keep their places and their order. Every
-  point inside any hatching or hole is on a sheet that prints.
+  point inside any hatching or hole is on a sheet that prints, and so is every point of the shoulder
+  line.
+- Given where a wrap's two bore sizes are, at least one of them loses none of its sheets.
+- Given where its words are, a note is left off exactly when some of it is on a missing sheet.
 
 It's checked on every call that the sheets that are left hang together by their sides, and have some
-of the fold and some of the setting line on a reference face. If not, every sheet prints. "Some" may
-be a sliver. Nothing protects the rest of a plain line, such as the shoulder, or any words but a
-depth.
+of the fold and 40 mm of the top-of-beam line on each marked face of the post. If not, every sheet
+prints. "Some" may be a sliver, and nothing protects any other plain line.
 
-It's only tested that as many sheets as possible are left out, that a depth beside its cut prints,
-and that the tick changes no code or refusal.
+Where the words are is reckoned from their letters, and only tested, in Chromium's typeface. A much
+wider one could run past a dotted line. It's also only tested that the sheets draw just the notes that
+are kept, that every depth is whole, that as many sheets as possible are left out, and that the tick
+changes no code or refusal.
 
 **A changed joint gets a new code.** A code spells a number, which is worked out from a list of the
 timbers' and the joint's sizes. It's proved that changing just one of those changes the number. That
@@ -203,7 +226,8 @@ sizes change, the code may rarely stay the same.
 
 It's only tested that the dialog does open for a sound joint, that the browser's own Print command
 gets just the reasons for any other, and that an old size isn't printed while a new one is being
-typed.
+typed. So is the rule that, whatever keys she presses, what prints is what the fields show or nothing.
+test/any_keys.mjs tries that with real keys, at random.
 
 **Only a joint that fits is printed.** It's proved that:
 
@@ -261,7 +285,9 @@ random.
   test/class_to_size.mjs does the same for a class, and test/saved_paper.mjs with Save paper on.
 
 test/class_sheets.mjs also compares a class's sheets with each pair's own, mark for mark, and
-test/saved_paper.mjs compares a print that saves paper with the whole one.
+test/saved_paper.mjs compares a print that saves paper with the whole one. test/whole_notes.mjs
+measures every note of such a print against its trimmed sheets. On screen, test/overlay.mjs measures
+each of the overlay's figures.
 
 Printing has been tried only to PDF in Chromium, and not on a printer, so do check the rulers.
 
@@ -270,7 +296,7 @@ Printing has been tried only to PDF in Chromium, and not on a printer, so do che
 - site/src/rules has the joint, its checks, the wraps, the sheets and the class's list, with no
   state or views. Start at design.stet. sparing.stet chooses the sheets that Save paper prints.
 - site/src/bench.stet has the state.
-- site/src/drawing has the SVG pieces and the layout of a wrap's words.
+- site/src/drawing has the SVG pieces and the layout of a wrap's words and the overlay's figures.
 - site/src/views has the rest of the page.
 
 It uses Stet's look, tabs, toasts, tooltips, shortcuts, icons, undo, data table and zoomable. The two
@@ -278,4 +304,5 @@ drawings with handles aren't zoomable, since a drag or an arrow key there has to
 not the view. There are no panes, because the fields need just one width, and no dialogs, because
 every change to the joint or the list can be undone. The class's list is a data table with its own
 cards, which fit two sizes to a line. It doesn't use the table's grid, since its sizes have to behave
-as the sidebar's fields do, and a paste has to add rows.
+as the sidebar's fields do, and a paste has to add rows. The overlay's list is plain lines and no
+table, since it's part of the drawing.

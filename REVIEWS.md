@@ -1,5 +1,7 @@
 # Reviews
 
+Each is of the page as it then was. README.md's "Known limits" has the findings that still hold.
+
 ## 2027-01-08, at f93677a
 
 I drove the built page in Chromium with real keys and pointer: drags in both hands, odd spellings of
