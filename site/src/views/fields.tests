@@ -58,6 +58,8 @@ test "in a field, Ctrl+Z takes back its typing, or else the last step" {
   ] {
     tab.press(key)
     expect [tab.value("Post width"), tab.value("Beam depth"), code(tab)] == [width, depth, wanted]
+    expect on_paper(tab, ".code")
+      == List.filled(if width == "9" { 11 } else { 10 }, "Code {wanted}")
   }
 
   tab.type("Beam depth", "7")
