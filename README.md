@@ -132,7 +132,7 @@ stet test --thorough --scripts    # needs Node 22.15 or later, and Chromium
 
 ## Known limits
 
-REVIEWS.md has a case of each.
+The reviews in REVIEWS.md found these, and they still hold.
 
 - A click is lost if it ends an entry that changes the height of a row in the class's list.
 - The pairs that an Open changed aren't named again when a later step is undone.
