@@ -157,7 +157,6 @@ pub proof fn saving_paper_keeps_the_shoulder(job: Job, face: Face, x: Int) {
   require job.wrap(:beam).panel(face).x.has(x)
   claim if job.printed(:beam, saves_paper: true) returns printed { is_on_a_sheet(printed, x, 0) }
 
-  no_mark_is_off_the_wrap(job, :beam, face)
   every_mark_is_on_a_sheet(job, :beam, face, x, 0)
 }
 
