@@ -3,6 +3,8 @@
 // every field has to show what the model does, and what would print is that or nothing.
 import assert from "node:assert/strict";
 import { withPage } from "./support/browser.mjs";
+import { oneOf } from "./support/dice.mjs";
+import { control } from "./support/in_page.mjs";
 
 // What can be typed in each field, with the length in ticks and how it's then shown. Each field has
 // two lengths that look alike.
@@ -23,20 +25,15 @@ async function readPage(fields) {
   const { design, roster } = JSON.parse(localStorage.getItem("bench"));
   const onPaper = (selector) => [...document.querySelectorAll(`.sheet:not([hidden] *) ${selector}`)].map((it) => it.textContent);
   return {
-    texts: fields.map((label) => document.querySelector(`[aria-label="${label}"]`).value),
+    texts: fields.map((label) => control(label).value),
     lengths: [design.post.width, design.beam.width, design.joint.peg_diameter, design.margins.tenon_end, roster[0].post.width],
     post: onPaper(".sizes")[0]?.split(" × ")[0] ?? "none",
     bore: onPaper(".note").find((it) => it.startsWith("Bore")) ?? "none",
   };
 }
 
-// The same keys are pressed on every run.
-let seed = 1;
-const oneOf = (...options) => options[(seed = (seed * 48271) % 2147483647) % options.length];
-
 await withPage(async (page) => {
-  await page.send("Emulation.setDeviceMetricsOverride", { width: 1400, height: 900, deviceScaleFactor: 1, mobile: false });
-  await page.send("Emulation.setFocusEmulationEnabled", { enabled: true });
+  await page.setUpWindow();
   const [mod, shift] = [process.platform === "darwin" ? 4 : 2, 8];
   async function press(key, windowsVirtualKeyCode, more) {
     await page.send("Input.dispatchKeyEvent", { type: "keyDown", key, windowsVirtualKeyCode, ...more });
@@ -45,7 +42,7 @@ await withPage(async (page) => {
 
   // The other groups are closed, since a field that's out of sight has to keep up too.
   const goTo = (label) => page.run((label) => {
-    const field = document.querySelector(`[aria-label="${label}"]`);
+    const field = control(label);
     if (field.closest("details")) field.closest("details").open = true;
     field.select();
     for (const group of document.querySelectorAll("details")) group.open = group.contains(field);

@@ -5,14 +5,6 @@ import assert from "node:assert/strict";
 import { withPage } from "./support/browser.mjs";
 
 // These run in the page.
-async function use(label, text) {
-  const control = document.querySelector(`[aria-label="${label}"]`)
-    ?? [...document.querySelectorAll("button")].find((it) => it.textContent === label);
-  if (text === undefined) control.click();
-  else control.value = text, control.dispatchEvent(new Event("change", { bubbles: true }));
-  await new Promise((done) => setTimeout(done, 50));
-}
-
 function readSheets() {
   const marks = (sheet) => [sheet, ...sheet.querySelectorAll("*")].map((it) =>
     [it.tagName, ...[...it.attributes].map(({ name, value }) => `${name}=${value}`).sort()].join(" "));
@@ -49,18 +41,18 @@ await withPage(async (page) => {
   for (const joint of joints) {
     await page.startAfresh();
     await page.fillIn(joint);
-    await page.run(use, joint.Paper === "a3" ? "Millimeters" : "Inches");
+    await page.press(joint.Paper === "a3" ? "Millimeters" : "Inches");
     const design = await page.run(readDesign);
     await page.pasteClass(Object.entries(pairs).map(([name, [sizes]]) => `${name}; ${sizes.replaceAll(";", " in;")} in`));
 
     const alone = [];
     for (const [name, [, unwanted]] of Object.entries(pairs)) {
-      for (const cut of unwanted) await page.run(use, `${name}'s ${cut}`);
-      await page.run(use, `Open ${name}`);
-      await page.run(use, "Shape the joint");
+      for (const cut of unwanted) await page.press(`${name}'s ${cut}`);
+      await page.press(`Open ${name}`);
+      await page.press("Shape the joint");
       alone.push(...(await page.run(readSheets)).filter((it) => !unwanted.includes(it.cut)));
-      await page.run(use, "Undo");
-      await page.run(use, "The class");
+      await page.press("Undo");
+      await page.press("The class");
     }
     assert.equal(new Set(alone.map((it) => `${it.name} ${it.cut}`)).size, 6);
     assert.deepEqual(await page.run(readSheets), alone);
@@ -68,11 +60,11 @@ await withPage(async (page) => {
     // Hal's thinner beam may be refused, which holds up the print until he's unticked.
     const others = (sheets) => sheets.filter((it) => ["Ann", "Gus", "Flo"].includes(it.name));
     const heldUp = [];
-    for (const change of changes) {
-      await page.run(use, ...change);
+    for (const [label, text] of changes) {
+      await (text ? page.enter(label, text) : page.press(label));
       assert.deepEqual(await page.run(readDesign), design);
       const sheets = await page.run(readSheets);
-      if (sheets.length === 0) heldUp.push(change[0]);
+      if (sheets.length === 0) heldUp.push(label);
       else assert.deepEqual(others(sheets), others(alone));
     }
     assert.deepEqual(heldUp, joint === joints[0] ? ["Hal's beam thickness", "Hal's Mortise"] : []);

@@ -3,9 +3,8 @@
 // paper, the browser would shrink every sheet after it.
 import assert from "node:assert/strict";
 import { withPage } from "./support/browser.mjs";
-import { expectTrueSheets, isNear, printPages } from "./support/pdf.mjs";
+import { expectTrueSheets, isNear, papers, printPages } from "./support/pdf.mjs";
 
-const papers = { letter: [215.9, 279.4], tabloid: [279.4, 431.8], a4: [210, 297], a3: [297, 420] };
 const classOf = (length, name, sizes) => Array.from({ length }, (_, i) => `${name}${i + 10}; ${sizes}`);
 const ann = "Ann; 8 1/4; 8; 8; 6";
 

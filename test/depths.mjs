@@ -3,11 +3,11 @@
 // and either in its cut or pointing to it. This measures them in the browser's own type.
 import assert from "node:assert/strict";
 import { withPage } from "./support/browser.mjs";
+import { below, between, oneOf } from "./support/dice.mjs";
+import { box, overlap } from "./support/in_page.mjs";
 
 // This runs in the page.
 function badDepths() {
-  const box = (it) => it.getBoundingClientRect();
-  const overlap = (a, b) => a.left < b.right && b.left < a.right && a.top < b.bottom && b.top < a.bottom;
   const covers = (a, b) => a.left <= b.left + 1 && b.right <= a.right + 1 && a.top <= b.top + 1 && b.bottom <= a.bottom + 1;
   function tip(line) {
     const { x, y } = new DOMPoint(line.x2.baseVal.value, line.y2.baseVal.value).matrixTransform(line.getScreenCTM());
@@ -29,24 +29,22 @@ function badDepths() {
   }))];
 }
 
-// The same joints are drawn on every run. Lengths are in ticks, and are often near a limit.
+// Lengths are in ticks.
 const mm = 320;
-let seed = 1;
-const below = (count) => (seed = (seed * 48271) % 2147483647) % count;
-const oneOf = (...choices) => choices[below(choices.length)];
-function between(low, high) {
-  const step = below(high - low + 1) >> below(7);
+
+function nearALimit(low, high) {
+  const step = between(0, high - low) >> below(7);
   return oneOf(low + step, high - step);
 }
 
 // A sound joint with no margins, whose cuts can be as thin or as short as a peg allows.
 function drawDesign() {
-  const timber = () => ({ width: between(89 * mm, 200 * mm), thickness: between(89 * mm, 200 * mm) });
+  const timber = () => ({ width: nearALimit(89 * mm, 200 * mm), thickness: nearALimit(89 * mm, 200 * mm) });
   const [post, beam, entry] = [timber(), timber(), oneOf("far_side", "reference_side")];
-  const depth = between(0, post.width - 8 * mm);
-  const [height, width] = [between(6 * mm, beam.width), between(4 * mm, Math.min(post.thickness - 1, beam.thickness))];
-  const tenon = { length: between(8 * mm, 150 * mm), height: between(6 * mm, height), thickness: between(3 * mm, width - 1) };
-  [tenon.drop, tenon.inset] = [between(0, height - tenon.height), between(1, width - tenon.thickness)];
+  const depth = nearALimit(0, post.width - 8 * mm);
+  const [height, width] = [nearALimit(6 * mm, beam.width), nearALimit(4 * mm, Math.min(post.thickness - 1, beam.thickness))];
+  const tenon = { length: nearALimit(8 * mm, 150 * mm), height: nearALimit(6 * mm, height), thickness: nearALimit(3 * mm, width - 1) };
+  [tenon.drop, tenon.inset] = [nearALimit(0, height - tenon.height), nearALimit(1, width - tenon.thickness)];
   const joint = {
     entry, hand: oneOf("beam_on_left", "beam_on_right"), tenon, end_gap: 0,
     housing: { floor: entry === "far_side" ? post.width - depth : depth, height, width, runs_across: below(5) === 0 },
@@ -56,7 +54,7 @@ function drawDesign() {
 }
 
 await withPage(async (page) => {
-  await page.send("Emulation.setEmulatedMedia", { media: "print" });
+  await page.setMedia("print");
   const faults = [];
   for (let index = 0; index < 40; index++) {
     await page.openSaved({ design: drawDesign(), units: oneOf("inches", "millimeters"), paper: "a3" });

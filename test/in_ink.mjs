@@ -49,12 +49,12 @@ async function followMarks(index, kinds, png) {
 }
 
 await withPage(async (page) => {
-  await page.send("Emulation.setDeviceMetricsOverride", { width: 1100, height: 1600, deviceScaleFactor: 3, mobile: false });
+  await page.setUpWindow({ width: 1100, height: 1600, scale: 3 });
 
   async function expectInk(fields, count) {
-    await page.send("Emulation.setEmulatedMedia", { media: "screen" });
+    await page.setMedia("screen");
     assert.equal(await page.fillIn(fields), `Print ${count} sheets`);
-    await page.send("Emulation.setEmulatedMedia", { media: "print" });
+    await page.setMedia("print");
 
     const kinds = Object.keys(mostBlank), unseen = new Set(kinds);
     for (let index = 0; index < count; index++) {

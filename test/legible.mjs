@@ -2,6 +2,7 @@
 // A wrap's words give its depths and the size to bore, so nothing on a sheet may hide them.
 import assert from "node:assert/strict";
 import { withPage } from "./support/browser.mjs";
+import { between, oneOf } from "./support/dice.mjs";
 
 // This runs in the page. It finds the captions that have a solid shape painted over a letter.
 function coveredWords() {
@@ -17,11 +18,6 @@ function coveredWords() {
       .some((shape) => letters.some((it) => shape.isPointInFill(it.matrixTransform(shape.getScreenCTM().inverse()))));
   }).map((text) => `on ${text.closest(".sheet").dataset.sheet}, "${text.textContent}" is covered`);
 }
-
-// The same joints are drawn on every run.
-let seed = 1;
-const between = (low, high) => low + ((seed = (seed * 48271) % 2147483647) % (high - low + 1));
-const oneOf = (...choices) => choices[between(0, choices.length - 1)];
 
 // The fields for a sound joint with no margins, whose pegs can be anywhere along its tenon.
 function drawJoint() {
@@ -58,9 +54,9 @@ await withPage(async (page) => {
   const joints = [holesOnTheirSize, targetOnMortiseDepth, ...Array.from({ length: 12 }, drawJoint)];
   for (const [index, fields] of joints.entries()) {
     await page.startAfresh();
-    await page.send("Emulation.setEmulatedMedia", { media: "screen" });
+    await page.setMedia("screen");
     assert.match(await page.fillIn(fields), /^Print \d+ sheets$/);
-    await page.send("Emulation.setEmulatedMedia", { media: "print" });
+    await page.setMedia("print");
     assert.ok(await page.run(() => document.querySelector(".sheet .wrap text").getNumberOfChars() > 0));
     faults.push(...(await page.run(coveredWords)).map((fault) => `in joint ${index}, ${fault}`));
   }

@@ -3,12 +3,12 @@
 // strips that are its alone, or in a line that has its number. This measures them in the browser.
 import assert from "node:assert/strict";
 import { withPage } from "./support/browser.mjs";
+import { between, oneOf } from "./support/dice.mjs";
+import { box, overlap } from "./support/in_page.mjs";
 
 // This runs in the page. `wanted` has each peg's three figures.
 function badFigures(wanted) {
   const view = document.querySelector("#front-view"), all = (selector) => [...view.querySelectorAll(selector)];
-  const box = (it) => it.getBoundingClientRect();
-  const overlap = (a, b) => a.left < b.right && b.left < a.right && a.top < b.bottom && b.top < a.bottom;
   const covers = (a, b) => a.left <= b.left && b.right <= a.right && a.top <= b.top && b.bottom <= a.bottom;
   const isOver = (shape, text) => text.compareDocumentPosition(shape) & Node.DOCUMENT_POSITION_FOLLOWING;
   const [bands, offsets] = [all(".band"), all(".offset")];
@@ -33,27 +33,24 @@ function badFigures(wanted) {
   });
 }
 
-// The same joints are drawn on every run. Lengths are in ticks.
+// Lengths are in ticks.
 const mm = 320;
-let seed = 1;
-const below = (count) => (seed = (seed * 48271) % 2147483647) % count;
-const oneOf = (...choices) => choices[below(choices.length)];
-const between = (low, high) => (low + below(high - low + 1)) * mm;
+const wholeMm = (low, high) => between(low, high) * mm;
 
 // Pegs are often level or nearly so, and now and then outside the tenon.
 function drawDesign() {
-  const largest = oneOf(150, 250, 250, 600), timber = () => ({ width: between(100, largest), thickness: between(100, largest) });
-  const [post, beam, entry, depth] = [timber(), timber(), oneOf("far_side", "reference_side"), oneOf(0, between(1, 30))];
-  const drop = oneOf(0, between(0, 40));
-  const tenon = { length: between(50, largest), drop, height: beam.width - drop, inset: 30 * mm, thickness: 30 * mm };
+  const largest = oneOf(150, 250, 250, 600), timber = () => ({ width: wholeMm(100, largest), thickness: wholeMm(100, largest) });
+  const [post, beam, entry, depth] = [timber(), timber(), oneOf("far_side", "reference_side"), oneOf(0, wholeMm(1, 30))];
+  const drop = oneOf(0, wholeMm(0, 40));
+  const tenon = { length: wholeMm(50, largest), drop, height: beam.width - drop, inset: 30 * mm, thickness: 30 * mm };
   const pegs = [];
   for (let count = oneOf(1, 2, 2, 2, 3, 3, 6); count > 0; count--) {
-    const anywhere = () => between(drop / mm, beam.width / mm), last = pegs.at(-1)?.down ?? anywhere();
-    const down = oneOf(anywhere(), anywhere(), anywhere(), anywhere(), last, last + between(1, 40), between(0, 700));
-    pegs.push({ along: between(0, tenon.length / mm + 10), down });
+    const anywhere = () => wholeMm(drop / mm, beam.width / mm), last = pegs.at(-1)?.down ?? anywhere();
+    const down = oneOf(anywhere(), anywhere(), anywhere(), anywhere(), last, last + wholeMm(1, 40), wholeMm(0, 700));
+    pegs.push({ along: wholeMm(0, tenon.length / mm + 10), down });
   }
   const joint = {
-    entry, hand: oneOf("beam_on_left", "beam_on_right"), tenon, end_gap: 0, pegs, peg_diameter: 2 * between(3, 15), drawbore: between(1, 3),
+    entry, hand: oneOf("beam_on_left", "beam_on_right"), tenon, end_gap: 0, pegs, peg_diameter: 2 * wholeMm(3, 15), drawbore: wholeMm(1, 3),
     housing: { floor: entry === "far_side" ? post.width - depth : depth, height: beam.width, width: beam.thickness, runs_across: false },
   };
   return { post, beam, joint, margins: { tenon_end: 50 * mm, tenon_edge: 0, post_edge: 25 * mm, between_holes: 0 } };
@@ -68,7 +65,7 @@ function show(length, units) {
 }
 
 await withPage(async (page) => {
-  await page.send("Emulation.setDeviceMetricsOverride", { width: 1400, height: 900, deviceScaleFactor: 1, mobile: false });
+  await page.setUpWindow();
   const faults = [];
   let [pegs, listed] = [0, 0];
   for (let index = 0; index < 60; index++) {

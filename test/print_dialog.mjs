@@ -3,6 +3,7 @@
 // would pass that proof. Page tests can't see the dialog, so this counts the requests for it.
 import assert from "node:assert/strict";
 import { withPage } from "./support/browser.mjs";
+import { pause } from "./support/in_page.mjs";
 
 // This runs in the page. It returns how many sheets were ready each time that the dialog opened.
 async function askToPrint(way) {
@@ -15,7 +16,7 @@ async function askToPrint(way) {
   }));
 
   const isAnswered = () => opened.length > 0 || document.querySelector(".toast");
-  for (let tries = 0; tries < 200 && !isAnswered(); tries++) await new Promise((done) => setTimeout(done, 50));
+  for (let tries = 0; tries < 200 && !isAnswered(); tries++) await pause();
   return opened;
 }
 

@@ -3,15 +3,10 @@
 // none of the page's own notion of a spare sheet.
 import assert from "node:assert/strict";
 import { withPage } from "./support/browser.mjs";
-import { expectTrueSheets, printPages } from "./support/pdf.mjs";
+import { overlap } from "./support/in_page.mjs";
+import { expectTrueSheets, papers, printPages } from "./support/pdf.mjs";
 
-// These two run in the page.
-async function toggle() {
-  document.querySelector(".save-paper input").click();
-  await new Promise((done) => setTimeout(done, 50));
-  return document.querySelector("#print").textContent;
-}
-
+// This runs in the page.
 function readSheets() {
   const boxOf = ({ x, y, width, height }) => {
     const [left, top] = [x.baseVal.value, y.baseVal.value];
@@ -55,9 +50,6 @@ function tapeTogether([first, ...rest]) {
   return taped;
 }
 
-const overlap = (a, b) => a.left < b.right && b.left < a.right && a.top < b.bottom && b.top < a.bottom;
-
-const papers = { letter: [215.9, 279.4], tabloid: [279.4, 431.8], a4: [210, 297], a3: [297, 420] };
 const sizes = (post, beam) => ({ "Post width": post, "Post thickness": post, "Beam depth": beam, "Beam thickness": beam });
 const nearSide = { "It enters the post's": "reference_side" };
 const largest = { ...sizes("24", "24"), "Floor from reference": "23 1/2", "Housing height": "24", "Tenon height": "24", "Tenon length": "36" };
@@ -75,7 +67,7 @@ await withPage(async (page) => {
     await page.startAfresh();
     assert.equal(await page.fillIn(fields), `Print ${wholeCount} sheets`);
     const whole = await page.run(readSheets);
-    assert.equal(await page.run(toggle), `Print ${savedCount} sheets`);
+    assert.equal(await page.press("Save paper"), `Print ${savedCount} sheets`);
     const printed = await page.run(readSheets);
     expectTrueSheets(await printPages(page), savedCount, papers[fields.Paper]);
 
@@ -101,13 +93,13 @@ await withPage(async (page) => {
     const shoulder = (sheets) => sheets.filter((it) => it.name.startsWith("beam") && it.hasSettingLine).map((it) => it.name);
     assert.deepEqual(shoulder(printed), shoulder(whole));
 
-    await page.run(toggle);
+    await page.press("Save paper");
     assert.deepEqual(await page.run(readSheets), whole);
   }
 
   await page.startAfresh();
   await page.fillIn({ Paper: "tabloid", ...nearSide });
-  await page.run(toggle);
+  await page.press("Save paper");
   assert.equal(await page.pasteClass(["Ann; 8 1/4; 8; 8; 6", "Ben; 7 3/4; 7 3/4; 7 5/8; 5 3/4"]), "Print 8 sheets");
   expectTrueSheets((await printPages(page)).slice(1), 8, papers.tabloid);
 });

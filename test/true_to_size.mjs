@@ -3,7 +3,7 @@
 // and measures the paper and the check rulers on every page.
 import assert from "node:assert/strict";
 import { withPage } from "./support/browser.mjs";
-import { expectTrueSheets, printPages } from "./support/pdf.mjs";
+import { expectTrueSheets, papers, printPages } from "./support/pdf.mjs";
 
 await withPage(async (page) => {
   async function print(fields) {
@@ -11,19 +11,19 @@ await withPage(async (page) => {
     return { button, pages: await printPages(page) };
   }
 
-  async function expectSheets(fields, count, paper) {
+  async function expectSheets(fields, count) {
     const { button, pages } = await print(fields);
     assert.equal(button, `Print ${count} sheets`);
-    expectTrueSheets(pages, count, paper);
+    expectTrueSheets(pages, count, papers[fields.Paper]);
   }
 
-  await expectSheets({ Paper: "letter" }, 10, [215.9, 279.4]);
-  await expectSheets({ Paper: "a4" }, 10, [210, 297]);
-  await expectSheets({ Paper: "a3" }, 5, [297, 420]);
-  await expectSheets({ Paper: "tabloid" }, 5, [279.4, 431.8]);
+  await expectSheets({ Paper: "letter" }, 10);
+  await expectSheets({ Paper: "a4" }, 10);
+  await expectSheets({ Paper: "a3" }, 5);
+  await expectSheets({ Paper: "tabloid" }, 5);
 
   const largest = { "Post width": "24", "Post thickness": "24", "Beam depth": "24", "Beam thickness": "24" };
-  await expectSheets({ Paper: "a4", ...largest, "Housing height": "24", "Tenon length": "36" }, 135, [210, 297]);
+  await expectSheets({ Paper: "a4", ...largest, "Housing height": "24", "Tenon length": "36" }, 135);
 
   const refused = await print({ "Peg 1 from top": "1" });
   assert.equal(refused.button, "Can't print yet");

@@ -2,8 +2,9 @@
 // She types a size, and prints without pressing Enter. A page test can't show what comes out, since
 // its print styles end the entry, and a real Print command doesn't.
 import assert from "node:assert/strict";
-import { setTimeout as pause } from "node:timers/promises";
+import { setTimeout as sleep } from "node:timers/promises";
 import { withPage } from "./support/browser.mjs";
+import { control, pause } from "./support/in_page.mjs";
 
 // This runs in the page. Each time that it's printed, this notes the sizes on the first sheet that
 // isn't hidden.
@@ -19,20 +20,19 @@ async function whatCameOut() {
   const isRefused = () => document.querySelector(".workbench").textContent.includes("Nothing was printed");
   for (let tries = 0; tries < 200; tries++) {
     if (window.onPaper || isRefused()) return window.onPaper ?? "nothing";
-    await new Promise((done) => setTimeout(done, 50));
+    await pause();
   }
   return "no answer";
 }
 
 await withPage(async (page) => {
-  await page.send("Emulation.setDeviceMetricsOverride", { width: 1400, height: 900, deviceScaleFactor: 1, mobile: false });
-  await page.send("Emulation.setFocusEmulationEnabled", { enabled: true });
+  await page.setUpWindow();
 
   async function pressButton(milliseconds) {
     const box = await page.run(() => document.querySelector("#print button").getBoundingClientRect().toJSON());
     const mouse = { x: box.x + 20, y: box.y + 10, button: "left", clickCount: 1 };
     await page.send("Input.dispatchMouseEvent", { type: "mousePressed", ...mouse });
-    await pause(milliseconds);
+    await sleep(milliseconds);
     await page.send("Input.dispatchMouseEvent", { type: "mouseReleased", ...mouse });
   }
 
@@ -71,7 +71,7 @@ await withPage(async (page) => {
       await page.startAfresh();
       if (classEntries.includes(entry)) await page.pasteClass(["Ann; 8 1/4; 8; 8; 6", "Ben; 8; 8; 8; 6"]);
       await page.run(watchPrinter);
-      await page.run((label) => document.querySelector(`[aria-label="${label}"]`).select(), field);
+      await page.run((label) => control(label).select(), field);
       await page.send("Input.insertText", { text });
       await page.run(() => new Promise(requestAnimationFrame));
       await print();

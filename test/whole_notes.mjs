@@ -3,13 +3,9 @@
 // own type, against the sheets that print once they're trimmed on their dotted lines.
 import assert from "node:assert/strict";
 import { withPage } from "./support/browser.mjs";
+import { below, oneOf } from "./support/dice.mjs";
 
-// These two run in the page.
-async function press(label) {
-  [...document.querySelectorAll("button, label")].find((it) => it.textContent === label).click();
-  await new Promise((done) => setTimeout(done, 50));
-}
-
+// This runs in the page.
 function readWrap(part) {
   const sheets = [...document.querySelectorAll(`.sheet[data-sheet^=${part}]`)];
   const all = (selector) => sheets.flatMap((sheet) => [...sheet.querySelectorAll(selector)]);
@@ -39,10 +35,7 @@ const timbers = (...sizes) =>
   Object.fromEntries(["Post width", "Post thickness", "Beam depth", "Beam thickness"].map((field, i) => [field, `${sizes[i]}`]));
 const nearSide = { "It enters the post's": "reference_side" };
 
-// The same joints are drawn on every run. With no margins, every starting joint in these prints.
-let seed = 1;
-const below = (count) => (seed = (seed * 48271) % 2147483647) % count;
-const oneOf = (...choices) => choices[below(choices.length)];
+// With no margins, every starting joint in these prints.
 const margins = ["To tenon's end", "To its other edges", "To post's edges", "Between holes", "Beside the mortise"];
 function drawJoint() {
   const fields = {
@@ -67,15 +60,15 @@ await withPage(async (page) => {
   const faults = [];
   for (const [fields, starter, code] of joints) {
     await page.startAfresh();
-    await page.send("Emulation.setEmulatedMedia", { media: "print" });
+    await page.setMedia("print");
     await page.fillIn(fields);
-    for (const label of [starter, "Save paper"]) await page.run(press, label);
+    for (const label of [starter, "Save paper"]) await page.press(label);
     const found = await page.run(() => document.querySelector("#joint-code").textContent);
     if (code) assert.equal(found, code);
 
     const counts = {};
     for (const [units, symbol] of [["Inches", "in"], ["Millimeters", "mm"]]) {
-      await page.run(press, units);
+      await page.press(units);
       const diameter = await page.run(() => document.querySelector("[aria-label='Peg diameter']").value);
       assert.ok(await page.run(() => document.querySelector(".sheet .wrap text").getBBox().width > 0));
       for (const part of ["post", "beam"]) {

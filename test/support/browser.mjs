@@ -6,6 +6,8 @@ import { mkdtempSync, readFile, rmSync } from "node:fs";
 import { createServer } from "node:http";
 import { tmpdir } from "node:os";
 import { join } from "node:path";
+import * as inPage from "./in_page.mjs";
+import { control, pause, printButtonText } from "./in_page.mjs";
 
 const server = createServer((request, response) => {
   const path = request.url === "/" ? "index.html" : request.url.split("?")[0];
@@ -43,10 +45,24 @@ async function send(method, params, sessionId) {
   return reply.result;
 }
 
-// This runs in the page. It fills in the fields that have these labels.
+// These four run in the page, and return what the Print button then says.
+async function press(label) {
+  control(label).click();
+  await pause();
+  return printButtonText();
+}
+
+async function enter(label, text) {
+  const field = control(label);
+  field.value = text;
+  field.dispatchEvent(new Event("change", { bubbles: true }));
+  await pause();
+  return printButtonText();
+}
+
+// This goes to the wraps' tab, and fills in the fields whose labels begin with these names.
 async function fillIn(fields) {
-  const pause = () => new Promise((resolve) => setTimeout(resolve, 50));
-  [...document.querySelectorAll("[role=tab]")].find((it) => it.textContent === "Wraps and sheets").click();
+  control("Wraps and sheets").click();
   for (const [name, value] of Object.entries(fields)) {
     await pause();
     const label = [...document.querySelectorAll("label")].find((it) => it.textContent.startsWith(name));
@@ -54,21 +70,22 @@ async function fillIn(fields) {
     label.control.dispatchEvent(new Event("change", { bubbles: true }));
   }
   await pause();
-  return document.querySelector("#print").textContent;
+  return printButtonText();
 }
 
-// So does this, which goes to the class's tab and pastes these lines.
+// This goes to the class's tab, and pastes these lines.
 async function pasteClass(lines) {
-  const pause = () => new Promise((resolve) => setTimeout(resolve, 50));
-  [...document.querySelectorAll("[role=tab]")].find((it) => it.textContent === "The class").click();
+  control("The class").click();
   await pause();
-  const form = document.querySelector(".paste-box"), box = form.querySelector("textarea");
-  box.value = lines.join("\n");
-  box.dispatchEvent(new Event("input", { bubbles: true }));
-  form.requestSubmit();
+  const field = control("Paste a list");
+  field.value = lines.join("\n");
+  field.dispatchEvent(new Event("input", { bubbles: true }));
+  field.form.requestSubmit();
   await pause();
-  return document.querySelector("#print").textContent;
+  return printButtonText();
 }
+
+const helpers = Object.entries(inPage).map(([name, code]) => `const ${name} = ${code};`).join("\n");
 
 // `run` calls a function in the page, and `send` sends the page's tab a message.
 export async function withPage(use) {
@@ -77,10 +94,19 @@ export async function withPage(use) {
     const { sessionId } = await send("Target.attachToTarget", { targetId, flatten: true });
     const page = {
       send: (method, params) => send(method, params, sessionId),
+      press: (label) => page.run(press, label),
+      enter: (label, text) => page.run(enter, label, text),
       fillIn: (fields) => page.run(fillIn, fields),
       pasteClass: (lines) => page.run(pasteClass, lines),
+      setMedia: (media) => page.send("Emulation.setEmulatedMedia", { media }),
+
+      // The window has the focus, so that fields hear when they're entered and left.
+      async setUpWindow({ width = 1400, height = 900, scale = 1 } = {}) {
+        await page.send("Emulation.setDeviceMetricsOverride", { width, height, deviceScaleFactor: scale, mobile: false });
+        await page.send("Emulation.setFocusEmulationEnabled", { enabled: true });
+      },
       async run(code, ...values) {
-        const expression = `(${code})(...${JSON.stringify(values)})`;
+        const expression = `{ ${helpers}\n(${code})(...${JSON.stringify(values)}) }`;
         return (await page.send("Runtime.evaluate", { expression, awaitPromise: true, returnByValue: true })).result.value;
       },
       async startAfresh() {

@@ -4,6 +4,9 @@ import { inflateSync } from "node:zlib";
 
 const mmPerPoint = 25.4 / 72;
 
+// Each paper's size, in millimeters.
+export const papers = { letter: [215.9, 279.4], tabloid: [279.4, 431.8], a4: [210, 297], a3: [297, 420] };
+
 // Each page's size, and the lengths of its straight lines, in millimeters.
 function readPages(pdf) {
   return [...pdf.matchAll(/\/MediaBox \[0 0 (\S+) (\S+)\].*?\/Contents (\d+) 0 R/gs)].map(([, width, height, id]) => {
