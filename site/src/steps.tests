@@ -11,6 +11,12 @@ pub fn open_bench() -> BrowserTab {
   tab
 }
 
+pub fn open_wraps() -> BrowserTab {
+  tab = open_bench()
+  tab.click("Wraps and sheets")
+  tab
+}
+
 pub fn open_class() -> BrowserTab {
   tab = open_bench()
   tab.click("The class")
@@ -41,6 +47,12 @@ pub fn printed(tab: BrowserTab) -> List<Text> {
   (headings, codes) = (tab.texts(css(".sheet .heading")), tab.texts(css(".sheet .code")))
   tab.set_printing(false)
   List.filled_by(headings.size, i => "{headings[i]}, {codes[i]}")
+}
+
+// What `printed` gives for the sheets of one wrap that have these names, such as "1B 1C".
+pub fn wrap_sheets(cut: Str, names: Str, ending: Str) -> List<Text> {
+  sheets = names.words().list()
+  List.filled_by(sheets.size, i => "{cut} wrap {sheets[i]} ({i + 1} of {sheets.size}){ending}")
 }
 
 pub fn on_paper(tab: BrowserTab, selector: Str) -> List<Text> {

@@ -37,7 +37,7 @@ test "dragging the floor into the post deepens the housing, on either side" {
   expect dragged(design, :housing_floor, pull).housing_depth() == 25 * mm
 }
 
-test "a tremor changes nothing" (design: Design, grip: Grip, units: Units) {
+test "a drag that's only a tremor changes nothing" (design: Design, grip: Grip, units: Units) {
   held: Grip = if grip is :peg(_) { :peg(0) } else { grip }
   expect dragged(design, held, Pull { along: 99, down: -99, back: 99, units }) == design
 }

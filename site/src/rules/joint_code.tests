@@ -26,7 +26,7 @@ test "a code has six characters, whatever the margins" (design: Design, margins:
   expect joint_code(Design { ..design, margins }) == joint_code(design)
 }
 
-test "the hand, the side entered, a housing right across and the number of pegs all count" {
+test "the code depends on the hand, the side entered, a housing right across and the peg count" {
   var designs = List.filled(5, sample())
   designs[1].joint.hand = :beam_on_left
   designs[2].joint.entry = :reference_side

@@ -75,7 +75,7 @@ fn cost(kept: [Int], tiles: [Tile], rows: Int, quotas: [Int]) -> (Int, Int, Int)
   (kept.size, kept.count(at => not tiles[at].is_favored), kept.sum(at => tiles[at].distance))
 }
 
-test "no other choice of tiles is better" (seed: u32) {
+test "no other choice of tiles is better than the smallest piece" (seed: u32) {
   var dice = random.new(seed)
   rows = 1 + dice.below(4)
   tiles = List.filled_by(rows * (1 + dice.below(12 / rows)), _ => Tile {

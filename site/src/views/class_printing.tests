@@ -1,26 +1,19 @@
 import test_tabs { BrowserTab, becomes_true, css }
 import ../steps {
   ann, ben, cy, di, enter, handout, on_paper, open_class, outcomes, paste_pairs, printed,
+  wrap_sheets,
 }
 
 with test_tabs
-
-// What `printed` gives for a wrap that's one row of sheets.
-fn wrap(cut: Str, count: Int, name: Str, code: Str) -> List<Text> {
-  List.filled_by(
-    count,
-    i => "{cut} wrap 1{"ABCDEF"[i..i + 1]} ({i + 1} of {count}) · {name}, Code {code}",
-  )
-}
 
 test "the class prints its handout list and then each pair's wraps, whatever the sidebar has" {
   set_time_limit(120s)
   tab = open_class()
   paste_pairs(tab, [ann, ben])
-  wanted = wrap("Mortise", 5, "Ann", "ZC4SD8")
-    + wrap("Tenon", 5, "Ann", "ZC4SD8")
-    + wrap("Mortise", 5, "Ben", "BPZVPF")
-    + wrap("Tenon", 4, "Ben", "BPZVPF")
+  wanted = wrap_sheets("Mortise", "1A 1B 1C 1D 1E", " · Ann, Code ZC4SD8")
+    + wrap_sheets("Tenon", "1A 1B 1C 1D 1E", " · Ann, Code ZC4SD8")
+    + wrap_sheets("Mortise", "1A 1B 1C 1D 1E", " · Ben, Code BPZVPF")
+    + wrap_sheets("Tenon", "1A 1B 1C 1D", " · Ben, Code BPZVPF")
   expect tab.is_enabled("Print 19 sheets") and printed(tab) == wanted
   expect handout(tab) == [
     "Ann | 8 1/4 × 8 in | 8 × 6 in | ZC4SD8 | 10 (5 mortise, 5 tenon) | ",
@@ -59,7 +52,7 @@ test "a refused pair with either tick stops the whole class, and is named" {
 
   enter(tab, "Beside the mortise", "1/2")
   expect tab.is_enabled("Print 24 sheets") and tab.count(css("#class-advice")) == 0
-  expect printed(tab)[19..] == wrap("Tenon", 5, "Di", "4HBR5Y")
+  expect printed(tab)[19..] == wrap_sheets("Tenon", "1A 1B 1C 1D 1E", " · Di, Code 4HBR5Y")
 
   enter(tab, "To tenon's end", "2 3/4")
   short = [1, 2].map(peg => "Peg {peg} needs 1/32 in more wood at the tenon's end.")
@@ -74,7 +67,8 @@ test "one spoiled wrap is printed again, and the ticks outlast a reload and an U
   ticks = ["Ann's Mortise", "Ann's Tenon", "Ben's Mortise", "Ben's Tenon"]
   for tick in ticks[..3] { tab.click(tick) }
   expect handout(tab) == ["Ben | 7 3/4 × 7 3/4 in | 7 5/8 × 5 3/4 in | BPZVPF | 4 (4 tenon) | "]
-  expect tab.is_enabled("Print 4 sheets") and printed(tab) == wrap("Tenon", 4, "Ben", "BPZVPF")
+  expect tab.is_enabled("Print 4 sheets")
+    and printed(tab) == wrap_sheets("Tenon", "1A 1B 1C 1D", " · Ben, Code BPZVPF")
 
   rows = outcomes(tab)
   tab.reload()

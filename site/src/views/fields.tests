@@ -1,16 +1,10 @@
 import test_tabs { BrowserTab, becomes_true, css, open_tab, wait }
-import ../steps { ann, enter, on_paper, open_bench, open_class, outcomes, paste_pairs }
+import ../steps { ann, enter, on_paper, open_bench, open_class, open_wraps, outcomes, paste_pairs }
 
 with test_tabs
 
 // This is empty while printing is refused.
 fn code(tab: BrowserTab) -> Text { tab.texts(css("#joint-code")).join("") }
-
-fn open_wraps() -> BrowserTab {
-  tab = open_bench()
-  tab.click("Wraps and sheets")
-  tab
-}
 
 fn toggle(tab: BrowserTab, group: Str) { tab.click(css("summary", text: group)) }
 
@@ -68,7 +62,7 @@ test "in a field, Ctrl+Z takes back its typing, or else the last step" {
   expect tab.count(css(".sheet")) == 11 and tab.is_enabled("Redo")
 }
 
-test "so it does in the class's fields" {
+test "in a pair's field, Ctrl+Z takes back its typing, or else the last step" {
   (field, typed) = each(("Ann's post thickness", "7"), ("Ann's name", "Bea"))
   tab = open_class()
   paste_pairs(tab, [ann])
@@ -83,7 +77,7 @@ test "so it does in the class's fields" {
   expect tab.value("Ann's post width") == "9"
 }
 
-test "and in the name on the sheets, which is entered once she leaves it" {
+test "in the name on the sheets, Ctrl+Z takes back what she typed since she last left it" {
   tab = open_wraps()
   enter(tab, "Post width", "9")
   tab.type("Name on the sheets", "Rosa")
@@ -95,7 +89,7 @@ test "and in the name on the sheets, which is entered once she leaves it" {
   expect [tab.value("Name on the sheets"), tab.value("Post width")] == ["Rosa", "8 1/8"]
 }
 
-test "in the paste box it takes back one edit at a time, which can be put back" {
+test "in the paste box, Ctrl+Z takes back one edit at a time, which can be put back" {
   tab = open_class()
   tab.paste("Paste a list", ann)
   enter(tab, "Post width", "9")

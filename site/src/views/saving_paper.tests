@@ -2,7 +2,8 @@ import json
 import test_tabs { BrowserTab, becomes_true, css, open_blank_tab }
 import ../rules/samples { sample }
 import ../steps {
-  ann, ben, di, enter, handout, on_paper, open_bench, outcomes, paste_pairs, printed,
+  ann, ben, di, enter, handout, on_paper, open_bench, open_wraps, outcomes, paste_pairs, printed,
+  wrap_sheets,
 }
 
 with test_tabs
@@ -12,12 +13,6 @@ fn open_on_reference_side() -> BrowserTab {
   tab.type("It enters the post's", "reference side")
   tab.click("Wraps and sheets")
   tab
-}
-
-// What `printed` gives for the sheets that have these names.
-fn wrap(cut: Str, names: Str, ending: Str) -> List<Text> {
-  sheets = names.words().list()
-  List.filled_by(sheets.size, i => "{cut} wrap {sheets[i]} ({i + 1} of {sheets.size}){ending}")
 }
 
 fn grayed(tab: BrowserTab) -> Text {
@@ -40,8 +35,8 @@ test "six of a 10 inch post's sheets are left out, grayed and counted as saved" 
   tab.click("Save paper")
   expect tab.is_enabled("Print 10 sheets")
   expect printed(tab)
-    == wrap("Mortise", "1C 1D 2C 2D", ", Code XWG2NT")
-      + wrap("Tenon", "1A 1B 1C 1D 1E 1F", ", Code XWG2NT")
+    == wrap_sheets("Mortise", "1C 1D 2C 2D", ", Code XWG2NT")
+      + wrap_sheets("Tenon", "1A 1B 1C 1D 1E 1F", ", Code XWG2NT")
   expect grayed(tab) == "1A 1B 1E 2A 2B 2E" and tab.is_visible("6 sheets are saved.")
   expect tab.texts(css(".of-sheets")) == ["4 sheets", "6 sheets"]
 
@@ -51,26 +46,26 @@ test "six of a 10 inch post's sheets are left out, grayed and counted as saved" 
     == ["Mortise inside. Don't cut.", "Bore 1 in"]
   expect tab.texts(css("#wrap-post .left-off .note")).has("Mortise inside. Don't cut.")
   tab.click("Millimeters")
-  expect on_paper(tab, ".heading")[..4] == wrap("Mortise", "1C 1D 2C 2D", "")
+  expect on_paper(tab, ".heading")[..4] == wrap_sheets("Mortise", "1C 1D 2C 2D", "")
   expect tab.is_enabled("Print 10 sheets")
 }
 
-test "the tick outlasts a reload, and without it every sheet prints again" {
+test "Save paper outlasts a reload, and without it every sheet prints again" {
   set_time_limit(120s)
   tab = open_on_reference_side()
   tab.type("Paper", "Tabloid")
   tab.click("Save paper")
-  tenon = wrap("Tenon", "1A 1B", ", Code 3PFBJ4")
-  expect printed(tab) == wrap("Mortise", "1B 1C", ", Code 3PFBJ4") + tenon
+  tenon = wrap_sheets("Tenon", "1A 1B", ", Code 3PFBJ4")
+  expect printed(tab) == wrap_sheets("Mortise", "1B 1C", ", Code 3PFBJ4") + tenon
   expect tab.is_visible("1 sheet is saved.")
 
   tab.reload()
   expect tab.is_checked("Save paper") and tab.is_enabled("Print 4 sheets")
   tab.click("Save paper")
-  expect printed(tab) == wrap("Mortise", "1A 1B 1C", ", Code 3PFBJ4") + tenon
+  expect printed(tab) == wrap_sheets("Mortise", "1A 1B 1C", ", Code 3PFBJ4") + tenon
 }
 
-test "with no spare sheet the print is the same, and the tick is no step to undo" {
+test "with no spare sheet the print is the same, and Save paper is no step to undo" {
   set_time_limit(120s)
   tab = open_on_reference_side()
   tie_beam = tab.texts(css("#joint-code"))
@@ -86,18 +81,17 @@ test "with no spare sheet the print is the same, and the tick is no step to undo
 
 test "spare sheets that hold a wrap together still print, and the page says so" {
   set_time_limit(120s)
-  tab = open_bench()
-  tab.click("Wraps and sheets")
+  tab = open_wraps()
   tab.click("Save paper")
   expect tab.is_enabled("Print 10 sheets") and grayed(tab) == ""
   expect tab.has_text(css("#savings"), "No sheets are saved. 2 spare sheets still print, to hold")
 
   choose_big_timbers(tab)
-  expect on_paper(tab, ".heading")[..8] == wrap("Mortise", "1A 1B 1C 1D 1E 2A 2D 2E", "")
+  expect on_paper(tab, ".heading")[..8] == wrap_sheets("Mortise", "1A 1B 1C 1D 1E 2A 2D 2E", "")
   expect grayed(tab) == "2B 2C" and tab.is_visible("2 sheets are saved.")
 }
 
-test "the tick is off in an older save" {
+test "Save paper is off in an older save" {
   tab = open_blank_tab()
   tab.store(:local, "bench", "\{\"design\": {json.encode(sample())}, \"paper\": \"a3\"}")
   tab.visit("/")
@@ -114,10 +108,10 @@ fn open_thrifty_class(lines: [Str]) -> BrowserTab {
 }
 
 fn both_wraps(ending: Str) -> List<Text> {
-  wrap("Mortise", "1B 1C", ending) + wrap("Tenon", "1A 1B", ending)
+  wrap_sheets("Mortise", "1B 1C", ending) + wrap_sheets("Tenon", "1A 1B", ending)
 }
 
-test "a class's rows, button and handout list count just the sheets that print" {
+test "with Save paper on, a class's rows, button and handout list count just the sheets that print" {
   set_time_limit(120s)
   tab = open_thrifty_class([ann, ben])
   expect outcomes(tab) == [
@@ -140,7 +134,7 @@ test "a class's rows, button and handout list count just the sheets that print" 
   }
 }
 
-test "a refused pair still stops the class" {
+test "with Save paper on, a refused pair still stops the class" {
   set_time_limit(120s)
   tab = open_thrifty_class([ann, ben, di])
   expect tab.is_disabled("Can't print yet") and printed(tab).is_empty()
@@ -159,7 +153,7 @@ test "she unticks all to print one wrap again, and ticks all in one step to undo
 
   tab.click("Ben's Mortise")
   expect handout(tab) == ["Ben | 7 3/4 × 7 3/4 in | 7 5/8 × 5 3/4 in | N2F58P | 2 (2 mortise) | "]
-  expect printed(tab) == wrap("Mortise", "1B 1C", " · Ben, Code N2F58P")
+  expect printed(tab) == wrap_sheets("Mortise", "1B 1C", " · Ben, Code N2F58P")
 
   // The second press changes nothing, and so is no step.
   for _ in 0..2 { tab.click("Tick all") }
@@ -187,7 +181,7 @@ test "a sheet prints if all that it has is some of the shoulder line" {
   set_time_limit(120s)
   tab = save_paper_on("A4", ["10", "11 1/2", "12", "7 1/2"], "Through tenon")
   expect printed(tab).filter(it => it.starts_with("Tenon"))
-    == wrap("Tenon", "1A 1B 1C 1D 2A 2B 2C 2D 3A 3B 3C 3D", ", Code F68JHN")
+    == wrap_sheets("Tenon", "1A 1B 1C 1D 2A 2B 2C 2D 3A 3B 3C 3D", ", Code F68JHN")
 }
 
 test "a sheet prints so that the back has a line to keep level" {

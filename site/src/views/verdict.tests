@@ -20,7 +20,7 @@ test "each broken margin is named, with how much wood is missing" {
   expect tab.is_visible("Ready to print.")
 }
 
-test "the margins in the post and between the holes count too" {
+test "a broken margin in the post or between two holes is named" {
   tab = open_bench()
   enter(tab, "Between holes", "3")
   enter(tab, "To post's edges", "1.126")

@@ -1,13 +1,7 @@
 import test_tabs { BrowserTab, css }
-import ../steps { enter, figures, number, open_bench }
+import ../steps { enter, figures, number, open_wraps }
 
 with test_tabs
-
-fn open_wraps() -> BrowserTab {
-  tab = open_bench()
-  tab.click("Wraps and sheets")
-  tab
-}
 
 fn box(tab: BrowserTab, selector: Str) -> List<Text> {
   figures(tab, selector, ["x", "y", "width", "height"])
