@@ -79,3 +79,10 @@ pub fn figures(tab: BrowserTab, selector: Str, names: [Str]) -> List<Text> {
 pub fn number(tab: BrowserTab, selector: Str, name: Str) -> F64 {
   tab.attribute(css(selector), name)?.to_float() else panic("the attribute isn't a number")
 }
+
+// The sizes are the post's and then the beam's.
+pub fn enter_timbers(tab: BrowserTab, sizes: [Str]) {
+  for i, field in ["Post width", "Post thickness", "Beam depth", "Beam thickness"] {
+    enter(tab, field, sizes[i])
+  }
+}

@@ -315,3 +315,14 @@ test "a pair that stays refused is named if its reasons change" {
   expect tab.texts(css(".outcome .badge")) == ["Ready", "Refused", "Refused"]
   expect named(tab) == ["Vi"]
 }
+
+test "an Open that Undo comes back to isn't announced again, but is still undone and redone whole" {
+  tab = open_class_with_no_housing([ann, bo])
+  for label in ["Open Ann", "Ann's Tenon"] { tab.click(label) }
+  for (button, name, changed) in [
+    ("Undo", "Ann", ""), ("Undo", "", ""), ("Redo", "Ann", "Bo"), ("Redo", "Ann", ""),
+  ] {
+    tab.click(button)
+    expect name_on_the_sheets(tab) == name and named(tab).join("") == changed
+  }
+}

@@ -146,3 +146,31 @@ test "two sizes that look equal are equal once she types them" {
   enter(tab, "Housing height", "200")
   expect code(tab) == "MRJ474"
 }
+
+test "Ctrl+Shift+Z does nothing while a field's typing isn't entered, and is Redo once it is" {
+  (field, typed) = each(("Name on the sheets", "Rosa"), ("Beam depth", "7 7/8"))
+  tab = open_wraps()
+  enter(tab, "Post width", "9")
+  tab.click("Undo")
+  tab.type(field, typed)
+  tab.press("ctrl+shift+z")
+  expect [tab.value("Post width"), tab.value(field)] == ["8 1/8", typed]
+  tab.press("enter")
+  tab.press("ctrl+shift+z")
+  expect [tab.value("Post width"), code(tab), tab.value(field)] == ["9", "NGQHC8", typed]
+}
+
+test "the paste box's typing outlasts a visit to another tab, and can still be taken back" {
+  tab = open_class()
+  tab.type("Paste a list", ann)
+  for stage in ["Shape the joint", "The class"] { tab.click(stage) }
+  expect tab.value("Paste a list") == ann
+  tab.press_in("Paste a list", "ctrl+z")
+  expect tab.value("Paste a list") == ""
+  tab.press("ctrl+shift+z")
+  expect tab.value("Paste a list") == ann
+
+  tab.click("Add these pairs")
+  expect outcomes(tab) == ["Ready | Code ZC4SD8 | 10 sheets | Housing 3/4 in deep"]
+  expect tab.value("Ann's name") == "Ann"
+}

@@ -1,4 +1,4 @@
-import test_tabs { css }
+import test_tabs { BrowserTab, css }
 import ../steps { enter, number, open_bench }
 
 with test_tabs
@@ -64,4 +64,24 @@ test "a listed figure is marked if it's too little, and goes with the overlay" {
   expect tab.texts(css(".listed .short")) == ["15/32"]
   tab.click("Drawbore overlay")
   expect tab.count(css(".listed")) == 0
+}
+
+fn view_box(tab: BrowserTab) -> Text? { tab.attribute(css("#front-view"), "viewBox") }
+
+test "the front view grows by a line for each listed peg past two, while the overlay is on" {
+  set_time_limit(120s)
+  tab = open_bench()
+  tab.click("Anchor beam")
+  expect view_box(tab) == "0 0 560 540"
+  for _ in 0..2 { tab.click("Add a peg") }
+  expect tab.texts(css(".listed .whose")) == ["Peg 1:", "Peg 3:", "Peg 4:", "Peg 5:"]
+  expect tab.texts(css(".listed"))[3]
+    == "Peg 5: 5 23/32 to the tenon's end, 3 3/8 to the floor, offset 3/32 →"
+  expect tab.texts(css(".band text")) == ["6 15/32", "2 5/8"]
+  expect view_box(tab) == "0 0 560 572"
+
+  tab.click("Drawbore overlay")
+  expect view_box(tab) == "0 0 560 540"
+  tab.click("Wraps and sheets")
+  expect tab.texts(css("#joint-code")) == ["CNT3T2"]
 }

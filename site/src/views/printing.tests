@@ -1,5 +1,5 @@
-import test_tabs { BrowserTab, becomes_true, css }
-import ../steps { enter, open_bench }
+import test_tabs { BrowserTab, becomes_true, css, wait }
+import ../steps { enter, enter_timbers, on_paper, open_bench, open_wraps }
 
 with test_tabs
 
@@ -187,4 +187,43 @@ test "there are no sheets to print from when an entry begins until it ends" {
     tab.press(key)
     expect tab.count(css(".sheet")) == 10
   }
+}
+
+test "README.md's first pair of wraps comes out as it says" {
+  set_time_limit(120s)
+  tab = open_wraps()
+  enter_timbers(tab, ["8 1/4", "8", "8", "6"])
+  expect tab.is_visible("In this post it's 3/4 in deep.") and tab.is_visible("Ready to print.")
+  expect tab.is_enabled("Print 10 sheets") and tab.texts(css("#joint-code")) == ["ZC4SD8"]
+  expect tab.texts(css(".of-sheets")) == ["5 sheets", "5 sheets"]
+  expect on_paper(tab, ".code") == List.filled(10, "Code ZC4SD8")
+  for (part, datum) in [("post", "↓ Top of beam ↓"), ("beam", "↓ Shoulder ↓")] {
+    for face in ["far", "front", "side", "back"] {
+      expect tab.texts(css("#wrap-{part} [data-face={face}] .datum-name")) == [datum]
+    }
+
+    expect on_paper(tab, "[data-sheet={part}-1C] .wrap > text") == ["Fold on the reference edge"]
+  }
+}
+
+test "a sheet's heading has the name without its outer spaces, and nothing for a blank one" {
+  tab = open_wraps()
+  for (name, heading) in [
+    ("  Rosa  ", "Mortise wrap 1A (1 of 5) · Rosa"),
+    ("   ", "Mortise wrap 1A (1 of 5)"),
+  ] {
+    enter(tab, "Name on the sheets", name)
+    expect tab.attribute(css("[data-sheet=post-1A]"), "aria-label") == heading
+    expect on_paper(tab, ".heading")[0] == heading
+  }
+}
+
+test "Print is refused for a second after an entry is, and no longer" {
+  (delay, is_refused) = each((800ms, true), (1200ms, false))
+  tab = open_bench()
+  enter(tab, "Post width", "81/4")
+  wait(delay)
+  tab.press("ctrl+p")
+  wait(100ms)
+  expect tab.is_visible("Nothing was printed. Check that size first.") == is_refused
 }

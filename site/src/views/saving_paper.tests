@@ -2,8 +2,8 @@ import json
 import test_tabs { BrowserTab, becomes_true, css, open_blank_tab }
 import ../rules/samples { sample }
 import ../steps {
-  ann, ben, di, enter, handout, on_paper, open_bench, open_wraps, outcomes, paste_pairs, printed,
-  wrap_sheets,
+  ann, ben, di, enter, enter_timbers, handout, on_paper, open_bench, open_wraps, outcomes,
+  paste_pairs, printed, wrap_sheets,
 }
 
 with test_tabs
@@ -165,14 +165,10 @@ test "she unticks all to print one wrap again, and ticks all in one step to undo
   expect ticks.all(it => tab.is_checked(it))
 }
 
-// The sizes are the post's and then the beam's.
 fn save_paper_on(paper: Str, sizes: [Str], starter: Str) -> BrowserTab {
   tab = open_bench()
   tab.type("Paper", paper)
-  for i, field in ["Post width", "Post thickness", "Beam depth", "Beam thickness"] {
-    enter(tab, field, sizes[i])
-  }
-
+  enter_timbers(tab, sizes)
   for control in [starter, "Save paper", "Wraps and sheets"] { tab.click(control) }
   tab
 }
@@ -189,4 +185,19 @@ test "a sheet prints so that the back has a line to keep level" {
   tab = save_paper_on("Letter", ["6", "8", "10", "6"], "Wall girt")
   expect tab.texts(css("#joint-code")) == ["MXFFSZ"]
   expect grayed(tab) == "1B" and tab.is_enabled("Print 12 sheets")
+}
+
+test "the same sheets are left out in either unit, and the spare ones that print are counted" {
+  set_time_limit(120s)
+  tab = save_paper_on("Letter", ["11 3/4", "6", "11 3/4", "6"], "Anchor beam")
+  expect tab.texts(css("#joint-code")) == ["8R6BM4"]
+  for units in ["Inches", "Millimeters"] {
+    tab.click(units)
+    expect grayed(tab) == "1D 2B" and tab.count(css("#wrap-post .cell.left-out")) == 2
+    expect tab.is_enabled("Print 22 sheets") and tab.is_visible("2 sheets are saved.")
+    expect tab.has_text(css("#savings"), " 2 spare sheets still print,")
+  }
+
+  tab.click("Save paper")
+  expect tab.is_enabled("Print 24 sheets")
 }
