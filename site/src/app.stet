@@ -1,7 +1,7 @@
 // A designer of full-size paper wraps, for marking a pegged mortise and tenon on real timbers.
 import icons { Icon }
 import site
-import widgets/shortcuts { Command }
+import widgets/shortcuts
 import widgets/tabs
 import widgets/toasts
 import widgets/tooltips
@@ -9,6 +9,7 @@ import ./bench
 import ./views/class_tab { ClassTab }
 import ./views/drawbore_tab { DrawboreTab }
 import ./views/fields { UnitsSwitch }
+import ./views/keys { Shortcut, commands }
 import ./views/printing { PaperChoice, PrintButton, Printout }
 import ./views/shape_tab { ShapeTab }
 import ./views/sidebar { Sidebar }
@@ -19,16 +20,6 @@ import ./views/wraps_tab { WrapsTab }
 const config = site.Config { base: "./" }
 
 claim never uses Window.print except [printing.print_if_approved, printing.print_class_if_approved]
-
-type Shortcut = undo | redo | cancel_drag | print
-
-const commands: List<Command<Shortcut>> = [
-  Command { id: :undo, label: "Undo", keys: "mod+z" },
-  Command { id: :redo, label: "Redo", keys: "mod+shift+z" },
-  Command { id: :redo, label: "Redo", keys: "mod+y" },
-  Command { id: :cancel_drag, label: "Abandon the drag", keys: "escape" },
-  Command { id: :print, label: "Print the wraps", keys: "mod+p" },
-]
 
 fn run(shortcut: Shortcut) {
   match shortcut {

@@ -2,7 +2,6 @@
 import fields as record_fields
 import icons { Icon }
 import extra/data_table
-import extra/undo { History }
 import widgets/toasts
 import ../bench
 import ../rules/design { Design }
@@ -12,17 +11,14 @@ import ../rules/length { Units }
 import ../rules/pasting { Fault, paste }
 import ../rules/roster { Measure, Objection, Pair, longest_name, max_pairs }
 import ../rules/wrap { Part }
-import ./fields {
-  Entry, LengthInput, ask_for_length, describe_limits, is_redo, is_undo, keep_in_field,
-}
+import ./fields { LengthInput, ask_for_length, describe_limits }
+import ./typing { Draft, DraftBox, Entry, refuse }
 import ./verdict { Cautions, class_advice, problems_with }
 
 data Row is record_fields.Fields { id: Int }
 
-// These outlast a visit to another tab. A list is a lot to lose, so Ctrl+Z takes back just one
-// paste or one run of keys, and that can be put back.
-var pasted = ""
-var edits = History<Text>.new()
+// This outlasts a visit to another tab.
+var pasted = Draft()
 
 pub view ClassTab() {
   <div class="stack class-tab">
@@ -117,7 +113,7 @@ view PairCell(pair: Pair, field: Str) {
 
 fn rename(pair: Pair, typed: Str) {
   bench.change_roster(it => it.rename(pair.id, typed)) catch objection {
-    fields.refuse(:name, "{pair.name}'s name", explain(objection))
+    refuse(:name, "{pair.name}'s name", explain(objection))
   }
 }
 
@@ -178,46 +174,26 @@ view Outcome(design: Design) {
 
 view PasteBox() {
   var complaint = ""
-  var is_mid_run = false
-
-  fn follow(edited: Str, is_paste: Bool) {
-    if is_paste or not @is_mid_run { @edits.record(@pasted) }
-    (@pasted, @is_mid_run) = (edited, not is_paste)
-  }
-
-  fn hear(key: KeyEvent) {
-    if not is_undo(key) and not is_redo(key) { return }
-    @is_mid_run = false
-    has_moved = if is_undo(key) { @edits.undo(edit @pasted) } else { @edits.redo(edit @pasted) }
-
-    // Once the box is empty, the keys are the page's again.
-    if has_moved or not @pasted.is_empty() { keep_in_field(key) } else { @edits.clear() }
-  }
 
   fn add_pairs() {
     @complaint = ""
-    bench.change_roster(it => paste(edit it, @pasted, bench.units)) catch bad {
+    bench.change_roster(it => paste(edit it, @pasted.text, bench.units)) catch bad {
       @complaint = "Nothing was added. Line {bad.number}: {explain_fault(bad.fault, bench.units)}"
       return
     }
 
-    @pasted = ""
-    @edits.clear()
+    @pasted = Draft()
   }
 
   <form class="board paste-box" on.submit={add_pairs()}>
     <label>
       "Paste a list"
-      <textarea
+      <DraftBox
         aria-label="Paste a list"
         placeholder="A name; 8 1/4; 8; 8; 6"
         spellcheck="false"
-        value={@pasted}
-        on.input={follow(value, event.input_type == "insertFromPaste")}
-        on.keydown={hear(event)}
-        on.pointerdown={@is_mid_run = false}
-        on.blur={@is_mid_run = false}
-      ></textarea>
+        draft={edit @pasted}
+      />
       <small>
         "A line for each pair: its name, post width, post thickness, beam depth and beam thickness, with tabs or semicolons between them."
       </small>

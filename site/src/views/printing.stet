@@ -7,9 +7,9 @@ import ../rules/job { Job, approve }
 import ../rules/sheets { Paper }
 import ../rules/sparing { cells_left_out }
 import ../rules/wrap { Part }
-import ./fields
 import ./handout { Handout }
 import ./stage
+import ./typing
 import ./verdict { ProblemList, class_advice, problems_with }
 
 pub action print_wraps() {
@@ -18,11 +18,11 @@ pub action print_wraps() {
   // Moving the focus commits a size that's been typed, which may be what breaks a margin. The focus
   // only moves after the next draw, so this waits for a whole frame.
   bench.cancel_drag()
-  fields.stop_typing()
+  typing.release_print()
   Window.focus("print")
   _ = await Window.next_frame()
-  if fields.refuse.running {
-    toasts.show("Nothing was printed. Check that {fields.last_refused.name} first.", kind: :error)
+  if typing.just_refused() is some(kind) {
+    toasts.show("Nothing was printed. Check that {kind.name} first.", kind: :error)
   } else if stage.is_class {
     print_class_if_approved()
   } else {
@@ -96,15 +96,15 @@ pub view Printout() {
   <div class="printout on-{bench.paper.name}">
     if bench.drag is not none {
       <p>"Let go of the drawing, and print again."</p>
-    } else if fields.typing is some(typed) {
-      <p>"Press Enter to finish the {typed.name} that you're typing, and print again."</p>
+    } else if typing.unfinished is some(kind) {
+      <p>"Press Enter to finish the {kind.name} that you're typing, and print again."</p>
     } else if not stage.is_class {
       <BenchPrintout/>
     }
 
     // A class's sheets are too many to draw afresh after every entry, so they're only hidden.
     if stage.is_class {
-      <div hidden={bench.drag is not none or fields.typing is not none}><ClassPrintout/></div>
+      <div hidden={bench.drag is not none or typing.unfinished is not none}><ClassPrintout/></div>
     }
   </div>
 }

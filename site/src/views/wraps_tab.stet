@@ -12,7 +12,7 @@ import ../rules/length { mm, to_mm }
 import ../rules/sheets { Sheet }
 import ../rules/sparing { cells_left_out, is_spare }
 import ../rules/wrap { Part }
-import ./fields { takes_typing_back }
+import ./typing { LiveEntry }
 
 var percent_folded = 75
 
@@ -33,39 +33,21 @@ pub view WrapsTab() {
 
 view WrapFields(job: Job) {
   <div class="row wrap-fields">
-    <OwnerField/>
+    <label>
+      "Name on the sheets"
+      <LiveEntry
+        maxlength="32"
+        placeholder="A student, or a joint"
+        text={bench.owner}
+        on.write={bench.set_owner(value)}
+      />
+    </label>
     <p>"Code on every sheet " <strong id="joint-code">{joint_code(job.design)}</strong></p>
     <label class="end">
       "Fold them round"
       <input type="range" min="0" max="100" value={edit @percent_folded}/>
     </label>
   </div>
-}
-
-view OwnerField() {
-  // The sheets follow each key, so this keeps the old name until she presses Enter or leaves.
-  var before_typing: Text? = none
-
-  <label>
-    "Name on the sheets"
-    <input
-      maxlength="32"
-      placeholder="A student, or a joint"
-      value={bench.owner}
-      on.input={
-        if @before_typing is none { @before_typing = bench.owner }
-        bench.set_owner(value)
-      }
-      on.keydown={
-        if @before_typing is some(name) and takes_typing_back(event) {
-          bench.set_owner(name)
-          @before_typing = none
-        }
-      }
-      on.keydown.enter={@before_typing = none}
-      on.blur={@before_typing = none}
-    />
-  </label>
 }
 
 view Savings(job: Job) {
