@@ -3,9 +3,9 @@
 import ../rules/design { Design, Peg }
 import ../rules/geometry { Area, Point, Span }
 import ../rules/length { Units }
+import ../rules/lettering { text_length }
 import ../rules/margins { Edge, wood_left }
 import ./camera { Camera }
-import ./lettering { text_length }
 
 // These are in the frame's pixels, and allow for the styles in drawings.css.
 const type_size = 13.0

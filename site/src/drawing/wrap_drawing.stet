@@ -1,12 +1,12 @@
 // A wrap as it's printed, in millimeters. The previews use these same views.
+import ../rules/captions { Caption, Pointer, Role, face_captions, fold_caption }
+import ../rules/depths { depth_captions }
 import ../rules/geometry { Area, Point, Span }
 import ../rules/layout { Face }
 import ../rules/length { Units, mm, to_mm }
+import ../rules/notes { whole_notes }
 import ../rules/wrap { Wrap }
 import ./camera { full_size }
-import ./captions { Caption, Pointer, face_captions, fold_caption }
-import ./depths { depth_captions }
-import ./notes { whole_notes }
 import ./shapes { Block, Disc, Hatched, LevelLine, PlumbLine }
 
 // Faces that are wholly outside `shown` are left out. `gaps` are the cells of the sheets that won't
@@ -97,11 +97,21 @@ view Arrow(pointer: Pointer, ...g) {
   </g>
 }
 
+table classes(role: Role) -> Literal {
+  :title           => "title"
+  :reference_title => "title of-reference"
+  :fold            => "of-reference"
+  :datum           => "datum-name"
+  :note or :bore   => "note"
+  :edge_note       => "edge-note"
+  :depth           => "depth"
+}
+
 view Words(caption: Caption) {
   (x, y) = (to_mm(caption.room.x.middle()), to_mm(caption.room.y.middle()))
 
   <text
-    class={caption.role.classes}
+    class={classes(caption.role)}
     transform="translate({x} {y}) rotate({if caption.is_upright() { -90 } else { 0 }})"
     font-size={to_mm(caption.type_size())}
   >

@@ -1,11 +1,11 @@
 // A print job, which is all that the printed sheets are drawn from.
-import ../drawing/depths { depths_beside_cuts }
-import ../drawing/notes { bore_notes }
+import ./depths { depths_beside_cuts }
 import ./design { Design }
 import ./fit { Misfit, fits, misfits }
 import ./geometry { Area }
 import ./layout { Face }
 import ./margins { Breach, breaches, keeps_margins }
+import ./notes { bore_notes }
 import ./sheets { Paper, Sheet, is_on_a_sheet }
 import ./sparing {
   hole_reaches_its_points, is_in_hole, is_marked, is_spare, is_usable, no_spare_sheet_has_a_mark,

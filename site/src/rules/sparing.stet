@@ -2,10 +2,10 @@
 //
 // A mark is in its place on the timber only while paper joins it to the fold and to the line that
 // the wrap is set by. So a spare sheet that holds others together can't be left out.
-import ../drawing/notes { is_cut }
 import ./geometry { Area, Point, Span }
 import ./layout { Face }
 import ./length { mm }
+import ./notes { is_cut }
 import ./piece { Tile, smallest_piece }
 import ./sheets { Sheet }
 import ./wrap { Wrap }

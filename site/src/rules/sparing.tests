@@ -1,10 +1,10 @@
 import random
-import ../drawing/captions { face_captions }
-import ../drawing/depths { depths_beside_cuts }
-import ../drawing/notes { bore_notes, inked }
+import ./captions { face_captions }
+import ./depths { depths_beside_cuts }
 import ./design { Design, Entry, Hand, Margins, Peg, Timber }
 import ./job { approve }
 import ./length { Units, inch }
+import ./notes { bore_notes, inked }
 import ./samples { area, point }
 import ./sheets { Paper, split }
 import ./starters { Starter, first_design }

@@ -1,4 +1,4 @@
-import ../rules/samples { area, sample }
+import ./samples { area, sample }
 
 fn left_off(gap: Area) -> List<Text> {
   notes = face_captions(Wrap { design: sample(), part: :post }, :back, :millimeters)

@@ -1,10 +1,10 @@
 // test/depths.mjs measures real type in a few joints. This tries the layout on thousands.
 import random
-import ../rules/design { Design, Entry, Hand, Peg, Timber }
-import ../rules/fit { misfits }
-import ../rules/length { inch }
-import ../rules/samples { sample }
-import ../rules/wrap { Part }
+import ./design { Design, Entry, Hand, Peg, Timber }
+import ./fit { misfits }
+import ./length { inch }
+import ./samples { sample }
+import ./wrap { Part }
 
 // This is often near one of its limits.
 fn between(edit dice: random.Rng, low: Int, high: Int) -> Int {

@@ -1,8 +1,8 @@
 // The words on a wrap, and where they go.
-import ../rules/geometry { Area, Point, Span }
-import ../rules/layout { Face }
-import ../rules/length { Units, mm }
-import ../rules/wrap { Part, Wrap }
+import ./geometry { Area, Point, Span }
+import ./layout { Face }
+import ./length { Units, mm }
+import ./wrap { Part, Wrap }
 
 const largest_type = 46 * mm / 10
 const line_height = 7 * mm
@@ -16,16 +16,7 @@ table face_name(part: Part, face: Face) -> Str {
   :beam | :far   => "underside"
 }
 
-pub table Role    | classes: Literal {
-  title           | "title"
-  reference_title | "title of-reference"
-  fold            | "of-reference"
-  datum           | "datum-name"
-  note            | "note"
-  bore            | "note"
-  edge_note       | "edge-note"
-  depth           | "depth"
-}
+pub type Role = title | reference_title | fold | datum | note | bore | edge_note | depth
 
 pub data Pointer { from: Point, to: Point }
 

@@ -1,11 +1,11 @@
 // Half a note can say something false, so one that would run onto a sheet that's left out isn't
 // drawn at all. The depths aren't among these, since their sheets always print.
-import ../rules/geometry { Area, Span }
-import ../rules/layout { Face }
-import ../rules/length { Units }
-import ../rules/wrap { Wrap }
 import ./captions { Caption, face_captions }
+import ./geometry { Area, Span }
+import ./layout { Face }
+import ./length { Units }
 import ./lettering { text_length }
+import ./wrap { Wrap }
 
 // The notes are all of one face's. `gaps` are the cells of the sheets that are left out.
 pub fn whole_notes(notes: [Caption], gaps: [Area]) -> List<Caption> {

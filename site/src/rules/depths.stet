@@ -1,10 +1,10 @@
 // Where each cut's depth is written: inside the cut if it can be read there, and otherwise beside
 // it.
-import ../rules/geometry { Area, Point, Span }
-import ../rules/layout { Cut, Face, Waste }
-import ../rules/length { Units, mm }
-import ../rules/wrap { Wrap }
 import ./captions { Caption, Pointer, face_captions, fold_caption, line_size }
+import ./geometry { Area, Point, Span }
+import ./layout { Cut, Face, Waste }
+import ./length { Units, mm }
+import ./wrap { Wrap }
 
 const least_type = 5 * mm / 2
 const type_beside = 27 * mm / 10
