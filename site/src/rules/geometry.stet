@@ -13,6 +13,9 @@ pub fn Span.has(self, at: Int) -> Bool { @from <= at <= @to }
 pub fn Span.covers(self, other: Span) -> Bool { @from <= other.from and other.to <= @to }
 pub fn Span.grown(self, extra: Int) -> Span { Span(@from - extra, @to + extra) }
 
+// This is zero for a place that's in the span.
+pub fn Span.gap_to(self, at: Int) -> Int { max(0, max(@from - at, at - @to)) }
+
 pub fn Span.within(self, other: Span) -> Span { Span(max(@from, other.from), min(@to, other.to)) }
 
 pub fn Area.new(x: Span, y: Span) -> Area { Area { x, y } }

@@ -7,11 +7,10 @@ import ./layout { Face }
 import ./margins { Breach, breaches, keeps_margins }
 import ./notes { bore_notes }
 import ./sheets { Paper, Sheet, is_on_a_sheet }
-import ./sparing {
-  hole_reaches_its_points, is_in_hole, is_marked, is_spare, is_usable, no_spare_sheet_has_a_mark,
-  sheets_to_print,
-}
+import ./spare_sheets { hole_reaches_its_points, is_in_hole, is_marked, is_spare, no_spare_sheet_has_a_mark }
+import ./sparing { sheets_to_print }
 import ./targets { is_laid_out, split_round_holes }
+import ./usable { is_usable }
 import ./wrap { Part, Wrap }
 
 // No other file can make or change a Job, so there's never one for a joint that breaks a margin,

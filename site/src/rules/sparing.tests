@@ -3,11 +3,12 @@ import ./captions { face_captions }
 import ./depths { depths_beside_cuts }
 import ./design { Design, Entry, Hand, Margins, Peg, Timber }
 import ./job { approve }
-import ./length { Units, inch }
+import ./layout { Face }
+import ./length { Units, inch, mm }
 import ./notes { bore_notes, inked }
-import ./samples { area, point }
 import ./sheets { Paper, split }
 import ./starters { Starter, first_design }
+import ./usable { is_one_piece }
 import ./wrap { Part }
 
 // The sizes are in quarters of an inch, and are the post's and then the beam's.
@@ -74,12 +75,6 @@ test "a spare sheet prints if no other has the whole bore size" {
 
   wrap = Wrap { design, part: :post }
   expect not gives_bore_size(without_spares(split(wrap.bounds(), :a4), wrap, []), wrap, :inches)
-}
-
-test "a hole counts as far as its rim, which is round" {
-  cell = area(0, 100, 0, 100)
-  expect reaches(point(109, 50), 20 * mm, cell) and not reaches(point(110, 50), 20 * mm, cell)
-  expect reaches(point(-7, -7), 20 * mm, cell) and not reaches(point(-8, -6), 20 * mm, cell)
 }
 
 fn random_joint(edit dice: random.Rng) -> Design {

@@ -10,7 +10,8 @@ import ../rules/job { Job }
 import ../rules/joint_code { joint_code }
 import ../rules/length { mm, to_mm }
 import ../rules/sheets { Sheet }
-import ../rules/sparing { cells_left_out, is_spare }
+import ../rules/spare_sheets { is_spare }
+import ../rules/sparing { cells_left_out }
 import ../rules/wrap { Part }
 import ./typing { LiveEntry }
 
