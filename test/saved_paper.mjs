@@ -29,7 +29,7 @@ function readSheets() {
       count: sheet.querySelector(".heading").textContent.match(/\((.*)\)/)[1],
       isSpare: !isHatched && !isBored,
       hasFold: cell.left <= 0 && 0 <= cell.right,
-      hasSettingLine: cell.top <= 0 && 0 <= cell.bottom,
+      hasDatum: cell.top <= 0 && 0 <= cell.bottom,
       targets: all(".target").map((it) => it.getAttribute("transform")),
       drawing: [...marks("*").map(describe), ...marks("text:not(.heading)").map((it) => it.textContent)].join("\n"),
       cell,
@@ -87,10 +87,10 @@ await withPage(async (page) => {
       const wrap = printed.filter((it) => it.name.startsWith(part));
       assert.deepEqual(wrap.map((it) => it.count), wrap.map((_, i) => `${i + 1} of ${wrap.length}`));
       assert.equal(tapeTogether(wrap).size, wrap.length);
-      assert.ok(wrap.some((it) => it.hasFold) && wrap.some((it) => it.hasSettingLine));
+      assert.ok(wrap.some((it) => it.hasFold) && wrap.some((it) => it.hasDatum));
     }
 
-    const shoulder = (sheets) => sheets.filter((it) => it.name.startsWith("beam") && it.hasSettingLine).map((it) => it.name);
+    const shoulder = (sheets) => sheets.filter((it) => it.name.startsWith("beam") && it.hasDatum).map((it) => it.name);
     assert.deepEqual(shoulder(printed), shoulder(whole));
 
     await page.press("Save paper");

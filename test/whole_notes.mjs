@@ -24,8 +24,8 @@ function readWrap(part) {
   const words = all(".wrap text"), texts = (found) => [...new Set(found.map((it) => it.textContent))];
   return {
     count: sheets.length,
-    cut: texts(words.filter((it) => !isWhole(placeOf(it)))),
-    cutArrows: all(".pointer").filter((it) => !isWhole(placeOf(it))).length,
+    cropped: texts(words.filter((it) => !isWhole(placeOf(it)))),
+    croppedArrows: all(".pointer").filter((it) => !isWhole(placeOf(it))).length,
     partNotes: all("[data-face]").filter((face) => ![0, 4].includes(pieces(face))).length,
     bores: texts(words).flatMap((it) => it.match(/^Bore .*? (in|mm)/)?.[0] ?? []),
   };
@@ -73,7 +73,7 @@ await withPage(async (page) => {
       assert.ok(await page.run(() => document.querySelector(".sheet .wrap text").getBBox().width > 0));
       for (const part of ["post", "beam"]) {
         const wrap = await page.run(readWrap, part);
-        const wanted = { count: (counts[part] ??= wrap.count), cut: [], cutArrows: 0, partNotes: 0, bores: [`Bore ${diameter} ${symbol}`] };
+        const wanted = { count: (counts[part] ??= wrap.count), cropped: [], croppedArrows: 0, partNotes: 0, bores: [`Bore ${diameter} ${symbol}`] };
         for (const key of Object.keys(wanted).filter((it) => `${wrap[it]}` !== `${wanted[it]}`)) {
           faults.push(`${found}, ${part}, ${symbol}: ${key} is ${JSON.stringify(wrap[key])}`);
         }

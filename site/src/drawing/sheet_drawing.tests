@@ -16,21 +16,21 @@ with test_tabs
 // This is a sixth of the smallest drawbore.
 const tolerance = mm / 20
 
-table Kind     | selector: Str {
-  heading      | ".heading"
-  target       | ".target circle"
-  join         | ".join"
-  fold         | ".reference-edge"
-  setting_line | ".datum"
-  panel        | ".panel"
-  outline      | ".outline"
-  sawn         | ".sawn rect"
-  pared        | ".pared rect"
-  mortised     | ".mortised rect"
-  stripes      | ".waste path"
-  depth        | ".depth"
-  rim          | ".hole circle"
-  cross        | ".hole line"
+table Kind | selector: Str {
+  heading  | ".heading"
+  target   | ".target circle"
+  join     | ".join"
+  fold     | ".reference-edge"
+  datum    | ".datum"
+  panel    | ".panel"
+  outline  | ".outline"
+  sawn     | ".sawn rect"
+  pared    | ".pared rect"
+  mortised | ".mortised rect"
+  stripes  | ".waste path"
+  depth    | ".depth"
+  rim      | ".hole circle"
+  cross    | ".hole line"
 }
 
 // A printed sheet on the bench, turned so that it can be read, and slid over by `shift`.
@@ -104,7 +104,7 @@ fn Leaf.targets_matching(self, other: Leaf) -> Int {
 }
 
 // Picks out sheets by their printed names, and puts each one's targets on its neighbors'. Then
-// slides them all, so that places are measured from the fold and the line that the wrap is set by.
+// slides them all, so that places are measured from the fold and the datum.
 fn tape(pile: [Leaf], part: Part) -> List<List<Leaf>> {
   var rows = List<List<Leaf>>()
   for printed in pile {
@@ -131,7 +131,7 @@ fn tape(pile: [Leaf], part: Part) -> List<List<Leaf>> {
 
   leaves = rows.flat_map(row => row)
   fold = seen(leaves, :fold).first() else panic("no sheet has the fold")
-  datum = seen(leaves, :setting_line).first() else panic("no sheet has the setting line")
+  datum = seen(leaves, :datum).first() else panic("no sheet has the datum")
   for edit row in rows {
     for edit leaf in row {
       leaf.shift = Point { x: leaf.shift.x - fold.x.from, y: leaf.shift.y - datum.y.from }
@@ -160,7 +160,7 @@ fn wanted_marks(wrap: Wrap) -> List<(Kind, List<Area>)> {
   arm = radius + 3 * mm
   [
     (:panel, panels),
-    (:setting_line, panels.map(it => Area(it.x, Span(0, 0)))),
+    (:datum, panels.map(it => Area(it.x, Span(0, 0)))),
     (:fold, [Area(Span(0, 0), wrap.along())]),
     (:outline, Face.all.map(face => wrap.marks(face).outline.within(wrap.panel(face)))),
     (:sawn, waste.filter(it => it.cut is :sawn_off).map(it => it.area)),

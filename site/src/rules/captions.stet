@@ -74,7 +74,7 @@ pub fn face_captions(wrap: Wrap, face: Face, units: Units) -> List<Caption> {
     },
     Caption {
       role: :datum,
-      text: "↓ {wrap.part.datum} ↓",
+      text: "↓ {wrap.part.datum_name} ↓",
       room: Area(panel.x, Span(-11 * mm / 2, -mm)),
     },
   ]

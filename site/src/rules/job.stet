@@ -7,7 +7,9 @@ import ./layout { Face }
 import ./margins { Breach, breaches, keeps_margins }
 import ./notes { bore_notes }
 import ./sheets { Paper, Sheet, is_on_a_sheet }
-import ./spare_sheets { hole_reaches_its_points, is_in_hole, is_marked, is_spare, no_spare_sheet_has_a_mark }
+import ./spare_sheets {
+  hole_reaches_its_points, is_in_hole, is_marked, is_spare, no_spare_sheet_has_a_mark,
+}
 import ./sparing { sheets_to_print }
 import ./targets { is_laid_out, split_round_holes }
 import ./usable { is_usable }
@@ -101,7 +103,7 @@ pub proof fn no_printed_hole_breaks_out(job: Job, part: Part, face: Face) {
 }
 
 // All of a wrap's waste is on its own face, and so within the bounds that are split into sheets. So
-// are the whole tenon and the line that the wrap is set by.
+// are the whole tenon and the datum.
 pub proof fn no_mark_is_off_the_wrap(job: Job, part: Part, face: Face) {
   spec marks = job.wrap(part).marks(face)
   spec panel = job.wrap(part).panel(face)

@@ -10,14 +10,15 @@ import ./wrap { Wrap }
 // The notes are all of one face's. `gaps` are the cells of the sheets that are left out.
 pub fn whole_notes(notes: [Caption], gaps: [Area]) -> List<Caption> {
   claim every note in notes {
-    result.has(note)
-      == every line in notes { not (is_same_note(line, note) and is_cut(inked(line), gaps)) }
+    result.has(note) == every line in notes {
+      not (is_same_note(line, note) and is_cropped(inked(line), gaps))
+    }
   }
 
   claim every note in result { notes.has(note) }
 
-  cut = notes.filter(line => is_cut(inked(line), gaps))
-  notes.filter(note => not cut.any(line => is_same_note(line, note)))
+  cropped = notes.filter(line => is_cropped(inked(line), gaps))
+  notes.filter(note => not cropped.any(line => is_same_note(line, note)))
 }
 
 // The note at a face's edge is the only one that has several lines.
@@ -25,7 +26,8 @@ fn is_same_note(one: Caption, other: Caption) -> Bool {
   one == other or (one.role is :edge_note and other.role is :edge_note)
 }
 
-pub fn is_cut(places: [Area], gaps: [Area]) -> Bool {
+// Some of these places would be on a sheet that's left out.
+pub fn is_cropped(places: [Area], gaps: [Area]) -> Bool {
   places.any(place => gaps.any(gap => gap.overlaps(place)))
 }
 

@@ -3,11 +3,13 @@
 // A mark is in its place on the timber only while paper joins it to the fold and to the line that
 // the wrap is set by. So a spare sheet that holds others together can't be left out.
 import ./geometry { Area, Span }
-import ./notes { is_cut }
+import ./notes { is_cropped }
 import ./piece { Tile, smallest_piece }
 import ./sheets { Sheet }
 import ./spare_sheets { is_spare }
-import ./usable { can_be_leveled, can_be_set, is_usable, least_length, length_inside, level_lines }
+import ./usable {
+  has_enough_datum, can_be_set, is_usable, datum_quota, datum_length, marked_datums,
+}
 import ./wrap { Wrap }
 
 // `depths` are those that are written beside their cuts. Any one of `bore_notes` will do, so a
@@ -26,21 +28,21 @@ pub fn sheets_to_print(
 
   claim every sheet in laid_out { result.has(sheet) or not has_shoulder(sheet, wrap) }
   claim result == laid_out or is_usable(result, wrap)
-  claim any note in bore_notes { not is_cut(note, cells_left_out(laid_out, result)) }
+  claim any note in bore_notes { not is_cropped(note, cells_left_out(laid_out, result)) }
 
   fewest = without_spares(laid_out, wrap, depths)
   gaps = cells_left_out(laid_out, fewest)
-  if bore_notes.any(note => not is_cut(note, gaps)) { return fewest }
+  if bore_notes.any(note => not is_cropped(note, gaps)) { return fewest }
 
   note = bore_notes.min_by(note => cost(without_spares(laid_out, wrap, depths + note)))
     else panic("there's a bore note")
   kept = without_spares(laid_out, wrap, depths + note)
   prove every place in note { (depths + note).has(place) }
-  prove not is_cut(note, cells_left_out(laid_out, kept))
+  prove not is_cropped(note, cells_left_out(laid_out, kept))
   kept
 }
 
-fn cost(kept: [Sheet]) -> (Int, Int) { (kept.size, kept.sum(distance_from_line)) }
+fn cost(kept: [Sheet]) -> (Int, Int) { (kept.size, kept.sum(distance_from_datum)) }
 
 pub fn cells_left_out(laid_out: [Sheet], kept: [Sheet]) -> List<Area> {
   laid_out.filter(sheet => not kept.has(sheet)).map(sheet => sheet.cell)
@@ -66,8 +68,8 @@ fn without_spares(laid_out: [Sheet], wrap: Wrap, words: [Area]) -> List<Sheet> {
 // that saves paper.
 fn fewest_sheets(laid_out: [Sheet], wrap: Wrap, words: [Area]) -> List<Sheet> {
   for_marks = search(laid_out, wrap, words, lines: [], favored: [])
-  if can_be_leveled(for_marks, wrap) { return for_marks }
-  search(laid_out, wrap, words, lines: level_lines(wrap), favored: for_marks)
+  if has_enough_datum(for_marks, wrap) { return for_marks }
+  search(laid_out, wrap, words, lines: marked_datums(wrap), favored: for_marks)
 }
 
 fn search(
@@ -81,16 +83,16 @@ fn search(
   tiles = by_column.map(sheet => Tile {
     is_needed: is_needed(sheet, wrap, words),
     is_favored: favored.has(sheet),
-    gives: lines.map(line => length_inside(sheet, line)),
-    distance: distance_from_line(sheet),
+    gives: lines.map(line => datum_length(sheet, line)),
+    distance: distance_from_datum(sheet),
   })
 
   rows = laid_out.count(sheet => sheet.column == 0)
-  piece = smallest_piece(tiles, rows, quotas: lines.map(least_length))
+  piece = smallest_piece(tiles, rows, quotas: lines.map(datum_quota))
   (piece else panic("the sheets have all of every line")).map(at => by_column[at])
 }
 
-fn distance_from_line(sheet: Sheet) -> Int { sheet.cell.y.gap_to(0) }
+fn distance_from_datum(sheet: Sheet) -> Int { sheet.cell.y.gap_to(0) }
 
 fn is_needed(sheet: Sheet, wrap: Wrap, words: [Area]) -> Bool {
   not is_spare(sheet, wrap) or has_shoulder(sheet, wrap) or words.any(it => it.overlaps(sheet.cell))

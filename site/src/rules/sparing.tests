@@ -44,7 +44,7 @@ test "spare sheets that join the back's holes to the fold and the front still pr
   expect picture(joint_in([40, 40, 40, 32], :tie_beam, :far_side), :letter) == ["#++##", "#..##"]
 }
 
-test "with no housing, spare sheets may print for the line that the front and back are set by" {
+test "with no housing, spare sheets may print for the datum on the front and back" {
   var design = joint_in([46, 44, 33, 41], :girt, :far_side)
   design.joint.housing.floor = design.post.width
   expect picture(design, :letter) == [".+.+#", "#++##"]
@@ -55,7 +55,7 @@ test "a spare sheet prints if a thin notch's depth is written on it" {
   design.joint.housing.floor = design.post.width - inch / 16
   expect picture(design, :a4) == ["++#", "###"]
 
-  // The post's lines keep that one too, but nothing else keeps 2C here.
+  // The post's datum keeps that one too, but nothing else keeps 2C here.
   design = joint_in([41, 38, 62, 21], :through, :far_side)
   design.joint.housing.floor = design.post.width - inch / 16
   expect picture(design, :a4) == ["####", ".#+#", "####"]
@@ -105,11 +105,11 @@ test "no spare sheet that still prints could be left out" (seed: u32, paper: Pap
   var dice = random.new(seed)
   wrap = Wrap { design: random_joint(edit dice), part }
   kept = without_spares(split(wrap.bounds(), paper), wrap, words: [])
-  expect can_be_set(kept, wrap) and has_its_lines(kept, wrap)
+  expect can_be_set(kept, wrap) and has_its_datum(kept, wrap)
   for sheet in kept {
     others = kept.filter(it => it != sheet)
     if is_spare(sheet, wrap) {
-      expect not (is_one_piece(others) and has_its_lines(others, wrap))
+      expect not (is_one_piece(others) and has_its_datum(others, wrap))
     }
   }
 }
@@ -152,8 +152,8 @@ test "a wrap that saves paper gives its bore size whole" (seed: u32, paper: Pape
   }
 }
 
-// This measures a line as a strip that's one tick high.
-fn has_its_lines(kept: [Sheet], wrap: Wrap) -> Bool {
+// This measures the datum as a strip that's one tick high.
+fn has_its_datum(kept: [Sheet], wrap: Wrap) -> Bool {
   Face.all.all(face => {
     (across, marks) = (wrap.panel(face).x, wrap.marks(face))
     length = area_inside(kept, Area(across, Span(0, 1)))
@@ -162,7 +162,7 @@ fn has_its_lines(kept: [Sheet], wrap: Wrap) -> Bool {
   })
 }
 
-test "a wrap that saves paper has its lines, and no fewer sheets would do" (
+test "a wrap that saves paper has its datum, and no fewer sheets would do" (
   seed: u32,
   paper: Paper,
 ) {
@@ -170,7 +170,7 @@ test "a wrap that saves paper has its lines, and no fewer sheets would do" (
   job = approve(random_starter(edit dice), paper) else return
   for part in Part.all {
     (wrap, printed) = (job.wrap(part), job.printed(part, saves_paper: true))
-    expect has_its_lines(printed, wrap)
+    expect has_its_datum(printed, wrap)
 
     depths = depths_beside_cuts(wrap)
     free = job.sheets(part)
@@ -178,7 +178,7 @@ test "a wrap that saves paper has its lines, and no fewer sheets would do" (
     for bits in 0..(1 << free.size) {
       kept = job.sheets(part)
         .filter(sheet => free.find(sheet) is not some(at) or ((bits >> at) & 1) == 1)
-      if kept.size < printed.size and is_one_piece(kept) and has_its_lines(kept, wrap) {
+      if kept.size < printed.size and is_one_piece(kept) and has_its_datum(kept, wrap) {
         expect not Units.all.all(units => gives_bore_size(kept, wrap, units))
       }
     }

@@ -1,7 +1,6 @@
 // Whether some of a wrap's sheets would do without the rest.
 //
-// A mark is in its place on the timber only while paper joins it to the fold and to the line that
-// the wrap is set by.
+// A mark is in its place on the timber only while paper joins it to the fold and to the datum.
 import ./geometry { Area, Span }
 import ./layout { Face }
 import ./length { mm }
@@ -12,7 +11,7 @@ import ./wrap { Wrap }
 // kept level.
 pub spec fn is_usable(kept: [Sheet], wrap: Wrap) -> Bool {
   (every pile: List<Sheet> { holds_on_to(pile, kept) })
-    and can_be_leveled(kept, wrap)
+    and has_enough_datum(kept, wrap)
     and (any sheet in kept {
       sheet.cell.x.has(0) and sheet.cell.y.within(wrap.along()).size() > 0
     })
@@ -43,8 +42,8 @@ pub fn can_be_set(kept: [Sheet], wrap: Wrap) -> Bool {
   claim if result { is_usable(kept, wrap) }
 
   kept.any(sheet => has_fold(sheet, wrap))
-    and kept.any(sheet => has_setting_line(sheet, wrap))
-    and can_be_leveled(kept, wrap)
+    and kept.any(sheet => has_reference_datum(sheet, wrap))
+    and has_enough_datum(kept, wrap)
     and is_one_piece(kept)
 }
 
@@ -53,13 +52,13 @@ fn has_fold(sheet: Sheet, wrap: Wrap) -> Bool {
 }
 
 // Only a reference face counts, since the other two may be cut loose.
-fn has_setting_line(sheet: Sheet, wrap: Wrap) -> Bool {
+fn has_reference_datum(sheet: Sheet, wrap: Wrap) -> Bool {
   sheet.cell.y.has(0)
     and [Face.front, Face.side].any(face => sheet.cell.x.within(wrap.panel(face).x).size() > 0)
 }
 
-// The top-of-beam line, across each face of the post that has hatching or a hole.
-pub fn level_lines(wrap: Wrap) -> List<Span> {
+// The datum, across each face of the post that has hatching or a hole.
+pub fn marked_datums(wrap: Wrap) -> List<Span> {
   marked = Face.all.filter(face => {
     marks = wrap.marks(face)
     wrap.part is :post
@@ -69,16 +68,17 @@ pub fn level_lines(wrap: Wrap) -> List<Span> {
   marked.map(face => wrap.panel(face).x)
 }
 
-pub fn least_length(line: Span) -> Int { min(40 * mm, line.size()) }
+pub fn datum_quota(datum: Span) -> Int { min(40 * mm, datum.size()) }
 
-// A line that's right on a join is counted just once, for the sheet below.
-pub fn length_inside(sheet: Sheet, line: Span) -> Int {
+// A datum that's right on a join is counted just once, for the sheet below.
+pub fn datum_length(sheet: Sheet, datum: Span) -> Int {
   Area { x, y } = sheet.cell
-  if y.from <= 0 < y.to { max(0, x.within(line).size()) } else { 0 }
+  if y.from <= 0 < y.to { max(0, x.within(datum).size()) } else { 0 }
 }
 
-pub fn can_be_leveled(kept: [Sheet], wrap: Wrap) -> Bool {
-  level_lines(wrap).all(line => kept.sum(sheet => length_inside(sheet, line)) >= least_length(line))
+pub fn has_enough_datum(kept: [Sheet], wrap: Wrap) -> Bool {
+  marked_datums(wrap)
+    .all(datum => kept.sum(sheet => datum_length(sheet, datum)) >= datum_quota(datum))
 }
 
 // Tapes on one sheet after another, starting from the first.
@@ -103,4 +103,3 @@ pub fn is_one_piece(kept: [Sheet]) -> Bool {
 fn share_a_join(one: Sheet, other: Sheet) -> Bool {
   (one.row - other.row).abs() + (one.column - other.column).abs() == 1
 }
-

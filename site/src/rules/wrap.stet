@@ -4,6 +4,9 @@
 // on the faces. The reference faces lie on either side of the fold, so every face is laid out from
 // a reference face. If a timber isn't as it was measured, the other two slip by the difference,
 // so the student is told to cut them loose and set them by their own edges.
+//
+// The line at y = 0 is the datum, which a student slides to her mark on the timber and keeps level.
+// It's the top of the beam on the post's wrap, and the shoulder on the beam's.
 import ./design { Design, Timber }
 import ./geometry { Area, Point, Span }
 import ./layout { Face, Marks, Waste }
@@ -15,7 +18,7 @@ const border = 14 * mm
 // The post's wrap covers at least this much of it, which leaves room for a short cut's depth.
 const least_height = 76 * mm
 
-pub table Part | label: Str | cut: Str  | title: Str     | datum: Str {
+pub table Part | label: Str | cut: Str  | title: Str     | datum_name: Str {
   post         | "Post"     | "Mortise" | "Mortise wrap" | "Top of beam"
   beam         | "Beam"     | "Tenon"   | "Tenon wrap"   | "Shoulder"
 }

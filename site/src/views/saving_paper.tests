@@ -180,7 +180,7 @@ test "a sheet prints if all that it has is some of the shoulder line" {
     == wrap_sheets("Tenon", "1A 1B 1C 1D 2A 2B 2C 2D 3A 3B 3C 3D", ", Code F68JHN")
 }
 
-test "a sheet prints so that the back has a line to keep level" {
+test "a sheet prints so that the back has some of the datum, to keep level" {
   set_time_limit(120s)
   tab = save_paper_on("Letter", ["6", "8", "10", "6"], "Wall girt")
   expect tab.texts(css("#joint-code")) == ["MXFFSZ"]

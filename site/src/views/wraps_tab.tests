@@ -148,7 +148,7 @@ test "a folded wrap hugs its post" {
   }
 }
 
-test "the line to set the wrap by is the beam's top, even when the mortise is lower" {
+test "the post's datum is the beam's top, even when the mortise is lower" {
   tab = open_wraps()
   tab.click("Wall girt")
   expect figures(tab, "#wrap-post [data-face=far] .datum", ["y1", "y2"]) == ["0.00", "0.00"]
