@@ -21,9 +21,20 @@ data Draft {
   distance: Int = 0,
 }
 
+// A smallest piece that keeps as much as it can of the one that the needed tiles would make alone.
+// So the quotas add to that piece, and reroute it only where that takes fewer tiles.
+pub fn grown_piece(tiles: [Tile], rows: Int, quotas: [Int]) -> List<Int>? {
+  alone = try smallest_piece(tiles.map(tile => Tile { ..tile, gives: [] }), rows, quotas: [])
+  lacks = List.filled_by(quotas.size, i => quotas[i] - alone.sum(at => tiles[at].gives[i]))
+  if lacks.all(lack => lack <= 0) { return alone }
+
+  favoring = List.filled_by(tiles.size, at => Tile { ..tiles[at], is_favored: alone.has(at) })
+  smallest_piece(favoring, rows, quotas)
+}
+
 // The tiles come a column at a time. Returns the positions of those to keep, or none if a quota
 // can't be filled.
-pub fn smallest_piece(tiles: [Tile], rows: Int, quotas: [Int]) -> List<Int>? {
+fn smallest_piece(tiles: [Tile], rows: Int, quotas: [Int]) -> List<Int>? {
   require rows > 0 and tiles.all(tile => tile.gives.size == quotas.size)
 
   last_needed = tiles.find_last_where(tile => tile.is_needed) else 0

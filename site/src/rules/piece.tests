@@ -51,6 +51,12 @@ test "the piece reaches out to fill its quota, and there's none if it can't" {
   expect piece_in(["##"]) == []
 }
 
+test "a piece that grows for a quota keeps its bridge, unless another takes fewer tiles" {
+  expect grown_piece(tiles_of(["#.#.", "#.#~"]), 2, [0]) == [0, 1, 2, 4, 5]
+  expect grown_piece(tiles_of(["#.#.", "#.#~"]), 2, [1]) == [0, 1, 2, 4, 5, 7]
+  expect grown_piece(tiles_of(["#.#.", "#~#."]), 2, [1]) == [0, 1, 3, 4, 5]
+}
+
 fn hangs_together(kept: [Int], rows: Int) -> Bool {
   var reached: List<Int> = kept[..min(kept.size, 1)]
   for _ in kept {

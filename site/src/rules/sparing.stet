@@ -1,15 +1,13 @@
-// Which of a wrap's sheets still print when she saves paper.
+// Chooses which of a wrap's sheets still print when she saves paper.
 //
-// A mark is in its place on the timber only while paper joins it to the fold and to the line that
-// the wrap is set by. So a spare sheet that holds others together can't be left out.
-import ./geometry { Area, Span }
+// Some are needed for what's on them. piece.stet proposes the fewest more that join those up and
+// have enough of the datum, and usable.stet checks what it proposes.
+import ./geometry { Area }
 import ./notes { is_cropped }
-import ./piece { Tile, smallest_piece }
+import ./piece { Tile, grown_piece }
 import ./sheets { Sheet }
 import ./spare_sheets { is_spare }
-import ./usable {
-  has_enough_datum, can_be_set, is_usable, datum_quota, datum_length, marked_datums,
-}
+import ./usable { can_be_set, datum_length, datum_quota, is_usable, marked_datums }
 import ./wrap { Wrap }
 
 // `depths` are those that are written beside their cuts. Any one of `bore_notes` will do, so a
@@ -30,15 +28,17 @@ pub fn sheets_to_print(
   claim result == laid_out or is_usable(result, wrap)
   claim any note in bore_notes { not is_cropped(note, cells_left_out(laid_out, result)) }
 
-  fewest = without_spares(laid_out, wrap, depths)
-  gaps = cells_left_out(laid_out, fewest)
-  if bore_notes.any(note => not is_cropped(note, gaps)) { return fewest }
+  needed_anyway = sheets_carrying(depths, laid_out, wrap)
+  gaps = cells_left_out(laid_out, needed_anyway)
+  if bore_notes.any(note => not is_cropped(note, gaps)) { return needed_anyway }
 
-  note = bore_notes.min_by(note => cost(without_spares(laid_out, wrap, depths + note)))
-    else panic("there's a bore note")
-  kept = without_spares(laid_out, wrap, depths + note)
+  choices = bore_notes.map(note => (note, sheets_carrying(depths + note, laid_out, wrap)))
+  (note, kept) = choices.min_by(((_, sheets)) => cost(sheets)) else panic("there's a bore note")
   prove every place in note { (depths + note).has(place) }
-  prove not is_cropped(note, cells_left_out(laid_out, kept))
+  prove every place in note {
+    every gap in cells_left_out(laid_out, kept) { not gap.overlaps(place) }
+  }
+
   kept
 }
 
@@ -48,9 +48,9 @@ pub fn cells_left_out(laid_out: [Sheet], kept: [Sheet]) -> List<Area> {
   laid_out.filter(sheet => not kept.has(sheet)).map(sheet => sheet.cell)
 }
 
-// `words` have to print whole. The search only proposes, and if its sheets wouldn't do, none is
-// left out.
-fn without_spares(laid_out: [Sheet], wrap: Wrap, words: [Area]) -> List<Sheet> {
+// Every mark, the shoulder and these words are whole on the sheets that this returns. If the
+// proposal wouldn't do, none is left out.
+fn sheets_carrying(words: [Area], laid_out: [Sheet], wrap: Wrap) -> List<Sheet> {
   claim result == laid_out.filter(sheet => result.has(sheet))
   claim every sheet in laid_out {
     result.has(sheet) or (is_spare(sheet, wrap) and not words.any(it => it.overlaps(sheet.cell)))
@@ -58,38 +58,28 @@ fn without_spares(laid_out: [Sheet], wrap: Wrap, words: [Area]) -> List<Sheet> {
 
   claim every sheet in laid_out { result.has(sheet) or not has_shoulder(sheet, wrap) }
   claim result == laid_out or is_usable(result, wrap)
+  claim every place in words {
+    every gap in cells_left_out(laid_out, result) { not gap.overlaps(place) }
+  }
 
-  chosen = fewest_sheets(laid_out, wrap, words)
-  kept = laid_out.filter(sheet => chosen.has(sheet) or is_needed(sheet, wrap, words))
+  proposed = propose_piece(words, laid_out, wrap)
+  kept = laid_out.filter(sheet => proposed.has(sheet) or is_needed(sheet, wrap, words))
   if can_be_set(kept, wrap) { kept } else { laid_out }
 }
 
-// The post's lines add to the sheets that its marks would take alone, and reroute them only where
-// that saves paper.
-fn fewest_sheets(laid_out: [Sheet], wrap: Wrap, words: [Area]) -> List<Sheet> {
-  for_marks = search(laid_out, wrap, words, lines: [], favored: [])
-  if has_enough_datum(for_marks, wrap) { return for_marks }
-  search(laid_out, wrap, words, lines: marked_datums(wrap), favored: for_marks)
-}
-
-fn search(
-  laid_out: [Sheet],
-  wrap: Wrap,
-  words: [Area],
-  lines: [Span],
-  favored: [Sheet],
-) -> List<Sheet> {
+// Each sheet is a tile, and the datum on each marked face is a quota.
+fn propose_piece(words: [Area], laid_out: [Sheet], wrap: Wrap) -> List<Sheet> {
+  datums = marked_datums(wrap)
   by_column = laid_out.sorted_by(sheet => (sheet.column, sheet.row))
   tiles = by_column.map(sheet => Tile {
     is_needed: is_needed(sheet, wrap, words),
-    is_favored: favored.has(sheet),
-    gives: lines.map(line => datum_length(sheet, line)),
+    gives: datums.map(datum => datum_length(sheet, datum)),
     distance: distance_from_datum(sheet),
   })
 
   rows = laid_out.count(sheet => sheet.column == 0)
-  piece = smallest_piece(tiles, rows, quotas: lines.map(datum_quota))
-  (piece else panic("the sheets have all of every line")).map(at => by_column[at])
+  piece = grown_piece(tiles, rows, quotas: datums.map(datum_quota))
+  (piece else panic("the sheets have all of the datum")).map(at => by_column[at])
 }
 
 fn distance_from_datum(sheet: Sheet) -> Int { sheet.cell.y.gap_to(0) }

@@ -2,6 +2,7 @@ import random
 import ./captions { face_captions }
 import ./depths { depths_beside_cuts }
 import ./design { Design, Entry, Hand, Margins, Peg, Timber }
+import ./geometry { Span }
 import ./job { approve }
 import ./layout { Face }
 import ./length { Units, inch, mm }
@@ -74,7 +75,7 @@ test "a spare sheet prints if no other has the whole bore size" {
   expect picture(design, :a4) == ["#++++++#..###..", ".......#...##..", ".......#+++##.."]
 
   wrap = Wrap { design, part: :post }
-  expect not gives_bore_size(without_spares(split(wrap.bounds(), :a4), wrap, []), wrap, :inches)
+  expect not gives_bore_size(sheets_carrying([], split(wrap.bounds(), :a4), wrap), wrap, :inches)
 }
 
 fn random_joint(edit dice: random.Rng) -> Design {
@@ -104,7 +105,7 @@ fn random_joint(edit dice: random.Rng) -> Design {
 test "no spare sheet that still prints could be left out" (seed: u32, paper: Paper, part: Part) {
   var dice = random.new(seed)
   wrap = Wrap { design: random_joint(edit dice), part }
-  kept = without_spares(split(wrap.bounds(), paper), wrap, words: [])
+  kept = sheets_carrying([], split(wrap.bounds(), paper), wrap)
   expect can_be_set(kept, wrap) and has_its_datum(kept, wrap)
   for sheet in kept {
     others = kept.filter(it => it != sheet)

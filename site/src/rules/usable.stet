@@ -76,7 +76,7 @@ pub fn datum_length(sheet: Sheet, datum: Span) -> Int {
   if y.from <= 0 < y.to { max(0, x.within(datum).size()) } else { 0 }
 }
 
-pub fn has_enough_datum(kept: [Sheet], wrap: Wrap) -> Bool {
+fn has_enough_datum(kept: [Sheet], wrap: Wrap) -> Bool {
   marked_datums(wrap)
     .all(datum => kept.sum(sheet => datum_length(sheet, datum)) >= datum_quota(datum))
 }
