@@ -3,7 +3,7 @@
 import ../rules/design { Design, Peg }
 import ../rules/geometry { Area, Point, Span }
 import ../rules/length { Units }
-import ../rules/lettering { text_length }
+import ../rules/lettering { inked_length }
 import ../rules/margins { Edge, wood_left }
 import ./camera { Camera }
 
@@ -117,4 +117,4 @@ fn Writer.write(edit self, text: Str, x: Int, heights: [Int]) -> Point? {
   Point { x, y: box.y.middle() }
 }
 
-fn Writer.length_of(self, text: Str) -> Int { text_length(text, @camera.length(type_size)) }
+fn Writer.length_of(self, text: Str) -> Int { inked_length(text, @camera.length(type_size)) }

@@ -3,7 +3,7 @@ import ../rules/captions { Caption, Pointer, Role, face_captions, fold_caption }
 import ../rules/depths { depth_captions }
 import ../rules/geometry { Area, Point, Span }
 import ../rules/layout { Face }
-import ../rules/length { Units, mm, to_mm }
+import ../rules/length { Units, to_mm }
 import ../rules/notes { whole_notes }
 import ../rules/wrap { Wrap }
 import ./camera { full_size }
@@ -62,7 +62,7 @@ pub view FaceDrawing(wrap: Wrap, face: Face, units: Units, gaps: [Area] = []) {
     <LevelLine class="datum" camera={full_size} x={panel.x} y={0}/>
     <Captions words={words}/>
     for i, hole in marks.holes key i {
-      <Hole center={hole} diameter={wrap.design.joint.peg_diameter}/>
+      <Hole center={hole} diameter={wrap.design.joint.peg_diameter} reach={wrap.cross_reach()}/>
     }
   </g>
 }
@@ -76,9 +76,7 @@ view Captions(words: [Caption]) {
   for i, caption in words key i { <Words caption={caption}/> }
 }
 
-view Hole(center: Point, diameter: Int) {
-  reach = diameter / 2 + 3 * mm
-
+view Hole(center: Point, diameter: Int, reach: Int) {
   <g class="hole">
     <Disc camera={full_size} center={center} diameter={diameter}/>
     <LevelLine camera={full_size} x={Span(center.x - reach, center.x + reach)} y={center.y}/>

@@ -2,10 +2,11 @@
 import ./geometry { Area, Point, Span }
 import ./layout { Face }
 import ./length { Units, mm }
+import ./lettering { allowed_length, inked_length, largest_type_allowed, line_height }
 import ./wrap { Part, Wrap }
 
 const largest_type = 46 * mm / 10
-const line_height = 7 * mm
+const line_spacing = 7 * mm
 
 table face_name(part: Part, face: Face) -> Str {
   _     | :front => "front (reference)"
@@ -29,29 +30,39 @@ pub data Caption { role: Role, text: Text, room: Area, pointer: Pointer? = none 
 
 pub fn Caption.is_upright(self) -> Bool { @room.y.size() > @room.x.size() }
 
-// A line is 4/3 of its type's size in height, and 17 letters are at most 10 times it in length.
 pub fn Caption.type_size(self) -> Int {
   (width, height) = (@room.x.size(), @room.y.size())
-  min(
-    largest_type,
-    min(min(width, height) * 3 / 4, max(width, height) * 17 / (10 * letters(@text))),
-  )
+  min(largest_type, largest_type_allowed(@text, max(width, height), min(width, height)))
 }
 
-// An m counts twice, or "Bore 6 mm" would overrun its room.
-fn letters(text: Str) -> Int { text.char_count() + text.bytes.count(it => it == 'm') }
-
-// The room that a line takes up, along it and then across it.
-pub fn line_size(text: Str, type_size: Int) -> (Int, Int) {
-  ((type_size * letters(text) * 10).ceil_div(17), (type_size * 4).ceil_div(3))
+// The part of its room that its words are allowed. lettering.stet says what this is for, and what
+// `inked` is.
+pub fn Caption.allowance(self) -> Area {
+  @line_along(centered(@run(), allowed_length(@text, @type_size())))
 }
 
-// The part of its room that a caption fills.
-pub fn Caption.filled(self) -> Area {
-  (long, short) = line_size(@text, @type_size())
-  (width, height) = if @is_upright() { (short, long) } else { (long, short) }
-  Area(@room.x.grown((width - @room.x.size()) / 2), @room.y.grown((height - @room.y.size()) / 2))
+// Where its words leave ink, and its pointer if it has one.
+pub fn Caption.inked(self) -> List<Area> {
+  (middle, half) = (@run().middle(), inked_length(@text, @type_size()).ceil_div(2))
+  words = @line_along(Span(middle - half, middle + half))
+  if @pointer is some(pointer) { [words, pointer.bounds()] } else { [words] }
 }
+
+// The way that its words run.
+fn Caption.run(self) -> Span {
+  if @is_upright() { @room.y } else { @room.x }
+}
+
+fn Caption.line_along(self, run: Span) -> Area {
+  height = line_height(@type_size())
+  if @is_upright() {
+    Area(centered(@room.x, height), run)
+  } else {
+    Area(run, centered(@room.y, height))
+  }
+}
+
+fn centered(room: Span, size: Int) -> Span { room.grown((size - room.size()) / 2) }
 
 pub fn fold_caption(wrap: Wrap) -> Caption {
   Area { x, y } = wrap.bounds()
@@ -70,7 +81,7 @@ pub fn face_captions(wrap: Wrap, face: Face, units: Units) -> List<Caption> {
     Caption {
       role: if face is :front | :side { :reference_title } else { :title },
       text: "{wrap.part.label} {face_name(wrap.part, face)}, {units.show(panel.x.size())}",
-      room: Area(panel.x, Span(panel.y.from + mm, panel.y.from + mm + line_height)),
+      room: Area(panel.x, Span(panel.y.from + mm, panel.y.from + mm + line_spacing)),
     },
     Caption {
       role: :datum,
@@ -80,8 +91,8 @@ pub fn face_captions(wrap: Wrap, face: Face, units: Units) -> List<Caption> {
   ]
   if not marks.waste.any(it => it.is_mortise()) {
     for i, (role, text) in outline_notes(wrap, face, units) {
-      bottom = outline.y.to - mm - i * line_height
-      found.push(Caption { role, text, room: Area(outline.x, Span(bottom - line_height, bottom)) })
+      bottom = outline.y.to - mm - i * line_spacing
+      found.push(Caption { role, text, room: Area(outline.x, Span(bottom - line_spacing, bottom)) })
     }
   }
 

@@ -1,9 +1,10 @@
 // Where each cut's depth is written: inside the cut if it can be read there, and otherwise beside
 // it.
-import ./captions { Caption, Pointer, face_captions, fold_caption, line_size }
+import ./captions { Caption, Pointer, face_captions, fold_caption }
 import ./geometry { Area, Point, Span }
 import ./layout { Cut, Face, Waste }
 import ./length { Units, mm }
+import ./lettering { allowed_length, line_height }
 import ./wrap { Wrap }
 
 const least_type = 5 * mm / 2
@@ -12,11 +13,11 @@ const shortest_pointer = 5 * mm
 
 pub fn depth_captions(wrap: Wrap, face: Face, units: Units) -> List<Caption> {
   marks = wrap.marks(face)
-  var words = (face_captions(wrap, face, units) + [fold_caption(wrap)]).map(it => it.filled())
+  var words = (face_captions(wrap, face, units) + [fold_caption(wrap)]).map(it => it.allowance())
   var depths = marks.waste.filter_map(
     waste => some(inside(try depth_text(waste.cut, units), waste, marks.outline, words))
   )
-  words.append(depths.filter(it => it.type_size() >= least_type).map(it => it.filled()))
+  words.append(depths.filter(it => it.type_size() >= least_type).map(it => it.allowance()))
 
   for edit depth in depths {
     if depth.type_size() >= least_type { continue }
@@ -36,7 +37,7 @@ pub fn depths_beside_cuts(wrap: Wrap) -> List<Area> {
   var areas = List<Area>()
   for face in Face.all {
     for depth in Units.all.flat_map(units => depth_captions(wrap, face, units)) {
-      if depth.pointer is some(pointer) { areas.extend([depth.filled(), pointer.bounds()]) }
+      if depth.pointer is some(pointer) { areas.extend([depth.allowance(), pointer.bounds()]) }
     }
   }
 
@@ -87,7 +88,7 @@ fn beside(cramped: Caption, wrap: Wrap, face: Face, words: [Area]) -> Caption? {
   (cut, panel) = (cramped.room, wrap.panel(face).grown(-mm))
   taken =
     (lines_and_holes(wrap, face) + words).map(it => it.grown(mm)) + [cut.grown(shortest_pointer)]
-  (long, short) = line_size(cramped.text, type_beside)
+  (long, short) = (allowed_length(cramped.text, type_beside), line_height(type_beside))
 
   var rooms = List<Area>()
   for (width, height) in [(long, short), (short, long)] {
@@ -118,7 +119,7 @@ fn lines_and_holes(wrap: Wrap, face: Face) -> List<Area> {
   marks.waste.filter(it => not it.area.is_empty()).flat_map(it => it.area.sides())
     + marks.outline.sides()
     + [Area(wrap.panel(face).x, Span(0, 0))]
-    + marks.holes.map(hole => Area.round(hole, wrap.design.joint.peg_diameter / 2 + 3 * mm))
+    + marks.holes.map(hole => Area.round(hole, wrap.cross_reach()))
 }
 
 // The nearest free place is either centered on the cut, or up against something.

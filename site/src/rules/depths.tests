@@ -49,15 +49,17 @@ fn expect_legible_depths(wrap: Wrap, face: Face, units: Units) {
   words = depths + face_captions(wrap, face, units) + [fold_caption(wrap)]
   expect depths.size == cuts.size
   for i, depth in depths {
-    filled = depth.filled()
+    allowed = depth.allowance()
     expect depth.type_size() >= 5 * mm / 2
-    expect words.count(it => it.filled().overlaps(filled)) == 1
-    expect filled.within(wrap.panel(face)) == filled
+    expect words.count(it => it.allowance().overlaps(allowed)) == 1
+    expect allowed.within(wrap.panel(face)) == allowed
 
     // It's written across no cut line.
-    expect marks.waste.all(it => not it.area.overlaps(filled) or filled.within(it.area) == filled)
+    expect marks.waste.all(
+      it => not it.area.overlaps(allowed) or allowed.within(it.area) == allowed
+    )
 
-    shown = if depth.pointer is some(pointer) { Area.round(pointer.to, 0) } else { filled }
+    shown = if depth.pointer is some(pointer) { Area.round(pointer.to, 0) } else { allowed }
     expect shown.within(cuts[i].area) == shown
     expect cuts[i].is_mortise() or not shown.grown(1).overlaps(marks.outline.grown(-1))
   }

@@ -1,23 +1,22 @@
 // Half a note can say something false, so one that would run onto a sheet that's left out isn't
 // drawn at all. The depths aren't among these, since their sheets always print.
 import ./captions { Caption, face_captions }
-import ./geometry { Area, Span }
+import ./geometry { Area }
 import ./layout { Face }
 import ./length { Units }
-import ./lettering { text_length }
 import ./wrap { Wrap }
 
 // The notes are all of one face's. `gaps` are the cells of the sheets that are left out.
 pub fn whole_notes(notes: [Caption], gaps: [Area]) -> List<Caption> {
   claim every note in notes {
     result.has(note) == every line in notes {
-      not (is_same_note(line, note) and is_cropped(inked(line), gaps))
+      not (is_same_note(line, note) and is_cropped(line.inked(), gaps))
     }
   }
 
   claim every note in result { notes.has(note) }
 
-  cropped = notes.filter(line => is_cropped(inked(line), gaps))
+  cropped = notes.filter(line => is_cropped(line.inked(), gaps))
   notes.filter(note => not cropped.any(line => is_same_note(line, note)))
 }
 
@@ -31,24 +30,11 @@ pub fn is_cropped(places: [Area], gaps: [Area]) -> Bool {
   places.any(place => gaps.any(gap => gap.overlaps(place)))
 }
 
-// `filled` allows every letter the same width, which would lose many a note that's whole.
-pub fn inked(line: Caption) -> List<Area> {
-  Area { x, y } = line.filled()
-  half = text_length(line.text, line.type_size()).ceil_div(2)
-  words = if line.is_upright() {
-    Area(x, Span(y.middle() - half, y.middle() + half))
-  } else {
-    Area(Span(x.middle() - half, x.middle() + half), y)
-  }
-
-  if line.pointer is some(pointer) { [words, pointer.bounds()] } else { [words] }
-}
-
 // Where the bore size is on the front, and where it is on the back. Each has both units' places, so
 // that switching units can't change which sheets print.
 pub fn bore_notes(wrap: Wrap) -> List<List<Area>> {
   Face.all.filter(face => face.is_bored()).map(face => {
     notes = Units.all.flat_map(units => face_captions(wrap, face, units))
-    notes.filter(note => note.role is :bore).flat_map(inked)
+    notes.filter(note => note.role is :bore).flat_map(note => note.inked())
   })
 }

@@ -6,7 +6,7 @@ import ./geometry { Span }
 import ./job { approve }
 import ./layout { Face }
 import ./length { Units, inch, mm }
-import ./notes { bore_notes, inked }
+import ./notes { bore_notes }
 import ./sheets { Paper, split }
 import ./starters { Starter, first_design }
 import ./usable { is_one_piece }
@@ -138,7 +138,7 @@ fn area_inside(kept: [Sheet], place: Area) -> Int {
 
 fn gives_bore_size(kept: [Sheet], wrap: Wrap, units: Units) -> Bool {
   notes = Face.all.flat_map(face => face_captions(wrap, face, units))
-  places = notes.filter(it => it.text.starts_with("Bore")).flat_map(inked)
+  places = notes.filter(it => it.text.starts_with("Bore")).flat_map(it => it.inked())
   places.any(it => area_inside(kept, it) == it.x.size() * it.y.size())
 }
 

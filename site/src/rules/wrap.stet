@@ -73,6 +73,9 @@ pub fn Wrap.bounds(self) -> Area {
   Area(Span(-half_girth, half_girth), @along())
 }
 
+// How far each arm of a hole's cross goes from its center, which is a little past its rim.
+pub fn Wrap.cross_reach(self) -> Int { @design.joint.peg_diameter / 2 + 3 * mm }
+
 // A face's marks, as they fall on the paper.
 pub fn Wrap.marks(self, face: Face) -> Marks {
   claim never panics
