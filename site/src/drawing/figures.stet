@@ -1,5 +1,5 @@
 // Where the overlay writes each hole's figures: by the hole if they're clear there and plainly its
-// own, and otherwise nowhere, so that they're listed with the peg's number.
+// own, and otherwise in a list at the drawing's foot, with the peg's number.
 import ../rules/design { Design, Peg }
 import ../rules/geometry { Area, Point, Span }
 import ../rules/length { Units }
@@ -14,6 +14,7 @@ const knob_reach = 12.0
 const number_reach = 9.0
 
 pub data Places { to_end: Point, to_floor: Point, offset: Point }
+pub type Placing = by_hole(Places) | listed
 
 pub fn wood_text(design: Design, peg: Peg, edge: Edge, units: Units) -> Text {
   units.number(units.at_most(wood_left(design, peg, edge)))
@@ -43,7 +44,7 @@ pub fn place_figures(
   camera: Camera,
   room: Area,
   knobs: [Point],
-) -> List<Places?> {
+) -> List<Placing> {
   joint = design.joint
   reach = max(joint.peg_diameter / 2, camera.length(number_reach))
   var taken = knobs.map(knob => Area.round(knob, camera.length(knob_reach)))
@@ -51,20 +52,19 @@ pub fn place_figures(
     taken.push(Area(Span(joint.tenon_hole(peg), peg.along), Span(peg.down, peg.down)).grown(reach))
   }
 
-  var found = List<Places?>()
+  var found = List<Placing>()
   for i, peg in joint.pegs {
     var others = copy joint.pegs
     _ = others.remove(i)
     theirs = others.map(other => both_strips(design, other).grown(camera.length(3.0)))
     var writer = Writer { camera, room, reach, taken: taken + theirs }
-    places = if theirs.any(it => it.overlaps(both_strips(design, peg))) {
-      none
+    shares_a_strip = theirs.any(it => it.overlaps(both_strips(design, peg)))
+    if not shares_a_strip and writer.write_all(design, peg, units) is some(places) {
+      taken.append(writer.written)
+      found.push(:by_hole(places))
     } else {
-      writer.write_all(design, peg, units)
+      found.push(:listed)
     }
-
-    if places is not none { taken.append(writer.written) }
-    found.push(places)
   }
 
   found
@@ -78,6 +78,7 @@ fn both_strips(design: Design, peg: Peg) -> Area {
 // center.
 data Writer { camera: Camera, room: Area, reach: Int, taken: List<Area>, written: List<Area> = [] }
 
+// This is none if any of the three has no clear place.
 fn Writer.write_all(edit self, design: Design, peg: Peg, units: Units) -> Places? {
   gap = @reach + @camera.length(half_line + 2.0)
   (above, below) = (peg.down - gap, peg.down + gap)

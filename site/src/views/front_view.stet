@@ -1,7 +1,7 @@
 // The joint from the front, with the tenon showing through the post.
 import ../bench
 import ../drawing/camera { Camera, Frame, on_joint }
-import ../drawing/figures { Places, place_figures }
+import ../drawing/figures { Placing, place_figures }
 import ../drawing/shapes {
   Block, Disc, Grain, Hatched, LevelLine, LevelMeasure, PlumbLine, PlumbMeasure,
 }
@@ -19,29 +19,33 @@ pub view FrontView(shows_overlay: Bool) {
     max(bench.design.joint.housing.height, bench.design.joint.tenon.down().to),
   )
   live lens = on_joint(bench.design, bench.settled, Span(0, @tall), frame)
-  live places: List<Places?> = if shows_overlay { overlay_places(bench.design, @lens) } else { [] }
+  live placings: List<Placing> = if shows_overlay {
+    overlay_placings(bench.design, @lens)
+  } else {
+    []
+  }
 
   <Board
     id="front-view"
-    frame={with_room_for_list(frame, @places)}
+    frame={with_room_for_list(frame, @placings)}
     camera={@lens}
     aria-label="The joint from the front"
   >
     <Timbers design={bench.design} camera={@lens}/>
     <Measures design={bench.design} camera={@lens}/>
     if shows_overlay {
-      <WoodLeft design={bench.design} camera={@lens} places={@places}/>
+      <WoodLeft design={bench.design} camera={@lens} placings={@placings}/>
     }
     <Handles design={bench.design} camera={@lens}/>
     if shows_overlay {
-      <TenonHoles design={bench.design} camera={@lens} places={@places}/>
-      <FigureList design={bench.design} frame={frame} places={@places}/>
+      <TenonHoles design={bench.design} camera={@lens} placings={@placings}/>
+      <FigureList design={bench.design} frame={frame} placings={@placings}/>
     }
   </Board>
 }
 
 // The figures stay inside the measures, which are above the beam, below it and beyond its neck.
-fn overlay_places(design: Design, camera: Camera) -> List<Places?> {
+fn overlay_placings(design: Design, camera: Camera) -> List<Placing> {
   seen = camera.seen(frame)
   down = Span(0, lowest_edge(design)).grown(camera.length(14.0))
   room = Area(Span(-design.neck_length(), seen.x.to), down).within(seen)
