@@ -103,8 +103,7 @@ pub fn Design.housing_depth(self) -> Int {
 
 pub fn Design.is_housed(self) -> Bool { @housing_depth() > 0 }
 
-// The least change to the housing's size that lets it hold the tenon and be filled by the beam. A
-// housing that has just appeared needs this, since nothing checks its size while it has no depth.
+// The least change to the housing's size that lets it hold the tenon and be filled by the beam.
 pub fn Design.suited_housing(self) -> Housing {
   (bottom, back_cheek) = (@joint.tenon.down().to, @joint.tenon.back().to)
   var housing = @joint.housing
@@ -114,6 +113,12 @@ pub fn Design.suited_housing(self) -> Housing {
   }
 
   housing
+}
+
+// Nothing checks a housing's size while it has no depth. So an entry, a drag or a pair's own post
+// that could give it some ends with this.
+pub fn Design.suit_any_gained_housing(edit self, was_housed: Bool) {
+  if @is_housed() and not was_housed { @joint.housing = @suited_housing() }
 }
 
 // Where the post's two sides are, along the beam.

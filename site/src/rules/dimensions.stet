@@ -123,5 +123,5 @@ pub fn Dimension.write(self, edit design: Design, length: Int) {
     :mortise_margin => design.margins.beside_mortise = length
   }
 
-  if design.is_housed() and not was_housed { design.joint.housing = design.suited_housing() }
+  design.suit_any_gained_housing(was_housed)
 }

@@ -76,7 +76,7 @@ pub fn dragged(design: Design, grip: Grip, pull: Pull) -> Design {
   }
 
   var moved = Design { ..design, joint }
-  if moved.is_housed() and not design.is_housed() { moved.joint.housing = moved.suited_housing() }
+  moved.suit_any_gained_housing(was_housed: design.is_housed())
   moved
 }
 

@@ -55,10 +55,7 @@ pub fn Pair.design(self, shared: Design) -> Design {
   }
 
   var design = Design { ..shared, post: @post, beam: @beam }
-  if design.is_housed() and not shared.is_housed() {
-    design.joint.housing = design.suited_housing()
-  }
-
+  design.suit_any_gained_housing(was_housed: shared.is_housed())
   design
 }
 
