@@ -20,6 +20,7 @@ data Saved is Json {
   units: Units = :inches,
   paper: Paper = :letter,
   saves_paper: Bool = false,
+  // This is the name on the sheets, under the key that it has always been saved by.
   owner: Text = "",
   roster: Roster = Roster(),
 }
@@ -27,9 +28,13 @@ data Saved is Json {
 // What Undo covers.
 data Work { design: Design, roster: Roster }
 
-// Typing the name on the sheets is no step, so Undo leaves the name alone unless it crosses the
-// opening of a pair. `openings` counts those.
-data Version { work: Work, owner: Text, openings: Int }
+// What the history keeps. Typing the name on the sheets is no step, so only the Undo or Redo of an
+// Open takes the name from here.
+data Version { work: Work, sheet_name: Text, was_opened: Bool }
+
+// The step that led to the work as it is. An Open can change the shared housing, so a fresh one has
+// the design from before it. It's stale if she has come back to it by undoing a later step.
+type LastStep = change | fresh_open(before: Design) | stale_open
 
 // `x` and `y` are where in the window the pointer took hold.
 pub data Drag { grip: Grip, pointer: Int, x: F64, y: F64, pull: Pull }
@@ -38,20 +43,22 @@ live store =
   storage.slot("bench", Saved { design: starters.first_design() }, on.outside_change: forget_past())
 
 var history = History<Version>.new()
-var openings = 0
+var last_step = LastStep.change
 pub var drag: Drag? = none
 
 // The work as this tab last left it, which is where its history leads.
 var last_own: Work? = none
 
-// The design that Undo would bring back, while the last step is the opening of a pair.
-var before_opening: Design? = none
-
 // A drag is only shown until it's let go, so one that's interrupted leaves nothing behind.
 pub live settled = @store.value.design
 pub live roster = @store.value.roster
 live work = Work { design: @settled, roster: @roster }
-live version = Version { work: @work, owner: @owner, openings: @openings }
+
+live version = Version {
+  work: @work,
+  sheet_name: @sheet_name,
+  was_opened: @last_step is not :change,
+}
 
 pub live design = if @drag is some(drag) {
   dragged(@settled, drag.grip, drag.pull)
@@ -64,7 +71,7 @@ pub live misfits = fit.misfits(@design)
 pub live job = approve(@design, @paper)
 pub live paper = @store.value.paper
 pub live saves_paper = @store.value.saves_paper
-pub live owner = @store.value.owner
+pub live sheet_name = @store.value.owner
 pub live is_unreadable = @store.is_unreadable
 pub live units = @store.value.units
 pub live can_undo = @history.can_undo()
@@ -74,15 +81,15 @@ pub live can_redo = @history.can_redo()
 pub live class_job = approve_class(@roster, @settled, @paper)
 pub live refused = refused_pairs(@roster, @settled, @paper)
 
-pub live changed_by_opening: List<Pair> = if @before_opening is some(before) {
+pub live changed_by_opening: List<Pair> = if @last_step is :fresh_open(before) {
   changed_pairs(@roster, before, @settled, @paper)
 } else {
   []
 }
 
 pub fn change(make_change: fn(edit Design)) {
-  var changed = @version
-  make_change(edit changed.work.design)
+  var changed = @work
+  make_change(edit changed.design)
   step_to(changed)
 }
 
@@ -96,8 +103,8 @@ pub fn set_length(dimension: Dimension, length: Int) {
 
 // If the change fails, nothing is changed.
 pub fn change_roster<E>(make_change: fn(edit Roster) fails E) fails E {
-  var changed = @version
-  make_change(edit changed.work.roster)
+  var changed = @work
+  make_change(edit changed.roster)
   step_to(changed)
 }
 
@@ -105,38 +112,44 @@ pub fn change_roster<E>(make_change: fn(edit Roster) fails E) fails E {
 pub fn open_pair(id: Size) {
   pair = @roster.get(id) else return
   opened = Work { ..@work, design: pair.design(@settled) }
-  if opened == @work and pair.name == @owner { return }
-  step_to(Version { work: opened, owner: pair.name, openings: @openings + 1 })
+  if opened == @work and pair.name == @sheet_name { return }
+  @history.record(@version)
+  settle_open(opened, pair.name)
 }
 
 // Makes one step that can be undone, and abandons any drag.
-fn step_to(take changed: Version) {
-  if changed != @version { @history.record(@version) }
-  settle(changed)
+fn step_to(take changed: Work) {
+  if changed == @work { return cancel_drag() }
+  @history.record(@version)
+  settle(changed, :change)
 }
 
+// In the middle of a drag, Undo and Redo just abandon it.
 pub fn go_back() {
-  var earlier = @version
-  if @drag is none { @history.undo(edit earlier) }
-  settle(earlier)
+  var earlier = copy @version
+  if @drag is not none or not @history.undo(edit earlier) { return cancel_drag() }
+  name = if @last_step is :change { none } else { some(earlier.sheet_name) }
+  settle(earlier.work, if earlier.was_opened { :stale_open } else { :change }, new_name: name)
 }
 
 pub fn go_forward() {
-  var later = @version
-  if @drag is none { @history.redo(edit later) }
-  settle(later)
+  var later = copy @version
+  if @drag is not none or not @history.redo(edit later) { return cancel_drag() }
+  if later.was_opened {
+    settle_open(later.work, later.sheet_name)
+  } else {
+    settle(later.work, :change)
+  }
 }
 
-fn settle(take chosen: Version) {
-  (sets_owner, is_opening) = (chosen.openings != @openings, chosen.openings > @openings)
-  @drag = none
-  @last_own = chosen.work
-  @openings = chosen.openings
-  if chosen.work == @work and not sets_owner { return }
-  @before_opening = if is_opening { some(@settled) } else { none }
+fn settle_open(opened: Work, name: Text) { settle(opened, :fresh_open(@settled), new_name: name) }
+
+// Puts this work on the bench, and saves it.
+fn settle(chosen: Work, step: LastStep, new_name: Text? = none) {
+  (@drag, @last_own, @last_step) = (none, chosen, step)
   @store.change(saved => {
-    (saved.design, saved.roster) = (chosen.work.design, chosen.work.roster)
-    if sets_owner { saved.owner = chosen.owner }
+    (saved.design, saved.roster) = (chosen.design, chosen.roster)
+    if new_name is some(name) { saved.owner = name }
   })
 }
 
@@ -146,7 +159,7 @@ fn forget_past() {
   @drag = none
   if @last_own == @work { return }
   @history.clear()
-  @before_opening = none
+  @last_step = :change
 }
 
 pub fn take_hold(grip: Grip, pointer: Int, x: F64, y: F64) {
@@ -168,4 +181,4 @@ pub fn cancel_drag() { @drag = none }
 pub fn set_units(chosen: Units) { @store.change(saved => saved.units = chosen) }
 pub fn set_paper(chosen: Paper) { @store.change(saved => saved.paper = chosen) }
 pub fn set_saves_paper(is_on: Bool) { @store.change(saved => saved.saves_paper = is_on) }
-pub fn set_owner(name: Str) { @store.change(saved => saved.owner = name) }
+pub fn set_sheet_name(name: Str) { @store.change(saved => saved.owner = name) }

@@ -130,7 +130,7 @@ view Tick(pair: Pair, part: Part) {
 }
 
 view PairButtons(pair: Pair) {
-  is_open = pair.name == bench.owner and pair.design(bench.settled) == bench.settled
+  is_open = pair.name == bench.sheet_name and pair.design(bench.settled) == bench.settled
 
   <button
     class="small"

@@ -111,7 +111,9 @@ pub view Printout() {
 
 view BenchPrintout() {
   if bench.job is some(job) {
-    for part in Part.all { <WrapSheets job={job} part={part} name={bench.owner}/> }
+    for part in Part.all {
+      <WrapSheets job={job} part={part} name={bench.sheet_name}/>
+    }
   } else {
     <h2>"These wraps can't be printed yet"</h2>
     <ProblemList problems={verdict.problems}/>
@@ -140,7 +142,7 @@ view ClassPrintout() {
 view WrapSheets(job: Job, part: Part, name: Str) {
   sheets = job.printed(part, bench.saves_paper)
   gaps = cells_left_out(job.sheets(part), sheets)
-  owner = if name.is_blank() { "" } else { " · {name.trim()}" }
+  whose = if name.is_blank() { "" } else { " · {name.trim()}" }
 
   for i, sheet in sheets key i {
     <div class="leaf">
@@ -149,7 +151,7 @@ view WrapSheets(job: Job, part: Part, name: Str) {
         sheet={sheet}
         gaps={gaps}
         units={bench.units}
-        heading="{part.title} {sheet.name()} ({i + 1} of {sheets.size}){owner}"
+        heading="{part.title} {sheet.name()} ({i + 1} of {sheets.size}){whose}"
       />
     </div>
   }

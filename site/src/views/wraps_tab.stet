@@ -39,8 +39,8 @@ view WrapFields(job: Job) {
       <LiveEntry
         maxlength="32"
         placeholder="A student, or a joint"
-        text={bench.owner}
-        on.write={bench.set_owner(value)}
+        text={bench.sheet_name}
+        on.write={bench.set_sheet_name(value)}
       />
     </label>
     <p>"Code on every sheet " <strong id="joint-code">{joint_code(job.design)}</strong></p>
