@@ -33,20 +33,7 @@
 .handout .caution { margin: 0 }
 
 .leaf { break-inside: avoid }
-.leaf + /* Whatever ran over the paper's edge here would make the browser shrink every sheet. */
-.printout { overflow-wrap: anywhere }
-.handout { break-after: page; overflow-x: clip }
-.handout .data-table { margin-inline: 0; padding-inline: 0 }
-.handout table { width: 100%; min-width: 0; table-layout: fixed; font-size: 9pt }
-.handout tr { break-inside: avoid; background: none }
-.handout tr > :is(th, td) { height: auto; padding: 1.2mm 1.5mm; background: none; white-space: normal }
-.handout tr > th:nth-child(4) { width: 20mm }
-.handout tr > th:nth-child(5) { width: 37mm }
-.handout tr > th:last-child { width: 22% }
-.handout .whole { white-space: nowrap }
-.handout .caution { margin: 0 }
-
-.leaf { break-before: page }
+.leaf + .leaf { break-before: page }
 
 .sheet { display: block; max-width: none; margin: 0 auto; font-size: 2.7px; text-rendering: geometricPrecision }
 .sheet :is(.heading, .code) { font-size: 3.6px; font-weight: 700 }
