@@ -139,6 +139,8 @@ pub proof fn both_describe_one_joint(design: Design, bored: Face, unbored: Face)
 }
 
 // The side that the beam enters has the mortise hatched on its outline, deep enough for the tenon.
+// cutting.stet says only which wood goes. This adds that it's marked as a mortise, exactly on the
+// outline, and as right through just when it is, which is what the wrap's words are chosen by.
 pub proof fn the_mortise_is_cut(design: Design) {
   spec marks = post_marks(design, if design.joint.entry is :far_side { :far } else { :side })
   spec depth = design.housing_depth() + design.joint.tenon.length + design.joint.end_gap
@@ -149,23 +151,6 @@ pub proof fn the_mortise_is_cut(design: Design) {
       :mortised_through => depth >= design.post.width
       else => false
     }
-  }
-}
-
-// All of the beam that's below or behind a housing is hatched, for at least the housing's depth.
-pub proof fn the_beam_goes_into_its_housing(design: Design) {
-  require design.is_housed()
-
-  spec housing = post_marks(design, entry_face(design)).waste[0].area
-  spec buried = Span(-design.housing_depth(), 0)
-
-  claim housing.x.from == 0 and housing.y.from == 0
-  claim any waste in beam_marks(design, :front).waste {
-    waste.area.x == Span(housing.y.to, design.beam.width) and waste.area.y.covers(buried)
-  }
-
-  claim housing.x.to == design.post.thickness or any waste in beam_marks(design, :side).waste {
-    waste.area.x == Span(housing.x.to, design.beam.thickness) and waste.area.y.covers(buried)
   }
 }
 
@@ -196,7 +181,8 @@ pub proof fn pegs_pull_the_joint_tight(design: Design, face: Face) {
   }
 }
 
-// Someone who cuts away all that's hatched on the beam still has the whole tenon.
+// No hatching is inside the tenon's outline. cutting.stet has that the tenon's wood is left, but
+// never looks at the outline, which is the line that a student knifes.
 pub proof fn the_tenon_is_never_waste(design: Design, face: Face) {
   spec marks = beam_marks(design, face)
 
