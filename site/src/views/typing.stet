@@ -1,10 +1,10 @@
 // Typing that isn't entered yet. While a field has any, Undo's and Redo's keys are that field's,
 // and don't reach the joint. The three kinds of field are meant to differ in just these ways:
 //
-//              Is for                  Takes effect   Holds up a print   Ctrl+Z takes back
-//   Entry      a size, a pair's name   once entered   yes                all of it, for good
-//   LiveEntry  the name on the sheets  at each key    no                 all of it, for good
-//   DraftBox   the list to paste       by its button  no                 one edit, which can be redone
+//              Is for                 Takes effect   Stops a print  Ctrl+Z takes back
+//   Entry      a size, a pair's name  once entered   yes            all of it, for good
+//   LiveEntry  the sheets' name       at each key    no             all of it, for good
+//   DraftBox   the list to paste      by its button  no             one edit, which can be redone
 //
 // Only an Entry decides what's cut, so only it is guarded against edits that she didn't type.
 import extra/undo { History }
@@ -56,6 +56,7 @@ pub type EntryKind = size | name
 // While this is set, an Entry shows something that the bench doesn't have yet.
 pub var unfinished: EntryKind? = none
 
+// Print calls this too, since a field that's removed while she types never finishes.
 pub fn release_print() { @unfinished = none }
 
 // An entry that's refused is put back as it was, so a field always shows what would be printed.
